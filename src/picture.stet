@@ -1,0 +1,59 @@
+// Paints the square. A cell is two characters wide, which makes it about as wide as it's tall.
+import shading { Rgb, rgb }
+import extra/tui { Color, Frame, Style }
+import ./square { Cell }
+
+pub const columns = 2 * square.width
+
+// There's a road above the square, and another below it.
+pub const rows = square.height + 2
+
+const stone = rgb(0.42, 0.38, 0.36)
+const water = rgb(0.16, 0.34, 0.62)
+const leaves = rgb(0.14, 0.4, 0.18)
+const asphalt = rgb(0.1, 0.1, 0.14)
+const awning = rgb(0.62, 0.16, 0.2)
+const canvas = rgb(0.8, 0.74, 0.62)
+const lamp_glass = rgb(1, 0.95, 0.7)
+const iron = rgb(0.2, 0.15, 0.1)
+
+// One character on the screen.
+data Glyph { text: Str, style: Style }
+
+fn color(tint: Rgb) -> Color { :rgb(channel(tint.r), channel(tint.g), channel(tint.b)) }
+
+fn channel(level: F32) -> u8 { u8(F64(level * 255).to_int_clamped(0, 255)) }
+
+fn glyph(text: Str, ink: Rgb, paper: Rgb) -> Glyph {
+  Glyph { text, style: Style { color: color(ink), background: color(paper) } }
+}
+
+pub fn draw() -> Frame {
+  var frame = Frame.new((columns, rows))
+  draw_road(edit frame, 0)
+  draw_road(edit frame, rows - 1)
+  for cell in square.cells {
+    for half, shown in scenery(cell) {
+      frame.put(2 * cell.x + half, cell.y + 1, shown.text, shown.style)
+    }
+  }
+
+  frame
+}
+
+fn draw_road(edit frame: Frame, row: Int) {
+  for column in 0..columns {
+    shown = glyph(if column % 8 < 3 { "-" } else { " " }, asphalt * 3, asphalt)
+    frame.put(column, row, shown.text, shown.style)
+  }
+}
+
+fn scenery(cell: Cell) -> [Glyph; 2] {
+  match cell.ground() {
+    :paving => [glyph(".", stone * 0.8, stone), glyph(" ", stone, stone)]
+    :water => [glyph("~", water * 1.6, water); 2]
+    :hedge => [glyph("%", leaves * 1.5, leaves); 2]
+    :kiosk => [glyph("#", awning * 0.8, awning), glyph("#", canvas * 0.8, canvas)]
+    :lamp => [glyph("(", iron, lamp_glass), glyph(")", iron, lamp_glass)]
+  }
+}

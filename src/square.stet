@@ -1,0 +1,64 @@
+// The ground that the game is played on: its cells, and what stands on each of them.
+
+pub const width = 40
+pub const height = 20
+
+pub type Column = Int where 0 <= it < width
+pub type Row = Int where 0 <= it < height
+
+// A place inside the square. (0, 0) is the top left.
+pub data Cell { x: Column, y: Row }
+
+// Returns none for a place outside the square.
+pub fn cell_at(x: Int, y: Int) -> Cell? { Cell { x: try Column.of(x), y: try Row.of(y) } }
+
+pub const cells: List<Cell> = all_cells()
+
+fn all_cells() -> List<Cell> {
+  var found = List<Cell>()
+  for y in 0..height {
+    for x in 0..width { found.push(Cell { x, y }) }
+  }
+
+  found
+}
+
+// A rectangle of cells, which includes its four edges.
+pub data Area { left: Column, top: Row, right: Column, bottom: Row }
+
+pub fn Area.has(self, cell: Cell) -> Bool {
+  @left <= cell.x <= @right and @top <= cell.y <= @bottom
+}
+
+pub const lamps = [
+  Cell { x: 11, y: 5 },
+  Cell { x: 30, y: 5 },
+  Cell { x: 9, y: 14 },
+  Cell { x: 28, y: 14 },
+]
+
+pub const kiosks = [
+  Area { left: 4, top: 3, right: 6, bottom: 6 },
+  Area { left: 33, top: 13, right: 35, bottom: 16 },
+]
+
+pub const fountain = Area { left: 17, top: 8, right: 22, bottom: 11 }
+
+const hedges = [
+  Area { left: 17, top: 3, right: 23, bottom: 3 },
+  Area { left: 16, top: 16, right: 22, bottom: 16 },
+  Area { left: 35, top: 4, right: 35, bottom: 8 },
+  Area { left: 4, top: 11, right: 4, bottom: 15 },
+]
+
+pub type Ground = paving | lamp | kiosk | water | hedge
+
+pub fn Cell.ground(self) -> Ground {
+  if lamps.has(self) { return :lamp }
+  if kiosks.any(kiosk => kiosk.has(self)) { return :kiosk }
+  if hedges.any(hedge => hedge.has(self)) { return :hedge }
+  if fountain.has(self) { :water } else { :paving }
+}
+
+// Whether a child can stand here.
+pub fn Cell.is_open(self) -> Bool { @ground() is :paving }

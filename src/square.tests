@@ -1,0 +1,12 @@
+test "only places inside the square are cells" {
+  expect cell_at(39, 19) == Cell { x: 39, y: 19 }
+  expect cell_at(each(-1, 40), 0) is none
+  expect cell_at(0, each(-1, 20)) is none
+  expect cells.size == width * height
+}
+
+test "the square is the same when it's turned half way round, so neither side is better" {
+  for cell in cells {
+    expect cell.ground() == Cell { x: width - 1 - cell.x, y: height - 1 - cell.y }.ground()
+  }
+}
