@@ -6,6 +6,7 @@ import io
 import screen_io { ScreenIo }
 import terminal
 import extra/term_ui as ui
+import ./app { App }
 import ./view
 
 // Play tag in a lamplit square, where only shadows can be caught.
@@ -15,10 +16,12 @@ data Options is cli.Cli {}
 const time_to_stop = 5s
 
 // Takes over the terminal, runs the view until it ends, and then puts the terminal back.
-fn run_on_screen() -> ui.Ending {
+fn run_on_screen(edit app: App) -> ui.Ending {
   (ending, received) = terminal.full_screen(time_to_stop, screen => with ScreenIo = screen.io() {
     options = ui.Options { uses_mouse: false, uses_alt: false }
-    ui.run_without_undo(options, (edit provider) => with ui.View = edit provider { view.show() })
+    ui.run_without_undo(options, (edit provider) => with ui.View = edit provider {
+      view.show(edit app)
+    })
   })
 
   // If a signal stopped the program, it exits by that signal once main has returned.
@@ -28,7 +31,8 @@ fn run_on_screen() -> ui.Ending {
 
 fn main() -> u8 {
   _ = cli.read<Options>("shadow-tag") catch e { return cli.report(e) }
-  ending = run_on_screen() catch e {
+  var app = App.new()
+  ending = run_on_screen(edit app) catch e {
     return io.report(1, "shadow-tag: can't use the terminal: {e}")
   }
 

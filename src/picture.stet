@@ -1,6 +1,8 @@
 // Paints the square. A cell is two characters wide, which makes it about as wide as it's tall.
 import shading { Rgb, rgb }
 import extra/tui { Color, Frame, Style }
+import ./child { Name }
+import ./game { Game }
 import ./square { Cell }
 
 pub const columns = 2 * square.width
@@ -17,6 +19,14 @@ const canvas = rgb(0.8, 0.74, 0.62)
 const lamp_glass = rgb(1, 0.95, 0.7)
 const iron = rgb(0.2, 0.15, 0.1)
 
+table coat(name: Name) -> Rgb {
+  :player => rgb(1, 1, 1)
+  :bo     => rgb(0.3, 0.85, 1)
+  :jo     => rgb(0.45, 1, 0.45)
+  :al     => rgb(1, 0.5, 0.9)
+  :vi     => rgb(0.62, 0.6, 1)
+}
+
 // One character on the screen.
 data Glyph { text: Str, style: Style }
 
@@ -28,7 +38,7 @@ fn glyph(text: Str, ink: Rgb, paper: Rgb) -> Glyph {
   Glyph { text, style: Style { color: color(ink), background: color(paper) } }
 }
 
-pub fn draw() -> Frame {
+pub fn draw(game: Game) -> Frame {
   var frame = Frame.new((columns, rows))
   draw_road(edit frame, 0)
   draw_road(edit frame, rows - 1)
@@ -36,6 +46,13 @@ pub fn draw() -> Frame {
     for half, shown in scenery(cell) {
       frame.put(2 * cell.x + half, cell.y + 1, shown.text, shown.style)
     }
+  }
+
+  // The player is drawn last, so as never to be hidden.
+  for name in Name.all.reversed() {
+    body = game.child(name)
+    shown = glyph(if body.is_ducking { name.ducked } else { name.upright }, iron, coat(name))
+    frame.put(2 * body.at.x, body.at.y + 1, shown.text, shown.style)
   }
 
   frame

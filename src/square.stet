@@ -62,3 +62,19 @@ pub fn Cell.ground(self) -> Ground {
 
 // Whether a child can stand here.
 pub fn Cell.is_open(self) -> Bool { @ground() is :paving }
+
+pub table Direction | x: Int | y: Int {
+  up                | 0      | -1
+  down              | 0      | 1
+  left              | -1     | 0
+  right             | 1      | 0
+}
+
+// Returns the cell that one step leads to, or none if something's in the way.
+pub fn Cell.step(self, direction: Direction) -> Cell? {
+  next = try cell_at(@x + direction.x, @y + direction.y)
+  if next.is_open() { next } else { none }
+}
+
+// How many steps apart two cells would be if nothing were in the way.
+pub fn Cell.steps_apart(self, other: Cell) -> Int { (@x - other.x).abs() + (@y - other.y).abs() }

@@ -1,15 +1,54 @@
 // A Session runs the view with no terminal.
+import ./square { Cell }
 
-fn screen_of_size(size: (Int, Int)) -> Text {
-  var session = ui.Session.new(size)
-  session.render((edit provider) => with ui.View = edit provider { show() }).text()
+type Sitting { app: App, session: ui.Session }
+
+fn Sitting.new(size: (Int, Int) = (80, 24)) -> Sitting {
+  Sitting { app: App.new(), session: ui.Session.new(size) }
 }
+
+fn Sitting.screen(edit self) -> Text {
+  @session.render((edit provider) => with ui.View = edit provider { show(edit @app) }).text()
+}
+
+// Types the keys, lets some ticks pass, and returns the screen.
+fn Sitting.play(edit self, keys: Str, ticks: Int = 0) -> Text {
+  _ = @screen()
+  @session.send_keys(keys)
+  var shown = @screen()
+  for _ in 0..ticks {
+    @session.advance(child.tick_length)
+    shown = @screen()
+  }
+
+  shown
+}
+
+fn Sitting.player_at(self) -> Cell { @app.game.child(:player).at }
 
 test "the square fits a standard terminal, and is centered on a larger one" {
-  expect screen_of_size((80, 24)).lines()[7].find_bytes("()") == 22
-  expect screen_of_size((100, 30)).lines()[10].find_bytes("()") == 32
+  var standard = Sitting.new(), large = Sitting.new((100, 30))
+  expect standard.screen().lines()[7].cut_text("()").0.char_count() == 22
+  expect large.screen().lines()[10].cut_text("()").0.char_count() == 32
 }
 
-test "a terminal that's too small is told so" {
-  expect screen_of_size(each((79, 24), (80, 23))).contains("at least 80 by 24")
+test "the game waits while the terminal is too small" {
+  var sitting = Sitting.new(each((79, 24), (80, 23)))
+  expect sitting.play("a", 5).contains("at least 80 by 24")
+  expect sitting.player_at() == Cell { x: 19, y: 13 }
+}
+
+test "arrows and letters steer, with or without Caps Lock, and X stops" {
+  var sitting = Sitting.new()
+  _ = sitting.play(each("\x1b[D", "a", "A"), 6)
+  expect sitting.player_at() == Cell { x: 17, y: 13 }
+  _ = sitting.play(each("\x1b[B", "s"), 3)
+  _ = sitting.play("x", 6)
+  expect sitting.player_at() == Cell { x: 17, y: 14 }
+}
+
+test "Space ducks, and stands up again" {
+  var sitting = Sitting.new()
+  expect sitting.play(" ", 1).lines()[15].contains("me")
+  expect sitting.play(" ", 1).lines()[15].contains("ME")
 }
