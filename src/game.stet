@@ -1,6 +1,7 @@
 // The state of one round, and the rules that take it from one tick to the next.
 import arrays
 import ./child { Child, Move, Name }
+import ./light { Light }
 import ./square { Cell }
 
 // Lists of children and of their moves are in the order of their names.
@@ -21,6 +22,8 @@ pub fn Game.new() -> Game {
 }
 
 pub fn Game.child(self, name: Name) -> Child { @children[Int(name)] }
+
+pub fn Game.lights(self) -> List<Light> { light.streetlamps }
 
 pub fn Game.tick(edit self, moves: Moves) {
   for i in 0..child.count { @children[i].act(moves[i]) }

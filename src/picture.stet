@@ -3,6 +3,7 @@ import shading { Rgb, rgb }
 import extra/tui { Color, Frame, Style }
 import ./child { Name }
 import ./game { Game }
+import ./light { Light }
 import ./square { Cell }
 
 pub const columns = 2 * square.width
@@ -10,13 +11,15 @@ pub const columns = 2 * square.width
 // There's a road above the square, and another below it.
 pub const rows = square.height + 2
 
-const stone = rgb(0.42, 0.38, 0.36)
-const water = rgb(0.16, 0.34, 0.62)
-const leaves = rgb(0.14, 0.4, 0.18)
+const dusk = rgb(0.2, 0.17, 0.34)
+
+const stone = rgb(0.7, 0.66, 0.62)
+const water = rgb(0.2, 0.5, 1)
+const leaves = rgb(0.2, 0.55, 0.25)
 const asphalt = rgb(0.1, 0.1, 0.14)
 const awning = rgb(0.62, 0.16, 0.2)
 const canvas = rgb(0.8, 0.74, 0.62)
-const lamp_glass = rgb(1, 0.95, 0.7)
+const lamp_glass = rgb(1, 0.86, 0.3)
 const iron = rgb(0.2, 0.15, 0.1)
 
 table coat(name: Name) -> Rgb {
@@ -26,6 +29,8 @@ table coat(name: Name) -> Rgb {
   :al     => rgb(1, 0.5, 0.9)
   :vi     => rgb(0.62, 0.6, 1)
 }
+
+table glow(kind: light.Kind) -> Rgb { :streetlamp => rgb(0.8, 0.58, 0.2) }
 
 // One character on the screen.
 data Glyph { text: Str, style: Style }
@@ -42,8 +47,9 @@ pub fn draw(game: Game) -> Frame {
   var frame = Frame.new((columns, rows))
   draw_road(edit frame, 0)
   draw_road(edit frame, rows - 1)
+  lights = game.lights()
   for cell in square.cells {
-    for half, shown in scenery(cell) {
+    for half, shown in scenery(cell, light_on(cell, lights)) {
       frame.put(2 * cell.x + half, cell.y + 1, shown.text, shown.style)
     }
   }
@@ -65,12 +71,30 @@ fn draw_road(edit frame: Frame, row: Int) {
   }
 }
 
-fn scenery(cell: Cell) -> [Glyph; 2] {
+// Each light fades with distance, but not to nothing, so that the edge of the shade can be seen.
+fn light_on(cell: Cell, lights: [Light]) -> Rgb {
+  var total = dusk
+  for source in lights {
+    if not source.shines_on(cell) { continue }
+    nearness = 1 - F32(source.distance_squared(cell)).sqrt() / F32(source.kind.reach)
+    total += glow(source.kind) * (0.14 + nearness * nearness)
+  }
+
+  total
+}
+
+fn scenery(cell: Cell, lit: Rgb) -> [Glyph; 2] {
   match cell.ground() {
-    :paving => [glyph(".", stone * 0.8, stone), glyph(" ", stone, stone)]
-    :water => [glyph("~", water * 1.6, water); 2]
-    :hedge => [glyph("%", leaves * 1.5, leaves); 2]
+    :paving => {
+      slab = stone * lit
+      [
+        glyph(if light.is_shade(cell) { " " } else { "." }, slab * 0.8, slab),
+        glyph(" ", slab, slab),
+      ]
+    }
+    :water => [glyph("~", water * lit * 1.8, water * lit); 2]
+    :hedge => [glyph("%", leaves * lit * 1.8, leaves * lit); 2]
     :kiosk => [glyph("#", awning * 0.8, awning), glyph("#", canvas * 0.8, canvas)]
-    :lamp => [glyph("(", iron, lamp_glass), glyph(")", iron, lamp_glass)]
+    :lamp => [glyph("(", shading.white, lamp_glass), glyph(")", shading.white, lamp_glass)]
   }
 }
