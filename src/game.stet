@@ -2,12 +2,13 @@
 import arrays
 import ./child { Child, Move, Name }
 import ./light { Light }
+import ./shadows { Shadows }
 import ./square { Cell }
 
 // Lists of children and of their moves are in the order of their names.
 pub type Moves = [Move; child.count]
 
-pub type Game { pub readonly children: [Child; child.count] }
+pub type Game { pub readonly children: [Child; child.count], pub readonly shadows: Shadows }
 
 const starts = [
   Cell { x: 19, y: 13 },
@@ -18,7 +19,8 @@ const starts = [
 ]
 
 pub fn Game.new() -> Game {
-  Game { children: arrays.map(starts, start => Child.new(start)) }
+  children = arrays.map(starts, start => Child.new(start))
+  Game { children, shadows: shadows.cast(children, light.streetlamps) }
 }
 
 pub fn Game.child(self, name: Name) -> Child { @children[Int(name)] }
@@ -27,4 +29,5 @@ pub fn Game.lights(self) -> List<Light> { light.streetlamps }
 
 pub fn Game.tick(edit self, moves: Moves) {
   for i in 0..child.count { @children[i].act(moves[i]) }
+  @shadows = shadows.cast(@children, @lights())
 }

@@ -49,16 +49,9 @@ pub fn draw(game: Game) -> Frame {
   draw_road(edit frame, rows - 1)
   lights = game.lights()
   for cell in square.cells {
-    for half, shown in scenery(cell, light_on(cell, lights)) {
+    for half, shown in tile(game, cell, light_on(cell, lights)) {
       frame.put(2 * cell.x + half, cell.y + 1, shown.text, shown.style)
     }
-  }
-
-  // The player is drawn last, so as never to be hidden.
-  for name in Name.all.reversed() {
-    body = game.child(name)
-    shown = glyph(if body.is_ducking { name.ducked } else { name.upright }, iron, coat(name))
-    frame.put(2 * body.at.x, body.at.y + 1, shown.text, shown.style)
   }
 
   frame
@@ -81,6 +74,34 @@ fn light_on(cell: Cell, lights: [Light]) -> Rgb {
   }
 
   total
+}
+
+// A child takes up the whole cell, unless there's someone else's shadow underfoot. Then the right
+// half shows the shadow.
+fn tile(game: Game, cell: Cell, lit: Rgb) -> [Glyph; 2] {
+  owner = game.shadows.at(cell)?.owner
+  if Name.all.first_where(name => game.child(name).at == cell and owner != name) is some(visitor) {
+    [left, right] = figure(game, visitor)
+    return [left, if owner is some(name) { shadow_glyph(name) } else { right }]
+  }
+
+  name = owner else return scenery(cell, lit)
+  if game.child(name).at == cell { return figure(game, name) }
+
+  // What can't be walked on has to stay in sight.
+  match cell.ground() {
+    :paving => [shadow_glyph(name); 2]
+    :water | :hedge => scenery(cell, dusk + coat(name) * 0.12)
+    :lamp | :kiosk => scenery(cell, lit)
+  }
+}
+
+fn shadow_glyph(owner: Name) -> Glyph { glyph("░", coat(owner) * 0.8, coat(owner) * 0.08) }
+
+fn figure(game: Game, name: Name) -> [Glyph; 2] {
+  letters = if game.child(name).is_ducking { name.ducked } else { name.upright }
+  style = Style { color: color(iron), background: color(coat(name)), bold: true }
+  [Glyph { text: letters[..1], style }, Glyph { text: letters[1..], style }]
 }
 
 fn scenery(cell: Cell, lit: Rgb) -> [Glyph; 2] {

@@ -78,3 +78,12 @@ pub fn Cell.step(self, direction: Direction) -> Cell? {
 
 // How many steps apart two cells would be if nothing were in the way.
 pub fn Cell.steps_apart(self, other: Cell) -> Int { (@x - other.x).abs() + (@y - other.y).abs() }
+
+// A value for every cell.
+pub type Grid<T> { rows: [[T; width]; height] }
+
+pub fn Grid.filled<T: Plain>(value: T) -> Grid<T> { Grid { rows: [[value; width]; height] } }
+
+pub fn Grid.at<T: Plain>(self, cell: Cell) -> T { @rows[cell.y][cell.x] }
+
+pub fn Grid.set<T: Plain>(edit self, cell: Cell, value: T) { @rows[cell.y][cell.x] = value }

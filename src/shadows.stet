@@ -1,0 +1,55 @@
+// Works out whose shadow lies on each cell. A cell has one owner at most, since it can only be
+// drawn in one child's color.
+import ./child { Child, Name }
+import ./light { Light }
+import ./square { Cell, Grid }
+
+// `to_tip` is how many more cells the shadow covers beyond this one.
+pub data Shadow { owner: Name, to_tip: Size }
+
+pub type Shadows = Grid<Shadow?>
+
+pub spec fn is_thrown_on(cell: Cell, body: Child, lights: [Light]) -> Bool {
+  any source in lights { source.shadow(body.at, body.is_ducking).has(cell) }
+}
+
+// Every shadow on the ground is one that its owner really casts.
+pub spec fn are_real(shadows: Shadows, children: [Child; child.count], lights: [Light]) -> Bool {
+  every cell: Cell {
+    if shadows.at(cell) is some(shadow) { is_thrown_on(cell, children[Int(shadow.owner)], lights) }
+  }
+}
+
+pub fn cast(children: [Child; child.count], lights: [Light]) -> Shadows {
+  claim are_real(result, children, lights)
+
+  var shadows = Grid<Shadow?>.filled(none)
+  for owner in Name.all {
+    invariant are_real(shadows, children, lights)
+
+    body = children[Int(owner)]
+    for source in lights {
+      invariant are_real(shadows, children, lights)
+
+      covered = source.shadow(body.at, body.is_ducking)
+      for i, cell in covered {
+        invariant are_real(shadows, children, lights)
+
+        shadow = Shadow { owner, to_tip: covered.size - 1 - i }
+        if shadows.at(cell) is some(other)
+            and rank(other, cell, children) <= rank(shadow, cell, children) {
+          continue
+        }
+
+        shadows.set(cell, shadow)
+      }
+    }
+  }
+
+  shadows
+}
+
+// Where shadows overlap, the lowest rank shows: the nearer child's, and then the longer one.
+fn rank(shadow: Shadow, cell: Cell, children: [Child; child.count]) -> (Int, Int) {
+  (children[Int(shadow.owner)].at.steps_apart(cell), -shadow.to_tip)
+}

@@ -1,0 +1,38 @@
+const in_shade = Cell { x: 0, y: 0 }
+
+// The other children are in the shade.
+fn shadows_of(player: Cell, bo: Cell = in_shade) -> Shadows {
+  var children = [Child.new(in_shade); child.count]
+  children[0] = Child.new(player)
+  children[1] = Child.new(bo)
+  cast(children, light.streetlamps)
+}
+
+fn owner_at(shadows: Shadows, x: square.Column, y: square.Row) -> Name? {
+  shadows.at(Cell { x, y })?.owner
+}
+
+test "each lamp casts its own shadow" {
+  shadows = shadows_of(Cell { x: 20, y: 5 })
+  expect shadows.at(Cell { x: 25, y: 5 }) == Shadow { owner: :player, to_tip: 0 }
+  expect shadows.at(Cell { x: 15, y: 5 }) == Shadow { owner: :player, to_tip: 0 }
+  expect shadows.at(Cell { x: 16, y: 0 }) == Shadow { owner: :player, to_tip: 0 }
+  expect shadows.at(Cell { x: 20, y: 5 }) == Shadow { owner: :player, to_tip: 5 }
+  expect square.cells.count(cell => shadows.at(cell) is not none) == 16
+}
+
+test "a child in the shade has no shadow, and any other has one underfoot" {
+  for feet in square.cells.filter(cell => cell.is_open()) {
+    shadows = shadows_of(feet)
+    if light.is_shade(feet) {
+      expect square.cells.all(cell => shadows.at(cell) is none)
+    } else {
+      expect shadows.at(feet)?.owner == :player
+    }
+  }
+}
+
+test "where two shadows overlap, the nearer child's shows" {
+  shadows = shadows_of(Cell { x: 19, y: 5 }, Cell { x: 22, y: 5 })
+  expect owner_at(shadows, 20, 5) == :player and owner_at(shadows, 21, 5) == :bo
+}
