@@ -5,7 +5,7 @@ import ./game { Game }
 
 pub data App { game: Game, controls: Controls }
 
-pub fn App.new() -> App { App { game: Game.new(), controls: Controls.new() } }
+pub fn App.new() -> App { App { game: Game.new(:player), controls: Controls.new() } }
 
 pub fn App.tick(edit self) {
   var moves = [Move {}; child.count]

@@ -5,10 +5,24 @@ import ./light { Light }
 import ./shadows { Shadows }
 import ./square { Cell }
 
+// A child who has just become it stands still and counts, so there's no tagging straight back.
+pub const count_ticks = 2 * child.ticks_per_second
+
 // Lists of children and of their moves are in the order of their names.
 pub type Moves = [Move; child.count]
 
-pub type Game { pub readonly children: [Child; child.count], pub readonly shadows: Shadows }
+// `to_tip` is how much of the shadow lay beyond the chaser's foot.
+pub data Tag { chaser: Name, caught: Name, at: Cell, to_tip: Size }
+
+pub type Game {
+  pub readonly children: [Child; child.count],
+  // Tags are judged on these, and the picture is drawn from them.
+  pub readonly shadows: Shadows,
+  pub readonly chaser: Name,
+  pub readonly count_left: Size = count_ticks,
+  pub readonly last_tag: Tag? = none,
+}
+  claim shadows.are_real(@shadows, @children, light.streetlamps)
 
 const starts = [
   Cell { x: 19, y: 13 },
@@ -18,16 +32,47 @@ const starts = [
   Cell { x: 31, y: 10 },
 ]
 
-pub fn Game.new() -> Game {
-  children = arrays.map(starts, start => Child.new(start))
-  Game { children, shadows: shadows.cast(children, light.streetlamps) }
+pub fn Game.new(chaser: Name, places: [Cell; child.count] = starts) -> Game {
+  children = arrays.map(places, place => Child.new(place))
+  Game { children, shadows: shadows.cast(children, light.streetlamps, chaser), chaser }
 }
 
 pub fn Game.child(self, name: Name) -> Child { @children[Int(name)] }
 
 pub fn Game.lights(self) -> List<Light> { light.streetlamps }
 
+// Everyone moves, then the shadows fall, and then the chaser's feet are checked.
 pub fn Game.tick(edit self, moves: Moves) {
-  for i in 0..child.count { @children[i].act(moves[i]) }
-  @shadows = shadows.cast(@children, @lights())
+  claim every name: Name {
+    child.keeps_to_speed_limit((old self).child(name), @child(name))
+  }
+
+  // Someone else becomes it exactly when the chaser, having counted, is on that child's shadow.
+  claim if old @count_left == 0 and @shadows.at(@child(old @chaser).at) is some(shadow) {
+    @chaser == shadow.owner
+  } else {
+    @chaser == old @chaser
+  }
+
+  is_counting = @count_left > 0
+  var children = @children
+  for name in Name.all {
+    children[Int(name)].act(
+      if is_counting and name == @chaser { Move {} } else { moves[Int(name)] }
+    )
+  }
+
+  @shadows = shadows.cast(children, @lights(), @chaser)
+  @children = children
+  if is_counting { @count_left -= 1 } else { @tag_underfoot() }
+}
+
+fn Game.tag_underfoot(edit self) {
+  at = @child(@chaser).at
+  shadow = @shadows.at(at) else return
+  if shadow.owner == @chaser { return }
+
+  @last_tag = Tag { chaser: @chaser, caught: shadow.owner, at, to_tip: shadow.to_tip }
+  @chaser = shadow.owner
+  @count_left = count_ticks
 }

@@ -20,12 +20,13 @@ const asphalt = rgb(0.1, 0.1, 0.14)
 const awning = rgb(0.62, 0.16, 0.2)
 const canvas = rgb(0.8, 0.74, 0.62)
 const lamp_glass = rgb(1, 0.86, 0.3)
+const alarm = rgb(0.95, 0.1, 0.1)
 const iron = rgb(0.2, 0.15, 0.1)
 
 table coat(name: Name) -> Rgb {
   :player => rgb(1, 1, 1)
   :bo     => rgb(0.3, 0.85, 1)
-  :jo     => rgb(0.45, 1, 0.45)
+  :jo     => rgb(0.8, 1, 0.25)
   :al     => rgb(1, 0.5, 0.9)
   :vi     => rgb(0.62, 0.6, 1)
 }
@@ -76,13 +77,18 @@ fn light_on(cell: Cell, lights: [Light]) -> Rgb {
   total
 }
 
-// A child takes up the whole cell, unless there's someone else's shadow underfoot. Then the right
-// half shows the shadow.
+// A child takes up the whole cell, unless someone else's shadow or a second child is there too.
+// Then that has the right half, so a tag can always be seen.
 fn tile(game: Game, cell: Cell, lit: Rgb) -> [Glyph; 2] {
   owner = game.shadows.at(cell)?.owner
-  if Name.all.first_where(name => game.child(name).at == cell and owner != name) is some(visitor) {
+  visitors = ([game.chaser] + Name.all.filter(name => name != game.chaser)).filter(name => {
+    game.child(name).at == cell and owner != name
+  })
+
+  if visitors.first() is some(visitor) {
     [left, right] = figure(game, visitor)
-    return [left, if owner is some(name) { shadow_glyph(name) } else { right }]
+    if owner is some(name) { return [left, shadow_glyph(name)] }
+    return [left, if visitors.get(1) is some(second) { figure(game, second)[0] } else { right }]
   }
 
   name = owner else return scenery(cell, lit)
@@ -98,9 +104,19 @@ fn tile(game: Game, cell: Cell, lit: Rgb) -> [Glyph; 2] {
 
 fn shadow_glyph(owner: Name) -> Glyph { glyph("░", coat(owner) * 0.8, coat(owner) * 0.08) }
 
+// The chaser's is reversed, so that it stands out even on a terminal that has no colors.
+pub fn badge(name: Name, is_chaser: Bool) -> Style {
+  if is_chaser {
+    Style { color: color(alarm), background: color(shading.white), bold: true, reverse: true }
+  } else {
+    Style { color: color(iron), background: color(coat(name)), bold: true }
+  }
+}
+
+// A chaser who's still counting blinks.
 fn figure(game: Game, name: Name) -> [Glyph; 2] {
   letters = if game.child(name).is_ducking { name.ducked } else { name.upright }
-  style = Style { color: color(iron), background: color(coat(name)), bold: true }
+  style = badge(name, name == game.chaser and game.count_left % 10 < 5)
   [Glyph { text: letters[..1], style }, Glyph { text: letters[1..], style }]
 }
 

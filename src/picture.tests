@@ -1,10 +1,5 @@
 import ./child { Move }
-
-fn after_running(move: Move, ticks: Int) -> Game {
-  var played = Game.new()
-  for _ in 0..ticks { played.tick([move, Move {}, Move {}, Move {}, Move {}]) }
-  played
-}
+import ./staging { in_shade, play, scene }
 
 fn text_at(frame: Frame, cell: Cell) -> Text {
   row = frame.text().lines()[cell.y + 1].pad_end(columns).char_list()
@@ -12,7 +7,8 @@ fn text_at(frame: Frame, cell: Cell) -> Text {
 }
 
 test "empty paving is drawn as a shadow just where there is one" {
-  played = after_running(Move { direction: each(:left, :right) }, each(0, 20))
+  var played = Game.new(:bo)
+  play(edit played, each(0, 20), Move { direction: each(:left, :right) })
   frame = draw(played)
   for cell in square.cells {
     if not cell.is_open() or played.children.any(body => body.at == cell) { continue }
@@ -24,4 +20,14 @@ test "no two children's shadows look alike" {
   for name in Name.all {
     expect Name.all.count(other => shadow_glyph(other) == shadow_glyph(name)) == 1
   }
+}
+
+test "a tag shows the chaser's foot on the shadow" {
+  var staged = scene(:player, Cell { x: 26, y: 5 }, Cell { x: 20, y: 5 })
+  play(edit staged, 1, Move { direction: :left })
+  expect text_at(draw(staged), Cell { x: 25, y: 5 }) == "M░"
+}
+
+test "the chaser and the player can both be seen in a crowd" {
+  expect text_at(draw(scene(:vi, in_shade, in_shade)), in_shade) == "VM"
 }

@@ -20,7 +20,7 @@ pub spec fn are_real(shadows: Shadows, children: [Child; child.count], lights: [
   }
 }
 
-pub fn cast(children: [Child; child.count], lights: [Light]) -> Shadows {
+pub fn cast(children: [Child; child.count], lights: [Light], chaser: Name) -> Shadows {
   claim are_real(result, children, lights)
 
   var shadows = Grid<Shadow?>.filled(none)
@@ -36,12 +36,9 @@ pub fn cast(children: [Child; child.count], lights: [Light]) -> Shadows {
         invariant are_real(shadows, children, lights)
 
         shadow = Shadow { owner, to_tip: covered.size - 1 - i }
-        if shadows.at(cell) is some(other)
-            and rank(other, cell, children) <= rank(shadow, cell, children) {
-          continue
-        }
-
-        shadows.set(cell, shadow)
+        is_covered = shadows.at(cell) is some(other)
+          and rank(other, cell, children, chaser) <= rank(shadow, cell, children, chaser)
+        if not is_covered { shadows.set(cell, shadow) }
       }
     }
   }
@@ -49,7 +46,16 @@ pub fn cast(children: [Child; child.count], lights: [Light]) -> Shadows {
   shadows
 }
 
-// Where shadows overlap, the lowest rank shows: the nearer child's, and then the longer one.
-fn rank(shadow: Shadow, cell: Cell, children: [Child; child.count]) -> (Int, Int) {
-  (children[Int(shadow.owner)].at.steps_apart(cell), -shadow.to_tip)
+// Where shadows overlap, the lowest rank shows. The chaser's comes last, so that it never hides one
+// that could be caught, and otherwise the nearer child's shows. A tie goes to the next name after
+// the chaser's, so that it isn't always the same child's. Of one child's, the longer counts.
+fn rank(
+  shadow: Shadow,
+  cell: Cell,
+  children: [Child; child.count],
+  chaser: Name,
+) -> (Bool, Int, Int, Int) {
+  distance = children[Int(shadow.owner)].at.steps_apart(cell)
+  turn = (Int(shadow.owner) - Int(chaser)).floor_mod(child.count)
+  (shadow.owner == chaser, distance, turn, -shadow.to_tip)
 }

@@ -1,11 +1,11 @@
-const in_shade = Cell { x: 0, y: 0 }
+import ./staging { in_shade }
 
 // The other children are in the shade.
-fn shadows_of(player: Cell, bo: Cell = in_shade) -> Shadows {
+fn shadows_of(player: Cell, bo: Cell = in_shade, chaser: Name = :vi) -> Shadows {
   var children = [Child.new(in_shade); child.count]
   children[0] = Child.new(player)
   children[1] = Child.new(bo)
-  cast(children, light.streetlamps)
+  cast(children, light.streetlamps, chaser)
 }
 
 fn owner_at(shadows: Shadows, x: square.Column, y: square.Row) -> Name? {
@@ -35,4 +35,14 @@ test "a child in the shade has no shadow, and any other has one underfoot" {
 test "where two shadows overlap, the nearer child's shows" {
   shadows = shadows_of(Cell { x: 19, y: 5 }, Cell { x: 22, y: 5 })
   expect owner_at(shadows, 20, 5) == :player and owner_at(shadows, 21, 5) == :bo
+}
+
+test "the chaser's shadow never hides another" {
+  expect owner_at(shadows_of(Cell { x: 19, y: 5 }, Cell { x: 22, y: 5 }, :bo), 22, 5) == :player
+}
+
+test "of two children on one cell, it isn't always the player whose shadow shows" {
+  together = [Child.new(Cell { x: 20, y: 5 }); child.count]
+  owners = Name.all.filter_map(chaser => owner_at(cast(together, light.streetlamps, chaser), 25, 5))
+  expect owners == [:bo, :jo, :al, :vi, :player]
 }

@@ -1,10 +1,11 @@
 // A Session runs the view with no terminal.
+import ./game
 import ./square { Cell }
 
 type Sitting { app: App, session: ui.Session }
 
 fn Sitting.new(size: (Int, Int) = (80, 24)) -> Sitting {
-  Sitting { app: App.new(), session: ui.Session.new(size) }
+  Sitting { app: App { ..App.new(), game: game.Game.new(:bo) }, session: ui.Session.new(size) }
 }
 
 fn Sitting.screen(edit self) -> Text {

@@ -1,0 +1,47 @@
+import ./staging { play, scene }
+
+// Standing here, Bo has a shadow that runs along the row to column 25, or 21 while ducking.
+const bo_at = Cell { x: 20, y: 5 }
+const past_the_tip = Cell { x: 26, y: 5 }
+
+test "stepping on a shadow makes its owner it" {
+  var staged = scene(:player, past_the_tip, bo_at)
+  play(edit staged, 5)
+  expect staged.chaser == :player
+
+  play(edit staged, 1, player: Move { direction: :left })
+  expect staged.chaser == :bo
+  expect staged.last_tag
+    == Tag { chaser: :player, caught: :bo, at: Cell { x: 25, y: 5 }, to_tip: 0 }
+}
+
+test "a shadow that's ducked away on the same tick is missed, until its owner stands up" {
+  var staged = scene(:player, past_the_tip, bo_at)
+  play(edit staged, 1, player: Move { direction: :left }, bo: Move { is_ducking: true })
+  expect staged.chaser == :player
+  play(edit staged, 1)
+  expect staged.chaser == :bo
+}
+
+test "only the chaser can tag" {
+  var staged = scene(:jo, Cell { x: 24, y: 5 }, bo_at)
+  play(edit staged, 5)
+  expect staged.chaser == :jo and staged.last_tag is none
+}
+
+test "touching a child who has no shadow isn't a tag" {
+  var staged = scene(:player, staging.in_shade, staging.in_shade)
+  play(edit staged, 5)
+  expect staged.chaser == :player
+}
+
+test "a new chaser can't move or tag back for two seconds" {
+  var staged = scene(:player, Cell { x: 21, y: 5 }, bo_at)
+  play(edit staged, 1, player: Move { direction: :left })
+  expect staged.chaser == :bo
+
+  play(edit staged, 40, bo: Move { direction: :down })
+  expect staged.chaser == :bo and staged.child(:bo).at == bo_at
+  play(edit staged, 1)
+  expect staged.chaser == :player
+}
