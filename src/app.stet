@@ -1,14 +1,41 @@
 // The state of the whole program. It knows nothing about the screen or the clock.
-import ./child { Move }
+import random { Rng }
+import ./child { Move, Name }
 import ./controls { Controls }
 import ./game { Game }
 
-pub data App { game: Game, controls: Controls }
+pub type Phase = playing | paused | results
 
-pub fn App.new() -> App { App { game: Game.new(:player), controls: Controls.new() } }
+pub data App { phase: Phase, game: Game, controls: Controls, rng: Rng }
+
+pub fn App.new(take rng: Rng) -> App {
+  chaser = Name.all[rng.below(child.count)]
+  App { phase: :playing, game: Game.new(chaser), controls: Controls.new(), rng }
+}
 
 pub fn App.tick(edit self) {
+  match @phase {
+    :playing => @play()
+    :paused | :results => {}
+  }
+}
+
+fn App.play(edit self) {
   var moves = [Move {}; child.count]
-  moves[Int(child.Name.player)] = @controls.next_move(@game.child(:player))
+  moves[Int(Name.player)] = @controls.next_move(@game.child(:player))
   @game.tick(moves)
+  if @game.is_over() { @phase = :results }
+}
+
+pub fn App.toggle_pause(edit self) {
+  if @phase is :playing { @phase = :paused } else if @phase is :paused { @phase = :playing }
+}
+
+// What Enter does.
+pub fn App.go_on(edit self) {
+  match @phase {
+    :playing => {}
+    :paused => @phase = :playing
+    :results => self = App.new(@rng)
+  }
 }

@@ -5,6 +5,9 @@ import ./light { Light }
 import ./shadows { Shadows }
 import ./square { Cell }
 
+pub const round_ticks = 180 * child.ticks_per_second
+pub type Ticks = Int where 0 <= it <= round_ticks
+
 // A child who has just become it stands still and counts, so there's no tagging straight back.
 pub const count_ticks = 2 * child.ticks_per_second
 
@@ -12,7 +15,7 @@ pub const count_ticks = 2 * child.ticks_per_second
 pub type Moves = [Move; child.count]
 
 // `to_tip` is how much of the shadow lay beyond the chaser's foot.
-pub data Tag { chaser: Name, caught: Name, at: Cell, to_tip: Size }
+pub data Tag { chaser: Name, caught: Name, at: Cell, to_tip: Size, clock: Ticks }
 
 pub type Game {
   pub readonly children: [Child; child.count],
@@ -21,7 +24,11 @@ pub type Game {
   pub readonly chaser: Name,
   pub readonly count_left: Size = count_ticks,
   pub readonly last_tag: Tag? = none,
+  pub readonly clock: Ticks = 0,
+  ticks_as_it: [Ticks; child.count] = [0; child.count],
 }
+  // Each tick of the round so far has been charged to one child.
+  claim @ticks_as_it.sum() == @clock
   claim shadows.are_real(@shadows, @children, light.streetlamps)
 
 const starts = [
@@ -41,8 +48,21 @@ pub fn Game.child(self, name: Name) -> Child { @children[Int(name)] }
 
 pub fn Game.lights(self) -> List<Light> { light.streetlamps }
 
+pub fn Game.time_as_it(self, name: Name) -> Ticks { @ticks_as_it[Int(name)] }
+
+pub fn Game.ticks_left(self) -> Ticks { round_ticks - @clock }
+
+pub fn Game.is_over(self) -> Bool { @clock == round_ticks }
+
 // Everyone moves, then the shadows fall, and then the chaser's feet are checked.
 pub fn Game.tick(edit self, moves: Moves) {
+  require not @is_over()
+
+  claim @clock == old @clock + 1
+  claim every name: Name {
+    @time_as_it(name) == (old self).time_as_it(name) + if name == old @chaser { 1 } else { 0 }
+  }
+
   claim every name: Name {
     child.keeps_to_speed_limit((old self).child(name), @child(name))
   }
@@ -64,6 +84,8 @@ pub fn Game.tick(edit self, moves: Moves) {
 
   @shadows = shadows.cast(children, @lights(), @chaser)
   @children = children
+  @ticks_as_it[Int(@chaser)] += 1
+  @clock += 1
   if is_counting { @count_left -= 1 } else { @tag_underfoot() }
 }
 
@@ -72,7 +94,25 @@ fn Game.tag_underfoot(edit self) {
   shadow = @shadows.at(at) else return
   if shadow.owner == @chaser { return }
 
-  @last_tag = Tag { chaser: @chaser, caught: shadow.owner, at, to_tip: shadow.to_tip }
+  @last_tag = Tag {
+    chaser: @chaser,
+    caught: shadow.owner,
+    at,
+    to_tip: shadow.to_tip,
+    clock: @clock,
+  }
+
   @chaser = shadow.owner
   @count_left = count_ticks
+}
+
+// Everyone who has been it for the least time.
+pub fn Game.winners(self) -> List<Name> {
+  claim not result.is_empty()
+  claim every name: Name {
+    result.has(name) == every other: Name { @time_as_it(name) <= @time_as_it(other) }
+  }
+
+  least = @ticks_as_it.min()
+  Name.all.filter(name => @time_as_it(name) == least)
 }

@@ -12,7 +12,7 @@ test "stepping on a shadow makes its owner it" {
   play(edit staged, 1, player: Move { direction: :left })
   expect staged.chaser == :bo
   expect staged.last_tag
-    == Tag { chaser: :player, caught: :bo, at: Cell { x: 25, y: 5 }, to_tip: 0 }
+    == Tag { chaser: :player, caught: :bo, at: Cell { x: 25, y: 5 }, to_tip: 0, clock: 46 }
 }
 
 test "a shadow that's ducked away on the same tick is missed, until its owner stands up" {
@@ -44,4 +44,16 @@ test "a new chaser can't move or tag back for two seconds" {
   expect staged.chaser == :bo and staged.child(:bo).at == bo_at
   play(edit staged, 1)
   expect staged.chaser == :player
+}
+
+test "a round is three minutes, and those who were it least share the win" {
+  var staged = scene(:player, past_the_tip, bo_at)
+  play(edit staged, 1, player: Move { direction: :left })
+  play(edit staged, 3558, player: Move { direction: :down })
+  expect not staged.is_over()
+
+  play(edit staged, 1)
+  expect staged.is_over() and child.tick_length * staged.clock == 3m
+  expect staged.ticks_as_it == [41, 3559, 0, 0, 0]
+  expect staged.winners() == [:jo, :al, :vi]
 }

@@ -1,13 +1,10 @@
 // What the screen shows, and what each key does.
 import extra/term_ui as ui
-import extra/tui { Key }
+import extra/tui { Frame, Key }
 import ./app { App }
 import ./child
-import ./picture
-
-// The picture has a line of text above it, and one below.
-const columns = picture.columns
-const rows = picture.rows + 2
+import ./controls { Controls }
+import ./hud { columns, rows }
 
 // This runs several times for each key or timer, so the state only changes inside a handler.
 pub fn show(edit app: App) {
@@ -25,24 +22,49 @@ pub fn show(edit app: App) {
 
     if ui.every("tick", child.tick_length) { app.tick() }
     ui.canvas((edit frame) => {
-      frame.put_frame(
-        (free_columns - columns) / 2,
-        (free_rows - rows) / 2 + 1,
-        picture.draw(app.game),
-      )
+      frame.put_frame((free_columns - columns) / 2, (free_rows - rows) / 2, screen(app))
     })
   })
 }
 
+fn screen(app: App) -> Frame {
+  var frame = hud.scene(app.game)
+  match app.phase {
+    :playing => {
+      duck = if app.game.child(:player).is_ducking { "stand" } else { "duck" }
+      hud.status_line(
+        edit frame,
+        hud.news(app.game),
+        "Arrows run  X stop  Space {duck}  P pause  Q quit",
+      )
+    }
+    :paused => hud.status_line(edit frame, "Paused.", "P go on  Q quit")
+    :results => {
+      hud.results_card(edit frame, app.game)
+      hud.status_line(edit frame, "Time to go home.", "Enter play again  Q quit")
+    }
+  }
+
+  frame
+}
+
 fn press(edit app: App, key: Key) {
   match key {
-    :up | :char('w') => app.controls.turn(:up)
-    :down | :char('s') => app.controls.turn(:down)
-    :left | :char('a') => app.controls.turn(:left)
-    :right | :char('d') => app.controls.turn(:right)
-    :char('x') => app.controls.stop()
-    :char(' ') => app.controls.toggle_duck()
     :char('q') => ui.quit()
+    :char('p') => app.toggle_pause()
+    :enter => app.go_on()
+    else => if app.phase is :playing { steer(edit app.controls, key) }
+  }
+}
+
+fn steer(edit controls: Controls, key: Key) {
+  match key {
+    :up | :char('w') => controls.turn(:up)
+    :down | :char('s') => controls.turn(:down)
+    :left | :char('a') => controls.turn(:left)
+    :right | :char('d') => controls.turn(:right)
+    :char('x') => controls.stop()
+    :char(' ') => controls.toggle_duck()
     else => {}
   }
 }

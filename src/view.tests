@@ -1,11 +1,15 @@
 // A Session runs the view with no terminal.
+import random
 import ./game
 import ./square { Cell }
 
 type Sitting { app: App, session: ui.Session }
 
 fn Sitting.new(size: (Int, Int) = (80, 24)) -> Sitting {
-  Sitting { app: App { ..App.new(), game: game.Game.new(:bo) }, session: ui.Session.new(size) }
+  Sitting {
+    app: App { ..App.new(random.new(1)), game: game.Game.new(:bo) },
+    session: ui.Session.new(size),
+  }
 }
 
 fn Sitting.screen(edit self) -> Text {
@@ -52,4 +56,20 @@ test "Space ducks, and stands up again" {
   var sitting = Sitting.new()
   expect sitting.play(" ", 1).lines()[15].contains("me")
   expect sitting.play(" ", 1).lines()[15].contains("ME")
+}
+
+test "P stops the clock, and keys don't steer meanwhile" {
+  var sitting = Sitting.new()
+  expect sitting.play("", 20).starts_with(" 2:59     ME  0.00      BO  1.00")
+  expect sitting.play("pa", 40).contains("Paused.") and sitting.app.game.clock == 20
+  expect sitting.play(each("p", "\r"), 20).starts_with(" 2:58")
+  expect sitting.player_at() == Cell { x: 19, y: 13 }
+}
+
+test "the results come up when time runs out, and Enter starts another round" {
+  var sitting = Sitting.new()
+  for _ in 1..game.round_ticks { sitting.app.tick() }
+  expect not sitting.screen().contains("s as it")
+  expect sitting.play("", 5).count("s as it") == 5
+  expect sitting.play("\r").starts_with(" 3:00")
 }

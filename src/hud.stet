@@ -1,0 +1,100 @@
+// The words around and over the picture: the scoreboard, the status line and the cards.
+import extra/tui { Frame, Run, Style }
+import ./child { Name }
+import ./game { Game }
+import ./picture
+
+// The picture has a line of text above it, and one below.
+pub const columns = picture.columns
+pub const rows = picture.rows + 2
+
+const news_ticks = 3 * child.ticks_per_second
+
+const bar = Style { color: :rgb(190, 180, 200), background: :rgb(16, 14, 28) }
+const loud = Style { ..bar, color: :rgb(255, 220, 110), bold: true }
+
+// Two places are enough to show every tick, so times that look equal are equal.
+fn seconds(ticks: Int) -> Text {
+  hundredths = ticks * 100 / child.ticks_per_second
+  "{hundredths / 100}.{(hundredths % 100).zero_pad(2)}"
+}
+
+fn clock(ticks_left: Int) -> Text {
+  left = ticks_left.ceil_div(child.ticks_per_second)
+  "{left / 60}:{(left % 60).zero_pad(2)}"
+}
+
+// The picture, under a line that has the time left and each child's seconds as it.
+pub fn scene(game: Game) -> Frame {
+  var frame = Frame.new((columns, rows))
+  frame.put_frame(0, 1, picture.draw(game))
+  frame.put(0, 0, " {clock(game.ticks_left())}".pad_end(columns), loud)
+  for i, name in Name.all {
+    is_chaser = name == game.chaser
+    frame.put(9 + 14 * i, 0, " {name.upright} ", picture.badge(name, is_chaser))
+    frame.append(" {seconds(game.time_as_it(name))}", if is_chaser { loud } else { bar })
+  }
+
+  frame
+}
+
+pub fn status_line(edit frame: Frame, message: Str, keys: Str) {
+  frame.put(0, rows - 1, " {message}".pad_end(columns), loud)
+  frame.put(columns - 1 - keys.char_count(), rows - 1, keys, bar)
+}
+
+// What the player most needs to know now.
+pub fn news(game: Game) -> Text {
+  if game.last_tag is some(tag) and game.clock - tag.clock < news_ticks { return describe(tag) }
+  if game.chaser == :player {
+    if game.count_left > 0 { "You're it! Counting..." } else { "You're it! Step on a shadow." }
+  } else {
+    "{game.chaser.title} is it."
+  }
+}
+
+fn describe(tag: game.Tag) -> Text {
+  whose = if tag.caught == :player { "your" } else { "{tag.caught.title}'s" }
+  "{tag.chaser.title} stepped on {whose} shadow!"
+}
+
+// A box in the middle of the screen, with each line centered in it.
+fn card(edit frame: Frame, lines: [List<Run>]) {
+  inside = 6 + (lines.map(line => tui.row_width(line)).max() else 0)
+  (left, top) = ((columns - inside) / 2 - 1, (rows - lines.size) / 2)
+  frame.put(left, top - 1, "╭{"─".repeat(inside)}╮", bar)
+  for i, line in lines {
+    frame.put(left, top + i, "│{" ".repeat(inside)}│", bar)
+    frame.put_row((columns - tui.row_width(line)) / 2, top + i, line)
+  }
+
+  frame.put(left, top + lines.size, "╰{"─".repeat(inside)}╯", bar)
+}
+
+fn words(text: Str, style: Style = bar) -> List<Run> { [Run { text, style }] }
+
+pub fn results_card(edit frame: Frame, game: Game) {
+  winners = game.winners()
+  var lines: List<List<Run>> = [[], words(verdict(winners), loud), []]
+  for name in Name.all.sorted_by(name => game.time_as_it(name)) {
+    style = if winners.has(name) { loud } else { bar }
+    time = seconds(game.time_as_it(name)).pad_start(6)
+    lines.push(
+      words(" {name.upright} ", picture.badge(name, false)) + words(" {time} s as it", style)
+    )
+  }
+
+  lines.push([])
+  card(edit frame, lines)
+}
+
+fn verdict(winners: [Name]) -> Text {
+  match winners {
+    [:player] => "You win!"
+    [winner] => "{winner.title} wins!"
+    else => {
+      titles = winners.map(name => name.title)
+      "{titles[..titles.size - 1].join(", ")} and {titles[titles.size - 1]} share the win!"
+    }
+  }
+}

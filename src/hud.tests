@@ -1,0 +1,20 @@
+import ./staging { play }
+import ./square { Cell }
+
+expect [0, 1, 3599, 3600].map(ticks => seconds(ticks)) == ["0.00", "0.05", "179.95", "180.00"]
+
+expect [3600, 3581, 3580, 1, 0].map(ticks => clock(ticks))
+  == ["3:00", "3:00", "2:59", "0:01", "0:00"]
+
+expect verdict([:player]) == "You win!"
+expect verdict([:jo]) == "Jo wins!"
+expect verdict([:player, :bo, :vi]) == "You, Bo and Vi share the win!"
+
+test "a tag is announced for a few seconds" {
+  var staged = staging.scene(:player, Cell { x: 26, y: 5 }, Cell { x: 20, y: 5 })
+  expect news(staged) == "You're it! Step on a shadow."
+  play(edit staged, 1, child.Move { direction: :left })
+  expect news(staged) == "You stepped on Bo's shadow!"
+  play(edit staged, news_ticks, child.Move { direction: :down })
+  expect news(staged) == "Bo is it."
+}
