@@ -70,6 +70,15 @@ pub table Direction | x: Int | y: Int {
   right             | 1      | 0
 }
 
+pub spec fn Direction.opposite(self) -> Direction {
+  match self {
+    :up => :down
+    :down => :up
+    :left => :right
+    :right => :left
+  }
+}
+
 // Returns the cell that one step leads to, or none if something's in the way.
 pub fn Cell.step(self, direction: Direction) -> Cell? {
   next = try cell_at(@x + direction.x, @y + direction.y)

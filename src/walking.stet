@@ -1,0 +1,171 @@
+// Walking distances, which go round whatever is in the way.
+import ./square { Cell, Direction, Grid }
+
+// How many steps each cell is from the nearest goal, or none if there's no way to one.
+pub type Distances = Grid<Size?>
+
+// Whether some walk of at most this many steps ends on a goal.
+pub spec fn can_reach(from: Cell, goals: [Cell], steps: Int) -> Bool {
+  if steps < 0 { return false }
+  goals.has(from) or any direction: Direction {
+    from.step(direction) is some(next) and can_reach(next, goals, steps - 1)
+  }
+}
+
+spec fn is_within(distances: Distances, cell: Cell, steps: Int) -> Bool {
+  distances.at(cell) is some(distance) and distance <= steps
+}
+
+// Every goal is marked, and every other marked cell has a nearer neighbor.
+spec fn leads_to_goals(distances: Distances, goals: [Cell]) -> Bool {
+  (every goal in goals {
+    if goal.is_open() { is_within(distances, goal, 0) }
+  })
+    and every cell: Cell {
+      if distances.at(cell) is some(distance) {
+        cell.is_open()
+          and (goals.has(cell) or any direction: Direction {
+            cell.step(direction) is some(next) and is_within(distances, next, distance - 1)
+          })
+      }
+    }
+}
+
+// The neighbor on this side couldn't be brought nearer by going through the cell.
+spec fn is_settled_toward(distances: Distances, cell: Cell, direction: Direction) -> Bool {
+  if distances.at(cell) is some(distance) and cell.step(direction) is some(next) {
+    is_within(distances, next, distance + 1)
+  } else {
+    true
+  }
+}
+
+spec fn is_settled(distances: Distances, cell: Cell) -> Bool {
+  every direction: Direction { is_settled_toward(distances, cell, direction) }
+}
+
+spec fn are_exact(distances: Distances, goals: [Cell]) -> Bool {
+  leads_to_goals(distances, goals) and every cell: Cell { is_settled(distances, cell) }
+}
+
+// A breadth-first search, outward from all of the goals at once.
+pub fn distances_to(goals: [Cell]) -> Distances {
+  claim are_exact(result, goals)
+
+  var distances = Grid<Size?>.filled(none), waiting = Deque<Cell>()
+  for i, goal in goals {
+    invariant every j in 0..i {
+      if goals[j].is_open() { distances.at(goals[j]) == some(0) }
+    }
+
+    invariant every cell: Cell {
+      if distances.at(cell) is not none { cell.is_open() and goals.has(cell) and waiting.has(cell) }
+    }
+
+    if goal.is_open() {
+      distances.set(goal, 0)
+      waiting.push_back(goal)
+    }
+  }
+
+  while not waiting.is_empty() {
+    invariant leads_to_goals(distances, goals)
+    invariant every cell: Cell { is_settled(distances, cell) or waiting.has(cell) }
+
+    from = waiting.remove(0)
+    for i, direction in Direction.all {
+      invariant leads_to_goals(distances, goals)
+      invariant every cell: Cell {
+        cell == from or is_settled(distances, cell) or waiting.has(cell)
+      }
+
+      invariant every j in 0..i { is_settled_toward(distances, from, Direction.all[j]) }
+
+      if shorten(edit distances, from, direction, goals) is some(next) { waiting.push_back(next) }
+    }
+  }
+
+  distances
+}
+
+// Marks the neighbor on this side if the way through `from` is its best so far, and returns it.
+fn shorten(edit distances: Distances, from: Cell, direction: Direction, goals: [Cell]) -> Cell? {
+  proved require leads_to_goals(distances, goals)
+
+  claim leads_to_goals(distances, goals)
+
+  distance = distances.at(from) else panic("a cell is marked before it's queued")
+  next = try from.step(direction)
+  if distances.at(next) is some(known) and known <= distance + 1 { return none }
+  distances.set(next, distance + 1)
+  prove next.step(direction.opposite()) == some(from)
+  next
+}
+
+// The marks agree with the plain meaning of a walk.
+proof fn marks_are_walks(distances: Distances, goals: [Cell], cell: Cell, steps: Int) {
+  require are_exact(distances, goals), cell.is_open()
+  claim can_reach(cell, goals, steps) == is_within(distances, cell, steps)
+
+  if steps >= 0 {
+    prove every direction: Direction {
+      if cell.step(direction) is some(next) {
+        next.step(direction.opposite()) == some(cell)
+          and can_reach(next, goals, steps - 1) == is_within(distances, next, steps - 1)
+      }
+    } by {
+      if cell.step(direction) is some(next) { marks_are_walks(distances, goals, next, steps - 1) }
+    }
+  }
+}
+
+proof fn all_marks_are_walks(distances: Distances, goals: [Cell]) {
+  require are_exact(distances, goals)
+  claim every cell: Cell {
+    every steps: Int {
+      if cell.is_open() {
+        can_reach(cell, goals, steps) == is_within(distances, cell, steps)
+      }
+    }
+  } by {
+    if cell.is_open() { marks_are_walks(distances, goals, cell, steps) }
+  }
+}
+
+// Whether no walk from here to any goal is shorter than the best one that begins this way. There's
+// no step to take if the walker is on a goal already, or can't reach any.
+pub spec fn is_best_step(step: Direction?, from: Cell, goals: [Cell]) -> Bool {
+  if step is some(direction) {
+    from.step(direction) is some(next)
+      and (any steps: Int { can_reach(next, goals, steps) })
+      and every steps: Int {
+        if can_reach(from, goals, steps) { can_reach(next, goals, steps - 1) }
+      }
+  } else {
+    goals.has(from) or every steps: Int { not can_reach(from, goals, steps) }
+  }
+}
+
+// Of several ways that are equally short, this takes the one with the least `cost`.
+pub fn best_step(from: Cell, goals: [Cell], cost: fn(Cell) -> Int) -> Direction? {
+  require from.is_open()
+
+  claim is_best_step(result, from, goals)
+
+  distances = distances_to(goals)
+  proof all_marks_are_walks(distances, goals)
+
+  distance = try distances.at(from)
+  var best: Direction? = none, least_cost = 0
+  for direction in Direction.all {
+    next = from.step(direction) else continue
+    if distances.at(next) is some(left)
+        and left < distance
+        and (best is none or cost(next) < least_cost) {
+      best = direction
+      least_cost = cost(next)
+    }
+  }
+
+  best
+}
