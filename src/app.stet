@@ -1,5 +1,6 @@
 // The state of the whole program. It knows nothing about the screen or the clock.
 import random { Rng }
+import ./chaser
 import ./child { Move, Name }
 import ./controls { Controls }
 import ./game { Game }
@@ -22,6 +23,7 @@ pub fn App.tick(edit self) {
 
 fn App.play(edit self) {
   var moves = [Move {}; child.count]
+  moves[Int(@game.chaser)] = chaser.next_move(@game)
   moves[Int(Name.player)] = @controls.next_move(@game.child(:player))
   @game.tick(moves)
   if @game.is_over() { @phase = :results }

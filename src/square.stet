@@ -12,12 +12,22 @@ pub data Cell { x: Column, y: Row }
 // Returns none for a place outside the square.
 pub fn cell_at(x: Int, y: Int) -> Cell? { Cell { x: try Column.of(x), y: try Row.of(y) } }
 
-pub const cells: List<Cell> = all_cells()
+pub const cells: List<Cell> = cells_where(_ => true)
 
-fn all_cells() -> List<Cell> {
+pub fn cells_where(is_wanted: pure fn(Cell) -> Bool) -> List<Cell> {
+  claim every cell: Cell { result.has(cell) == is_wanted(cell) }
+
   var found = List<Cell>()
   for y in 0..height {
-    for x in 0..width { found.push(Cell { x, y }) }
+    invariant every cell: Cell { found.has(cell) == (cell.y < y and is_wanted(cell)) }
+
+    for x in 0..width {
+      invariant every cell: Cell {
+        found.has(cell) == ((cell.y < y or cell.y == y and cell.x < x) and is_wanted(cell))
+      }
+
+      if is_wanted(Cell { x, y }) { found.push(Cell { x, y }) }
+    }
   }
 
   found

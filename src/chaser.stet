@@ -1,0 +1,44 @@
+// How a computer child plays when it's it. It goes by the shadows that are on the screen.
+import ./child { Move }
+import ./game { Game }
+import ./square { Cell }
+import ./walking { can_reach, is_best_step }
+
+// The cells that have another child's shadow on them, whether or not they can be walked to.
+pub fn targets(game: Game) -> List<Cell> {
+  claim every cell: Cell {
+    result.has(cell) == (game.shadows.at(cell) is some(shadow) and shadow.owner != game.chaser)
+  }
+
+  square.cells_where(cell => game.shadows.at(cell) is some(shadow) and shadow.owner != game.chaser)
+}
+
+pub spec fn goes_for_nearest_shadow(game: Game, move: Move) -> Bool {
+  from = game.child(game.chaser).at
+  not move.is_ducking
+    and if any steps: Int { can_reach(from, targets(game), steps) } {
+      is_best_step(move.direction, from, targets(game))
+    } else {
+      true
+    }
+}
+
+pub fn next_move(game: Game) -> Move {
+  claim goes_for_nearest_shadow(game, result)
+
+  from = game.child(game.chaser).at
+  shadows = targets(game)
+  if shadows.has(from) { return Move {} }
+  if step_toward(from, shadows) is some(direction) { return Move { direction } }
+
+  // With no shadow to be had, the best place to wait for one is beside a child.
+  others = child.Name.all.filter(name => name != game.chaser).map(name => game.child(name).at)
+  Move { direction: step_toward(from, others) }
+}
+
+// Of two equal ways, the one that looks more direct keeps the chaser close if the goal moves.
+fn step_toward(from: Cell, goals: [Cell]) -> square.Direction? {
+  walking.best_step(from, goals, next => {
+    goals.map(goal => (goal.x - next.x).pow(2) + (goal.y - next.y).pow(2)).min() else 0
+  })
+}
