@@ -1,17 +1,18 @@
 // The state of the whole program. It knows nothing about the screen or the clock.
 import random { Rng }
-import ./chaser
-import ./child { Move, Name }
+import ./child { Name }
+import ./computer { Computer }
 import ./controls { Controls }
 import ./game { Game }
 
 pub type Phase = playing | paused | results
 
-pub data App { phase: Phase, game: Game, controls: Controls, rng: Rng }
+pub data App { phase: Phase, game: Game, controls: Controls, computer: Computer, rng: Rng }
 
 pub fn App.new(take rng: Rng) -> App {
   chaser = Name.all[rng.below(child.count)]
-  App { phase: :playing, game: Game.new(chaser), controls: Controls.new(), rng }
+  computer = Computer.new(rng.next())
+  App { phase: :playing, game: Game.new(chaser), controls: Controls.new(), computer, rng }
 }
 
 pub fn App.tick(edit self) {
@@ -22,8 +23,7 @@ pub fn App.tick(edit self) {
 }
 
 fn App.play(edit self) {
-  var moves = [Move {}; child.count]
-  moves[Int(@game.chaser)] = chaser.next_move(@game)
+  var moves = @computer.next_moves(@game)
   moves[Int(Name.player)] = @controls.next_move(@game.child(:player))
   @game.tick(moves)
   if @game.is_over() { @phase = :results }

@@ -1,0 +1,97 @@
+// How a computer child plays when it isn't it. It picks a spot that it can reach well ahead of the
+// chaser, runs there with its shadow turned away, and rests a moment, ducking if that helps.
+import random { Rng }
+import ./child { Move, Name }
+import ./game { Game }
+import ./light
+import ./square { Cell }
+import ./walking { Distances }
+
+// These are in steps between the chaser and the nearest part of the runner's shadow.
+const too_close = 5
+const worrying = 10
+const out_of_danger = 16
+
+// A child doesn't think of everything, so it only compares a few spots.
+const spots_considered = 14
+const shade_bonus = 7
+const crowd_penalty = 6
+
+// How soon a child who's being chased thinks again, in ticks.
+const reaction_time = 9
+
+const paving: List<Cell> = square.cells_where(cell => cell.is_open())
+
+// The times are by the game's clock. At `thinks_at` it will pick another spot.
+pub type Runner { spot: Cell? = none, chose_at: Int = 0, thinks_at: Int = 0 }
+
+pub fn Runner.new() -> Runner { Runner {} }
+
+// `danger` is how many steps each cell is from the chaser.
+pub fn Runner.next_move(
+  edit self,
+  game: Game,
+  name: Name,
+  danger: Distances,
+  edit rng: Rng,
+) -> Move {
+  body = game.child(name)
+  if not body.is_ready(false) { return Move { is_ducking: body.is_ducking } }
+
+  at = body.at
+  lights = game.lights()
+  upright = margin(at, false, lights, danger)
+  ducked = margin(at, true, lights, danger)
+
+  is_startled = upright <= too_close and game.clock >= @chose_at + reaction_time
+  if is_startled or game.clock >= @thinks_at { @choose_spot(game, name, danger, edit rng) }
+
+  spot = @spot else return Move {}
+  if at == spot { return Move { is_ducking: upright <= worrying } }
+  direction = walking.best_step(at, [spot], next => -margin(next, false, lights, danger))
+
+  // Ducking is slow, so on the run it's only worth it to snatch a shadow from under a foot.
+  Move { direction, is_ducking: upright <= 1 and ducked >= 3 }
+}
+
+// How many steps the chaser would need to reach the shadow of a child who stood here.
+fn margin(at: Cell, is_ducking: Bool, lights: [light.Light], danger: Distances) -> Int {
+  var fewest = out_of_danger
+  for source in lights {
+    for cell in source.shadow(at, is_ducking) {
+      if danger.at(cell) is some(steps) { fewest = min(fewest, steps) }
+    }
+  }
+
+  fewest
+}
+
+fn Runner.choose_spot(edit self, game: Game, name: Name, danger: Distances, edit rng: Rng) {
+  walk = walking.distances_to([game.child(name).at])
+  var spots = rng.sample(paving, spots_considered)
+  if @spot is some(current) and current != game.child(name).at { spots.push(current) }
+
+  spot = spots.max_by(spot => appeal(spot, game, name, walk, danger)) else panic("there's paving")
+  travel_time = 3 * steps_to(spot, walk)
+  self = Runner {
+    spot,
+    chose_at: game.clock,
+    thinks_at: game.clock + travel_time + rng.between(5, 50),
+  }
+}
+
+fn appeal(spot: Cell, game: Game, name: Name, walk: Distances, danger: Distances) -> Int {
+  (own_steps, chaser_steps) = (steps_to(spot, walk), steps_to(spot, danger))
+  is_sheltered = not game.lights().any(source => source.shines_on(spot))
+  is_crowded = Name.all.any(other => other != name and game.child(other).at.steps_apart(spot) <= 4)
+
+  var score =
+    3 * min(chaser_steps - own_steps, worrying) + min(chaser_steps, out_of_danger) - own_steps / 2
+  if is_sheltered { score += shade_bonus }
+  if is_crowded { score -= crowd_penalty }
+  score
+}
+
+fn steps_to(spot: Cell, distances: Distances) -> Int {
+  distances.at(spot) else panic("all of the paving is connected")
+}
