@@ -4,6 +4,7 @@ import ./child { Name }
 import ./computer { Computer }
 import ./controls { Controls }
 import ./game { Game }
+import ./traffic
 
 pub type Phase = playing | paused | results
 
@@ -11,8 +12,9 @@ pub data App { phase: Phase, game: Game, controls: Controls, computer: Computer,
 
 pub fn App.new(take rng: Rng) -> App {
   chaser = Name.all[rng.below(child.count)]
+  cars = traffic.timetable(game.round_ticks, edit rng)
   computer = Computer.new(rng.next())
-  App { phase: :playing, game: Game.new(chaser), controls: Controls.new(), computer, rng }
+  App { phase: :playing, game: Game.new(chaser, cars), controls: Controls.new(), computer, rng }
 }
 
 pub fn App.tick(edit self) {

@@ -17,7 +17,7 @@ fn steps_to_tag(edit staged: Game) -> Int? {
 test "the nearest shadow is the shortest walk away, and not the closest in a straight line" {
   // The player is two cells off, but over a hedge. Jo is four cells off, along open paving.
   (player, bo, jo) = (Cell { x: 34, y: 6 }, Cell { x: 36, y: 6 }, Cell { x: 36, y: 10 })
-  var staged = Game.new(:bo, [player, bo, jo, in_shade, in_shade])
+  var staged = Game.new(:bo, places: [player, bo, jo, in_shade, in_shade])
   staged.tick([Move { is_ducking: true }; child.count])
   expect next_move(staged) == Move { direction: :down }
 }

@@ -1,6 +1,7 @@
 import ./light
 import ./square { Cell }
 import ./staging { scene }
+import ./traffic
 
 test "a runner keeps well away from a chaser who stands still" {
   var staged = scene(:player, Cell { x: 27, y: 5 }, Cell { x: 20, y: 5 })
@@ -17,7 +18,8 @@ test "a runner keeps well away from a chaser who stands still" {
 
 test "left to themselves, the children run, duck, shelter and tag, and keep to the rules" {
   set_time_limit(120s)
-  var played = Game.new(:bo), computer = Computer.new(each(1, 2))
+  var rng = random.new(each(1, 2)), computer = Computer.new(rng.next())
+  var played = Game.new(:bo, traffic.timetable(3600, edit rng))
   var last_steps = [-3; child.count], tags = 0, ducked = Set<Name>(), sheltered = Set<Name>()
   while not played.is_over() {
     before = played

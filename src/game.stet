@@ -4,6 +4,7 @@ import ./child { Child, Move, Name }
 import ./light { Light }
 import ./shadows { Shadows }
 import ./square { Cell }
+import ./traffic { Car }
 
 pub const round_ticks = 180 * child.ticks_per_second
 pub type Ticks = Int where 0 <= it <= round_ticks
@@ -19,6 +20,8 @@ pub data Tag { chaser: Name, caught: Name, at: Cell, to_tip: Size, clock: Ticks 
 
 pub type Game {
   pub readonly children: [Child; child.count],
+  cars: List<Car>,
+  pub readonly lights: List<Light>,
   // Tags are judged on these, and the picture is drawn from them.
   pub readonly shadows: Shadows,
   pub readonly chaser: Name,
@@ -29,7 +32,7 @@ pub type Game {
 }
   // Each tick of the round so far has been charged to one child.
   claim @ticks_as_it.sum() == @clock
-  claim shadows.are_real(@shadows, @children, light.streetlamps)
+  claim shadows.are_real(@shadows, @children, @lights)
 
 const starts = [
   Cell { x: 19, y: 13 },
@@ -39,14 +42,17 @@ const starts = [
   Cell { x: 31, y: 10 },
 ]
 
-pub fn Game.new(chaser: Name, places: [Cell; child.count] = starts) -> Game {
+pub fn Game.new(chaser: Name, cars: List<Car> = [], places: [Cell; child.count] = starts) -> Game {
   children = arrays.map(places, place => Child.new(place))
-  Game { children, shadows: shadows.cast(children, light.streetlamps, chaser), chaser }
+  lights = lights_at(0, cars)
+  Game { children, cars, lights, shadows: shadows.cast(children, lights, chaser), chaser }
+}
+
+fn lights_at(clock: Ticks, cars: [Car]) -> List<Light> {
+  light.streetlamps + cars.filter_map(car => car.headlights(clock))
 }
 
 pub fn Game.child(self, name: Name) -> Child { @children[Int(name)] }
-
-pub fn Game.lights(self) -> List<Light> { light.streetlamps }
 
 pub fn Game.time_as_it(self, name: Name) -> Ticks { @ticks_as_it[Int(name)] }
 
@@ -82,7 +88,8 @@ pub fn Game.tick(edit self, moves: Moves) {
     )
   }
 
-  @shadows = shadows.cast(children, @lights(), @chaser)
+  @lights = lights_at(@clock + 1, @cars)
+  @shadows = shadows.cast(children, @lights, @chaser)
   @children = children
   @ticks_as_it[Int(@chaser)] += 1
   @clock += 1

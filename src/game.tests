@@ -1,4 +1,4 @@
-import ./staging { play, scene }
+import ./staging { in_shade, play, scene }
 
 // Standing here, Bo has a shadow that runs along the row to column 25, or 21 while ducking.
 const bo_at = Cell { x: 20, y: 5 }
@@ -56,4 +56,16 @@ test "a round is three minutes, and those who were it least share the win" {
   expect staged.is_over() and child.tick_length * staged.clock == 3m
   expect staged.ticks_as_it == [41, 3559, 0, 0, 0]
   expect staged.winners() == [:jo, :al, :vi]
+}
+
+test "headlights throw a shadow under the feet of a chaser who hasn't moved, unless its owner ducks" {
+  (chaser_at, runner_at) = (Cell { x: 20, y: 14 }, Cell { x: 13, y: 17 })
+  cars = List.filled(each(0, 1), Car { sets_off_at: 50, is_on_top_road: false })
+  is_ducking = each(true, false)
+  var staged = Game.new(:player, cars, [chaser_at, runner_at, in_shade, in_shade, in_shade])
+  while staged.clock < 200 and staged.last_tag is none {
+    play(edit staged, 1, bo: Move { is_ducking })
+  }
+
+  expect (staged.chaser == :bo) == (cars.size == 1 and not is_ducking)
 }

@@ -1,14 +1,16 @@
 // Where light falls, and the shadow that it throws. It's all worked out in whole numbers.
-import ./square { Area, Cell }
+import ./square { Area, Cell, Direction }
 
 pub table Kind | reach: Int {
   streetlamp   | 13
+  headlights   | 24
 }
 
 // A light may be outside the square, but never far from it.
 pub type Coordinate = Int where -100 <= it <= 100
 
-pub data Light { x: Coordinate, y: Coordinate, kind: Kind }
+// A light that faces nowhere shines all round.
+pub data Light { x: Coordinate, y: Coordinate, kind: Kind, facing: Direction? = none }
 
 pub const streetlamps: List<Light> =
   square.lamps.map(lamp => Light { x: lamp.x, y: lamp.y, kind: :streetlamp })
@@ -18,7 +20,16 @@ pub fn Light.distance_squared(self, cell: Cell) -> Int {
 }
 
 pub fn Light.shines_on(self, cell: Cell) -> Bool {
-  @distance_squared(cell) <= @kind.reach * @kind.reach and not @is_hidden_from(cell)
+  @distance_squared(cell) <= @kind.reach * @kind.reach
+    and @faces(cell)
+    and not @is_hidden_from(cell)
+}
+
+// A beam spreads 45 degrees to each side.
+fn Light.faces(self, cell: Cell) -> Bool {
+  facing = @facing else return true
+  (across, down) = (cell.x - @x, cell.y - @y)
+  across * facing.x + down * facing.y >= (across * facing.y - down * facing.x).abs()
 }
 
 // Only a kiosk is tall enough to block the light.
@@ -41,8 +52,12 @@ fn Light.ray_crosses(self, cell: Cell, area: Area) -> Bool {
 }
 
 // How many cells a shadow covers beyond the feet of a child who's this far from the light.
-fn shadow_length(distance: Size, is_ducking: Bool) -> Size {
-  if is_ducking { distance / 5 } else { (distance + 1) / 2 }
+// Headlights are low, so theirs are the longest.
+fn Kind.shadow_length(self, distance: Size, is_ducking: Bool) -> Size {
+  match self {
+    :streetlamp => if is_ducking { distance / 5 } else { (distance + 1) / 2 }
+    :headlights => min(distance, if is_ducking { 3 } else { 10 })
+  }
 }
 
 // The cells of a child's shadow, from the feet to the tip.
@@ -51,7 +66,7 @@ pub fn Light.shadow(self, feet: Cell, is_ducking: Bool) -> List<Cell> {
 
   if not @shines_on(feet) { return [] }
   var covered = @standing_shadow(feet)
-  covered.truncate(1 + shadow_length(@distance_along_axis(feet), is_ducking))
+  covered.truncate(1 + @kind.shadow_length(@distance_along_axis(feet), is_ducking))
   covered
 }
 
@@ -63,7 +78,7 @@ fn Light.distance_along_axis(self, cell: Cell) -> Size {
 fn Light.standing_shadow(self, feet: Cell) -> List<Cell> {
   distance = @distance_along_axis(feet)
   var covered: List<Cell> = [feet]
-  for step in 1..=shadow_length(distance, false) {
+  for step in 1..=@kind.shadow_length(distance, false) {
     x = feet.x + divide_rounding((feet.x - @x) * step, distance)
     y = feet.y + divide_rounding((feet.y - @y) * step, distance)
     cell = square.cell_at(x, y) else break

@@ -53,3 +53,11 @@ test "all of the shade is behind a kiosk, and there's room in it for every child
     )
   }
 }
+
+test "headlights only shine ahead, and throw a longer shadow than a lamp does" {
+  beam = Light { x: 10, y: 20, kind: :headlights, facing: :right }
+  expect not beam.shines_on(each(Cell { x: 5, y: 19 }, Cell { x: 14, y: 15 }))
+  expect beam.shines_on(Cell { x: 15, y: 15 })
+  expect beam.shadow(Cell { x: 20, y: 18 }, false).last() == Cell { x: 30, y: 16 }
+  expect beam.shadow(Cell { x: 20, y: 18 }, true).size == 4
+}

@@ -5,6 +5,7 @@ import ./child { Name }
 import ./game { Game }
 import ./light { Light }
 import ./square { Cell }
+import ./traffic
 
 pub const columns = 2 * square.width
 
@@ -21,6 +22,7 @@ const awning = rgb(0.62, 0.16, 0.2)
 const canvas = rgb(0.8, 0.74, 0.62)
 const lamp_glass = rgb(1, 0.86, 0.3)
 const alarm = rgb(0.95, 0.1, 0.1)
+const paintwork = rgb(0.15, 0.35, 0.8)
 const iron = rgb(0.2, 0.15, 0.1)
 
 table coat(name: Name) -> Rgb {
@@ -31,7 +33,10 @@ table coat(name: Name) -> Rgb {
   :vi     => rgb(0.62, 0.6, 1)
 }
 
-table glow(kind: light.Kind) -> Rgb { :streetlamp => rgb(0.8, 0.58, 0.2) }
+table glow(kind: light.Kind) -> Rgb {
+  :streetlamp => rgb(0.8, 0.58, 0.2)
+  :headlights => rgb(0.75, 0.9, 1.1)
+}
 
 // One character on the screen.
 data Glyph { text: Str, style: Style }
@@ -40,17 +45,22 @@ fn color(tint: Rgb) -> Color { :rgb(channel(tint.r), channel(tint.g), channel(ti
 
 fn channel(level: F32) -> u8 { u8(F64(level * 255).to_int_clamped(0, 255)) }
 
-fn glyph(text: Str, ink: Rgb, paper: Rgb) -> Glyph {
-  Glyph { text, style: Style { color: color(ink), background: color(paper) } }
-}
+fn style_of(ink: Rgb, paper: Rgb) -> Style { Style { color: color(ink), background: color(paper) } }
+
+fn glyph(text: Str, ink: Rgb, paper: Rgb) -> Glyph { Glyph { text, style: style_of(ink, paper) } }
 
 pub fn draw(game: Game) -> Frame {
   var frame = Frame.new((columns, rows))
   draw_road(edit frame, 0)
   draw_road(edit frame, rows - 1)
-  lights = game.lights()
+  for source in game.lights {
+    if source.kind is :headlights and source.facing is some(facing) {
+      draw_car(edit frame, source, facing)
+    }
+  }
+
   for cell in square.cells {
-    for half, shown in tile(game, cell, light_on(cell, lights)) {
+    for half, shown in tile(game, cell, light_on(cell, game.lights)) {
       frame.put(2 * cell.x + half, cell.y + 1, shown.text, shown.style)
     }
   }
@@ -63,6 +73,24 @@ fn draw_road(edit frame: Frame, row: Int) {
     shown = glyph(if column % 8 < 3 { "-" } else { " " }, asphalt * 3, asphalt)
     frame.put(column, row, shown.text, shown.style)
   }
+}
+
+// The car is behind its headlights, and its beam lies on the road ahead of them.
+fn draw_car(edit frame: Frame, headlights: Light, facing: square.Direction) {
+  row = headlights.y + 1
+  reach = headlights.kind.reach
+  for ahead in 1..=reach {
+    beam = asphalt + glow(:headlights) * 0.6 * (1 - F32(ahead) / F32(reach))
+    frame.put(2 * (headlights.x + ahead * facing.x), row, "  ", style_of(beam, beam))
+  }
+
+  (left, body) = if facing is :right {
+    (headlights.x + 1 - traffic.car_length, "=o[]o>")
+  } else {
+    (Int(headlights.x), "<o[]o=")
+  }
+
+  frame.put(2 * left, row, body, style_of(shading.white, paintwork))
 }
 
 // Each light fades with distance, but not to nothing, so that the edge of the shade can be seen.

@@ -31,3 +31,12 @@ test "a tag shows the chaser's foot on the shadow" {
 test "the chaser and the player can both be seen in a crowd" {
   expect text_at(draw(scene(:vi, in_shade, in_shade)), in_shade) == "VM"
 }
+
+test "a car is drawn on its own road, facing the way that it goes" {
+  is_on_top_road = each(true, false)
+  var played = Game.new(:bo, [traffic.Car { sets_off_at: 0, is_on_top_road }])
+  play(edit played, 80)
+  lines = draw(played).text().lines()
+  expect lines[0].contains("<o[]o=") == is_on_top_road
+  expect lines[rows - 1].contains("=o[]o>") != is_on_top_road
+}

@@ -39,16 +39,15 @@ pub fn Runner.next_move(
   if not body.is_ready(false) { return Move { is_ducking: body.is_ducking } }
 
   at = body.at
-  lights = game.lights()
-  upright = margin(at, false, lights, danger)
-  ducked = margin(at, true, lights, danger)
+  upright = margin(at, false, game.lights, danger)
+  ducked = margin(at, true, game.lights, danger)
 
   is_startled = upright <= too_close and game.clock >= @chose_at + reaction_time
   if is_startled or game.clock >= @thinks_at { @choose_spot(game, name, danger, edit rng) }
 
   spot = @spot else return Move {}
   if at == spot { return Move { is_ducking: upright <= worrying } }
-  direction = walking.best_step(at, [spot], next => -margin(next, false, lights, danger))
+  direction = walking.best_step(at, [spot], next => -margin(next, false, game.lights, danger))
 
   // Ducking is slow, so on the run it's only worth it to snatch a shadow from under a foot.
   Move { direction, is_ducking: upright <= 1 and ducked >= 3 }
@@ -82,7 +81,7 @@ fn Runner.choose_spot(edit self, game: Game, name: Name, danger: Distances, edit
 
 fn appeal(spot: Cell, game: Game, name: Name, walk: Distances, danger: Distances) -> Int {
   (own_steps, chaser_steps) = (steps_to(spot, walk), steps_to(spot, danger))
-  is_sheltered = not game.lights().any(source => source.shines_on(spot))
+  is_sheltered = not game.lights.any(source => source.shines_on(spot))
   is_crowded = Name.all.any(other => other != name and game.child(other).at.steps_apart(spot) <= 4)
 
   var score =

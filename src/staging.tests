@@ -7,7 +7,7 @@ pub const in_shade = Cell { x: 0, y: 0 }
 
 // Nobody has moved yet, the chaser has finished counting, and the other children are in the shade.
 pub fn scene(chaser: Name, player: Cell, bo: Cell) -> Game {
-  var staged = Game.new(chaser, [player, bo, in_shade, in_shade, in_shade])
+  var staged = Game.new(chaser, places: [player, bo, in_shade, in_shade, in_shade])
   play(edit staged, game.count_ticks)
   staged
 }
