@@ -30,14 +30,19 @@ test "a shadow on the water is passed over" {
 }
 
 test "when everyone is in the shade, the chaser goes to wait by them" {
-  var staged = scene(:bo, in_shade, Cell { x: 30, y: 10 })
-  expect steps_to_tag(edit staged) is none and staged.child(:bo).at == in_shade
+  var staged = scene(:bo, in_shade, Cell { x: 10, y: 2 })
+  while staged.lights == light.streetlamps {
+    expect staged.chaser == :bo
+    play(edit staged, 1, bo: next_move(staged))
+  }
+
+  expect staged.child(:bo).at == in_shade
 }
 
-// Spreads out from the chaser a step at a time, until it touches the player's shadow.
+// Spreads out from the chaser a step at a time, until it touches another child's shadow.
 fn plain_steps_to_shadow(staged: Game) -> Int {
   var reached = Set.of([staged.child(:bo).at]), steps = 0
-  while not reached.any(cell => staged.shadows.at(cell)?.owner == :player) {
+  while not reached.any(cell => staged.shadows.at(cell) is some(shadow) and shadow.owner != :bo) {
     for cell in reached.keys() {
       for (x, y) in [(0, 1), (1, 0), (0, -1), (-1, 0)] {
         if square.cell_at(cell.x + x, cell.y + y) is some(next) and next.ground() is :paving {
@@ -57,7 +62,10 @@ test "a child who stands still in the light is caught in the fewest steps" (
   bo: Cell,
 ) {
   if not player.is_open() or not bo.is_open() or light.is_shade(player) { return }
-  var staged = scene(:bo, player, bo)
+
+  // The others stand with the player, since in the shade they'd bring a kiosk's light on.
+  var staged = Game.new(:bo, places: [player, bo, player, player, player])
+  play(edit staged, game.count_ticks)
   fewest = plain_steps_to_shadow(staged)
   expect steps_to_tag(edit staged) == fewest
 }

@@ -1,6 +1,7 @@
 // The state of one round, and the rules that take it from one tick to the next.
 import arrays
 import ./child { Child, Move, Name }
+import ./keeper { Keeper }
 import ./light { Light }
 import ./shadows { Shadows }
 import ./square { Cell }
@@ -21,6 +22,7 @@ pub data Tag { chaser: Name, caught: Name, at: Cell, to_tip: Size, clock: Ticks 
 pub type Game {
   pub readonly children: [Child; child.count],
   cars: List<Car>,
+  pub readonly keepers: List<Keeper>,
   pub readonly lights: List<Light>,
   // Tags are judged on these, and the picture is drawn from them.
   pub readonly shadows: Shadows,
@@ -44,12 +46,15 @@ const starts = [
 
 pub fn Game.new(chaser: Name, cars: List<Car> = [], places: [Cell; child.count] = starts) -> Game {
   children = arrays.map(places, place => Child.new(place))
-  lights = lights_at(0, cars)
-  Game { children, cars, lights, shadows: shadows.cast(children, lights, chaser), chaser }
+  keepers = square.kiosks.map(kiosk => Keeper.new(kiosk))
+  lights = lights_at(0, cars, keepers)
+  Game { children, cars, keepers, lights, shadows: shadows.cast(children, lights, chaser), chaser }
 }
 
-fn lights_at(clock: Ticks, cars: [Car]) -> List<Light> {
-  light.streetlamps + cars.filter_map(car => car.headlights(clock))
+fn lights_at(clock: Ticks, cars: [Car], keepers: [Keeper]) -> List<Light> {
+  light.streetlamps
+    + cars.filter_map(car => car.headlights(clock))
+    + keepers.filter_map(keeper => keeper.light())
 }
 
 pub fn Game.child(self, name: Name) -> Child { @children[Int(name)] }
@@ -88,7 +93,11 @@ pub fn Game.tick(edit self, moves: Moves) {
     )
   }
 
-  @lights = lights_at(@clock + 1, @cars)
+  for edit keeper in @keepers {
+    keeper.tick(Name.all.any(name => name != @chaser and keeper.minds(children[Int(name)].at)))
+  }
+
+  @lights = lights_at(@clock + 1, @cars, @keepers)
   @shadows = shadows.cast(children, @lights, @chaser)
   @children = children
   @ticks_as_it[Int(@chaser)] += 1

@@ -69,3 +69,10 @@ test "headlights throw a shadow under the feet of a chaser who hasn't moved, unl
 
   expect (staged.chaser == :bo) == (cars.size == 1 and not is_ducking)
 }
+
+test "a child who loiters in the shade gets a shadow, but a chaser who waits there doesn't" {
+  hideout = Cell { x: 38, y: 18 }
+  var staged = scene(each(:player, :bo), bo_at, hideout)
+  play(edit staged, 55)
+  expect (staged.shadows.at(hideout) is none) == (staged.chaser == :bo)
+}

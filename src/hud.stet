@@ -46,6 +46,12 @@ pub fn status_line(edit frame: Frame, message: Str, keys: Str) {
 // What the player most needs to know now.
 pub fn news(game: Game) -> Text {
   if game.last_tag is some(tag) and game.clock - tag.clock < news_ticks { return describe(tag) }
+  if game.keepers.any(
+    keeper => keeper.mood is :warning(_) and keeper.minds(game.child(:player).at)
+  ) {
+    return "Kiosk light coming on!"
+  }
+
   if game.chaser == :player {
     if game.count_left > 0 { "You're it! Counting..." } else { "You're it! Step on a shadow." }
   } else {

@@ -18,3 +18,10 @@ test "a tag is announced for a few seconds" {
   play(edit staged, news_ticks, child.Move { direction: :down })
   expect news(staged) == "Bo is it."
 }
+
+test "a player who's sheltering is warned of the kiosk's light" {
+  var staged = staging.scene(:bo, staging.in_shade, Cell { x: 20, y: 5 })
+  expect news(staged) == "Bo is it."
+  play(edit staged, 25)
+  expect news(staged) == "Kiosk light coming on!"
+}

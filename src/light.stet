@@ -4,6 +4,7 @@ import ./square { Area, Cell, Direction }
 pub table Kind | reach: Int {
   streetlamp   | 13
   headlights   | 24
+  kiosk        | 8
 }
 
 // A light may be outside the square, but never far from it.
@@ -32,9 +33,13 @@ fn Light.faces(self, cell: Cell) -> Bool {
   across * facing.x + down * facing.y >= (across * facing.y - down * facing.x).abs()
 }
 
-// Only a kiosk is tall enough to block the light.
+// Only a kiosk is tall enough to block the light, and it has windows for its own.
 fn Light.is_hidden_from(self, cell: Cell) -> Bool {
-  square.kiosks.any(kiosk => @ray_crosses(cell, kiosk))
+  square.kiosks.any(kiosk => not @is_inside(kiosk) and @ray_crosses(cell, kiosk))
+}
+
+fn Light.is_inside(self, area: Area) -> Bool {
+  area.left <= @x <= area.right and area.top <= @y <= area.bottom
 }
 
 // Whether the line from the light to the middle of the cell goes through the area. It does unless
@@ -55,7 +60,7 @@ fn Light.ray_crosses(self, cell: Cell, area: Area) -> Bool {
 // Headlights are low, so theirs are the longest.
 fn Kind.shadow_length(self, distance: Size, is_ducking: Bool) -> Size {
   match self {
-    :streetlamp => if is_ducking { distance / 5 } else { (distance + 1) / 2 }
+    :streetlamp | :kiosk => if is_ducking { distance / 5 } else { (distance + 1) / 2 }
     :headlights => min(distance, if is_ducking { 3 } else { 10 })
   }
 }

@@ -3,6 +3,7 @@ import shading { Rgb, rgb }
 import extra/tui { Color, Frame, Style }
 import ./child { Name }
 import ./game { Game }
+import ./keeper { Keeper }
 import ./light { Light }
 import ./square { Cell }
 import ./traffic
@@ -36,6 +37,7 @@ table coat(name: Name) -> Rgb {
 table glow(kind: light.Kind) -> Rgb {
   :streetlamp => rgb(0.8, 0.58, 0.2)
   :headlights => rgb(0.75, 0.9, 1.1)
+  :kiosk      => rgb(1.1, 1, 0.6)
 }
 
 // One character on the screen.
@@ -65,7 +67,20 @@ pub fn draw(game: Game) -> Frame {
     }
   }
 
+  for keeper in game.keepers { draw_window(edit frame, keeper) }
   frame
+}
+
+// The window flickers before the light comes on.
+fn draw_window(edit frame: Frame, keeper: Keeper) {
+  (sign, is_bright) = match keeper.mood {
+    :watching(_) => (" zz ", false)
+    :warning(left) => ("HEY!", left % 6 < 3)
+    :lit(_) => ("SHOO", true)
+  }
+
+  style = if is_bright { style_of(iron, lamp_glass) } else { style_of(canvas, iron) }
+  frame.put(2 * keeper.kiosk.left + 1, keeper.kiosk.top + 2, sign, style)
 }
 
 fn draw_road(edit frame: Frame, row: Int) {
