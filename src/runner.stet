@@ -12,9 +12,14 @@ const too_close = 5
 const worrying = 10
 const out_of_danger = 16
 
+// A spot is safe enough if the runner would get there this many steps before the chaser. Given
+// that, a child would sooner stay near enough to tease than skulk along the edge.
+const safe_lead = 7
+const teasing_distance = 17
+
 // A child doesn't think of everything, so it only compares a few spots.
 const spots_considered = 14
-const shade_bonus = 7
+const shade_bonus = 8
 const crowd_penalty = 6
 
 // How soon a child who's being chased thinks again, in ticks.
@@ -75,7 +80,7 @@ fn Runner.choose_spot(edit self, game: Game, name: Name, danger: Distances, edit
   self = Runner {
     spot,
     chose_at: game.clock,
-    thinks_at: game.clock + travel_time + rng.between(5, 50),
+    thinks_at: game.clock + travel_time + rng.between(5, 40),
   }
 }
 
@@ -84,8 +89,8 @@ fn appeal(spot: Cell, game: Game, name: Name, walk: Distances, danger: Distances
   is_sheltered = not game.lights.any(source => source.shines_on(spot))
   is_crowded = Name.all.any(other => other != name and game.child(other).at.steps_apart(spot) <= 4)
 
-  var score =
-    3 * min(chaser_steps - own_steps, worrying) + min(chaser_steps, out_of_danger) - own_steps / 2
+  var score = 3 * min(chaser_steps - own_steps, safe_lead) - own_steps / 3
+  if chaser_steps > teasing_distance { score -= (chaser_steps - teasing_distance) / 2 }
   if is_sheltered { score += shade_bonus }
   if is_crowded { score -= crowd_penalty }
   score
