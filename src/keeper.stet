@@ -6,7 +6,9 @@ import ./square { Area, Cell }
 
 const patience = 3 * ticks_per_second
 const warning_ticks = 3 * ticks_per_second / 2
-const lit_ticks = 6 * ticks_per_second
+
+// The light stays on for this long after the last child has left.
+const lit_ticks = 3 * ticks_per_second
 
 // `watching` holds how long children have loitered, and the others hold the ticks that are left.
 pub type Mood = watching(Size) | warning(Size) | lit(Size)
@@ -35,6 +37,7 @@ pub fn Keeper.tick(edit self, has_loiterer: Bool) {
       :warning(warning_ticks)
     }
     :warning(left) => if left > 1 { :warning(left - 1) } else { :lit(lit_ticks) }
+    :lit(_) if has_loiterer => :lit(lit_ticks)
     :lit(left) => if left > 1 { :lit(left - 1) } else { :watching(0) }
   }
 }

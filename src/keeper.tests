@@ -2,16 +2,17 @@ fn wait(edit keeper: Keeper, ticks: Int, has_loiterer: Bool) {
   for _ in 0..ticks { keeper.tick(has_loiterer) }
 }
 
-test "three seconds of loitering bring a warning, and then six seconds of light" {
+test "three seconds of loitering bring a warning, and then light until the children have gone" {
   var keeper = Keeper.new(square.kiosks[0])
   wait(edit keeper, 500, false)
   wait(edit keeper, 59, true)
   expect keeper.mood is :watching(_)
   wait(edit keeper, 30, true)
   expect keeper.mood is :warning(_) and keeper.light() is none
-  wait(edit keeper, 120, each(true, false))
+  wait(edit keeper, each(1, 500), true)
+  wait(edit keeper, 59, false)
   expect keeper.light() is not none
-  wait(edit keeper, 1, true)
+  wait(edit keeper, 1, false)
   expect keeper.light() is none
 }
 
