@@ -39,3 +39,15 @@ test "left to themselves, the children run, duck, shelter and tag, and keep to t
   expect ducked.size == child.count and sheltered.size == child.count
   expect Name.all.sum(name => Int(played.time_as_it(name))) == 3600
 }
+
+test "crouching in the farthest corner all evening doesn't keep the player from being tagged" {
+  set_time_limit(120s)
+  var played = Game.new(:bo), computer = Computer.new(each(1, 2, 3))
+  while played.chaser != :player {
+    expect not played.is_over()
+    var moves = computer.next_moves(played)
+    direction = walking.best_step(played.child(:player).at, [staging.in_shade], _ => 0)
+    moves[0] = Move { direction, is_ducking: direction is none }
+    played.tick(moves)
+  }
+}

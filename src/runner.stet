@@ -21,6 +21,7 @@ const teasing_distance = 17
 const spots_considered = 14
 const shade_bonus = 8
 const crowd_penalty = 6
+const lure_bonus = 16
 
 // How soon a child who's being chased thinks again, in ticks.
 const reaction_time = 9
@@ -74,14 +75,26 @@ fn Runner.choose_spot(edit self, game: Game, name: Name, danger: Distances, edit
   walk = walking.distances_to([game.child(name).at])
   var spots = rng.sample(paving, spots_considered)
   if @spot is some(current) and current != game.child(name).at { spots.push(current) }
+  lure = lure_spot(game, name)
+  if lure is some(beside_leader) { spots.push(beside_leader) }
 
-  spot = spots.max_by(spot => appeal(spot, game, name, walk, danger)) else panic("there's paving")
+  spot = spots.max_by(spot => {
+    appeal(spot, game, name, walk, danger) + if spot == lure { lure_bonus } else { 0 }
+  }) else panic("there's paving")
+
   travel_time = 3 * steps_to(spot, walk)
   self = Runner {
     spot,
     chose_at: game.clock,
     thinks_at: game.clock + travel_time + rng.between(5, 40),
   }
+}
+
+// A chaser only goes for the nearest shadow, so a child in a far corner would be left in peace. The
+// others spoil that, by leading the chaser to whoever is winning.
+fn lure_spot(game: Game, name: Name) -> Cell? {
+  [leader] = game.winners() else return none
+  if leader == name or leader == game.chaser { none } else { game.child(leader).at }
 }
 
 fn appeal(spot: Cell, game: Game, name: Name, walk: Distances, danger: Distances) -> Int {
