@@ -4,22 +4,46 @@ import ./child { Name }
 import ./computer { Computer }
 import ./controls { Controls }
 import ./game { Game }
+import ./replay { Position, Recorder }
 import ./traffic
 
-pub type Phase = playing | paused | results
+// How long the winner is shown before the replays begin.
+const announcement_ticks = 4 * child.ticks_per_second
 
-pub data App { phase: Phase, game: Game, controls: Controls, computer: Computer, rng: Rng }
+pub type Phase = playing | paused | announcing(ticks_left: Size) | replaying(Position) | results
+
+pub data App {
+  phase: Phase,
+  game: Game,
+  controls: Controls,
+  computer: Computer,
+  recorder: Recorder,
+  rng: Rng,
+}
 
 pub fn App.new(take rng: Rng) -> App {
   chaser = Name.all[rng.below(child.count)]
   cars = traffic.timetable(game.round_ticks, edit rng)
   computer = Computer.new(rng.next())
-  App { phase: :playing, game: Game.new(chaser, cars), controls: Controls.new(), computer, rng }
+  App {
+    phase: :playing,
+    game: Game.new(chaser, cars),
+    controls: Controls.new(),
+    computer,
+    recorder: Recorder.new(),
+    rng,
+  }
 }
 
 pub fn App.tick(edit self) {
   match @phase {
     :playing => @play()
+    :announcing(left) => @phase = if left > 1 { :announcing(left - 1) } else { @first_replay() }
+    :replaying(position) => @phase = if position.next(@recorder.clips) is some(next) {
+      :replaying(next)
+    } else {
+      :results
+    }
     :paused | :results => {}
   }
 }
@@ -28,7 +52,17 @@ fn App.play(edit self) {
   var moves = @computer.next_moves(@game)
   moves[Int(Name.player)] = @controls.next_move(@game.child(:player))
   @game.tick(moves)
-  if @game.is_over() { @phase = :results }
+  @recorder.record(@game)
+  if @game.is_over() { @phase = :announcing(announcement_ticks) }
+}
+
+// A round may end without a single tag.
+fn App.first_replay(self) -> Phase {
+  if @recorder.clips.is_empty() { :results } else { :replaying(Position {}) }
+}
+
+pub fn App.replay_again(edit self) {
+  if @phase is :results { @phase = @first_replay() }
 }
 
 pub fn App.toggle_pause(edit self) {
@@ -40,6 +74,8 @@ pub fn App.go_on(edit self) {
   match @phase {
     :playing => {}
     :paused => @phase = :playing
+    :announcing(_) => @phase = @first_replay()
+    :replaying(_) => @phase = :results
     :results => self = App.new(@rng)
   }
 }

@@ -16,8 +16,9 @@ pub const count_ticks = 2 * child.ticks_per_second
 // Lists of children and of their moves are in the order of their names.
 pub type Moves = [Move; child.count]
 
-// `to_tip` is how much of the shadow lay beyond the chaser's foot.
-pub data Tag { chaser: Name, caught: Name, at: Cell, to_tip: Size, clock: Ticks }
+// `to_tip` is how much of the shadow lay beyond the chaser's foot, and `chase_ticks` is how long
+// the chaser had been it.
+pub data Tag { chaser: Name, caught: Name, at: Cell, to_tip: Size, clock: Ticks, chase_ticks: Int }
 
 pub type Game {
   pub readonly children: [Child; child.count],
@@ -116,6 +117,7 @@ fn Game.tag_underfoot(edit self) {
     at,
     to_tip: shadow.to_tip,
     clock: @clock,
+    chase_ticks: @clock - (@last_tag?.clock else 0),
   }
 
   @chaser = shadow.owner

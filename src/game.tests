@@ -11,8 +11,14 @@ test "stepping on a shadow makes its owner it" {
 
   play(edit staged, 1, player: Move { direction: :left })
   expect staged.chaser == :bo
-  expect staged.last_tag
-    == Tag { chaser: :player, caught: :bo, at: Cell { x: 25, y: 5 }, to_tip: 0, clock: 46 }
+  expect staged.last_tag == Tag {
+    chaser: :player,
+    caught: :bo,
+    at: Cell { x: 25, y: 5 },
+    to_tip: 0,
+    clock: 46,
+    chase_ticks: 46,
+  }
 }
 
 test "a shadow that's ducked away on the same tick is missed, until its owner stands up" {

@@ -45,7 +45,10 @@ pub fn status_line(edit frame: Frame, message: Str, keys: Str) {
 
 // What the player most needs to know now.
 pub fn news(game: Game) -> Text {
-  if game.last_tag is some(tag) and game.clock - tag.clock < news_ticks { return describe(tag) }
+  if game.last_tag is some(tag) and game.clock - tag.clock < news_ticks {
+    return "{describe(tag)}!"
+  }
+
   if game.keepers.any(
     keeper => keeper.mood is :warning(_) and keeper.minds(game.child(:player).at)
   ) {
@@ -61,7 +64,17 @@ pub fn news(game: Game) -> Text {
 
 fn describe(tag: game.Tag) -> Text {
   whose = if tag.caught == :player { "your" } else { "{tag.caught.title}'s" }
-  "{tag.chaser.title} stepped on {whose} shadow!"
+  "{tag.chaser.title} stepped on {whose} shadow"
+}
+
+pub fn caption(tag: game.Tag) -> Text {
+  place = if tag.to_tip == 0 {
+    "on the very tip"
+  } else {
+    "{tag.to_tip.with_noun("cell", "cells")} from the tip"
+  }
+
+  "{describe(tag)}, {place}"
 }
 
 // A box in the middle of the screen, with each line centered in it.

@@ -13,6 +13,9 @@ pub const columns = 2 * square.width
 // There's a road above the square, and another below it.
 pub const rows = square.height + 2
 
+const flash_ticks: F32 = 16
+const flash_radius: F32 = 4
+
 const dusk = rgb(0.2, 0.17, 0.34)
 
 const stone = rgb(0.7, 0.66, 0.62)
@@ -62,7 +65,7 @@ pub fn draw(game: Game) -> Frame {
   }
 
   for cell in square.cells {
-    for half, shown in tile(game, cell, light_on(cell, game.lights)) {
+    for half, shown in tile(game, cell, light_on(cell, game.lights) + flash(game, cell)) {
       frame.put(2 * cell.x + half, cell.y + 1, shown.text, shown.style)
     }
   }
@@ -118,6 +121,14 @@ fn light_on(cell: Cell, lights: [Light]) -> Rgb {
   }
 
   total
+}
+
+// The ground round a tag glows red for a moment.
+fn flash(game: Game, cell: Cell) -> Rgb {
+  tag = game.last_tag else return shading.black
+  fading = 1 - F32(game.clock - tag.clock) / flash_ticks
+  nearness = 1 - F32((cell.x - tag.at.x).pow(2) + (cell.y - tag.at.y).pow(2)).sqrt() / flash_radius
+  rgb(1.5, 0.1, 0.3) * shading.saturate(fading) * shading.saturate(nearness)
 }
 
 // A child takes up the whole cell, unless someone else's shadow or a second child is there too.

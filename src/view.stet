@@ -28,20 +28,32 @@ pub fn show(edit app: App) {
 }
 
 fn screen(app: App) -> Frame {
-  var frame = hud.scene(app.game)
+  clips = app.recorder.clips
+  var frame =
+    hud.scene(if app.phase is :replaying(position) { position.state(clips) } else { app.game })
   match app.phase {
     :playing => {
       duck = if app.game.child(:player).is_ducking { "stand" } else { "duck" }
-      hud.status_line(
-        edit frame,
-        hud.news(app.game),
-        "Arrows run  X stop  Space {duck}  P pause  Q quit",
-      )
+      keys = "Arrows run  X stop  Space {duck}  P pause  Q quit"
+      hud.status_line(edit frame, hud.news(app.game), keys)
     }
     :paused => hud.status_line(edit frame, "Paused.", "P go on  Q quit")
+    :announcing(_) => {
+      hud.results_card(edit frame, app.game)
+      hud.status_line(edit frame, "Time's up!", "Enter go on  Q quit")
+    }
+    :replaying(position) => {
+      caption = hud.caption(clips[position.clip].tag)
+      hud.status_line(
+        edit frame,
+        "REPLAY {position.clip + 1}/{clips.size}  {caption}",
+        "Enter skip",
+      )
+    }
     :results => {
       hud.results_card(edit frame, app.game)
-      hud.status_line(edit frame, "Time to go home.", "Enter play again  Q quit")
+      replays = if clips.is_empty() { "" } else { "R replays  " }
+      hud.status_line(edit frame, "Time to go home.", "Enter play again  {replays}Q quit")
     }
   }
 
@@ -52,6 +64,7 @@ fn press(edit app: App, key: Key) {
   match key {
     :char('q') => ui.quit()
     :char('p') => app.toggle_pause()
+    :char('r') => app.replay_again()
     :enter => app.go_on()
     else => if app.phase is :playing { steer(edit app.controls, key) }
   }

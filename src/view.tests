@@ -66,10 +66,24 @@ test "P stops the clock, and keys don't steer meanwhile" {
   expect sitting.player_at() == Cell { x: 19, y: 13 }
 }
 
-test "the results come up when time runs out, and Enter starts another round" {
+test "when time runs out, the winner is shown, then the replays, and Enter starts another round" {
+  set_time_limit(120s)
   var sitting = Sitting.new()
   for _ in 1..game.round_ticks { sitting.app.tick() }
   expect not sitting.screen().contains("s as it")
   expect sitting.play("", 5).count("s as it") == 5
-  expect sitting.play("\r").starts_with(" 3:00")
+  expect sitting.play("", 80).contains("REPLAY 1/")
+
+  while sitting.app.phase is :replaying(_) { sitting.app.tick() }
+  expect sitting.screen().count("s as it") == 5
+  expect sitting.play("r").contains("REPLAY 1/")
+  expect sitting.play("\r").contains("play again")
+  expect sitting.play("\r").starts_with(" 3:00") and sitting.app.recorder.clips.is_empty()
+}
+
+test "a round with no tags has no replays" {
+  var sitting = Sitting.new()
+  sitting.app.phase = :announcing(1)
+  expect sitting.play("", 1).contains("Enter play again  Q quit")
+  expect sitting.play("r", 1).contains("Enter play again  Q quit")
 }
