@@ -10,7 +10,14 @@ import ./traffic
 // How long the winner is shown before the replays begin.
 const announcement_ticks = 4 * child.ticks_per_second
 
-pub type Phase = playing | paused | announcing(ticks_left: Size) | replaying(Position) | results
+// The children play by themselves behind the title.
+pub type Phase =
+  | title
+  | playing
+  | paused
+  | announcing(ticks_left: Size)
+  | replaying(Position)
+  | results
 
 pub data App {
   phase: Phase,
@@ -21,12 +28,12 @@ pub data App {
   rng: Rng,
 }
 
-pub fn App.new(take rng: Rng) -> App {
+pub fn App.new(take rng: Rng, phase: Phase) -> App {
   chaser = Name.all[rng.below(child.count)]
   cars = traffic.timetable(game.round_ticks, edit rng)
   computer = Computer.new(rng.next())
   App {
-    phase: :playing,
+    phase,
     game: Game.new(chaser, cars),
     controls: Controls.new(),
     computer,
@@ -37,6 +44,7 @@ pub fn App.new(take rng: Rng) -> App {
 
 pub fn App.tick(edit self) {
   match @phase {
+    :title => @demonstrate()
     :playing => @play()
     :announcing(left) => @phase = if left > 1 { :announcing(left - 1) } else { @first_replay() }
     :replaying(position) => @phase = if position.next(@recorder.clips) is some(next) {
@@ -46,6 +54,11 @@ pub fn App.tick(edit self) {
     }
     :paused | :results => {}
   }
+}
+
+fn App.demonstrate(edit self) {
+  @game.tick(@computer.next_moves(@game))
+  if @game.is_over() { self = App.new(@rng, :title) }
 }
 
 fn App.play(edit self) {
@@ -76,6 +89,6 @@ pub fn App.go_on(edit self) {
     :paused => @phase = :playing
     :announcing(_) => @phase = @first_replay()
     :replaying(_) => @phase = :results
-    :results => self = App.new(@rng)
+    :title | :results => self = App.new(@rng, :playing)
   }
 }

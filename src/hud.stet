@@ -92,6 +92,23 @@ fn card(edit frame: Frame, lines: [List<Run>]) {
 
 fn words(text: Str, style: Style = bar) -> List<Run> { [Run { text, style }] }
 
+pub fn title_card(edit frame: Frame) {
+  you = words("You are ") + words("ME", picture.badge(:player, false))
+  chaser = words(". Whoever is ")
+    + words("IT", picture.badge(:player, true))
+    + words(" has to step on a shadow.")
+  card(edit frame, [
+    words("S H A D O W   T A G   A T   D U S K", loud),
+    [],
+    you + chaser,
+    words("Be it for the least time in three minutes."),
+    [],
+    words("Arrows or WASD run, and X stops."),
+    words("Space ducks: a short shadow, at half speed."),
+    words("Hide behind a kiosk. Mind the headlights."),
+  ])
+}
+
 pub fn results_card(edit frame: Frame, game: Game) {
   winners = game.winners()
   var lines: List<List<Run>> = [[], words(verdict(winners), loud), []]

@@ -32,6 +32,10 @@ fn screen(app: App) -> Frame {
   var frame =
     hud.scene(if app.phase is :replaying(position) { position.state(clips) } else { app.game })
   match app.phase {
+    :title => {
+      hud.title_card(edit frame)
+      hud.status_line(edit frame, "Press Enter to play.", "Q quit")
+    }
     :playing => {
       duck = if app.game.child(:player).is_ducking { "stand" } else { "duck" }
       keys = "Arrows run  X stop  Space {duck}  P pause  Q quit"

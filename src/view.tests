@@ -7,7 +7,7 @@ type Sitting { app: App, session: ui.Session }
 
 fn Sitting.new(size: (Int, Int) = (80, 24)) -> Sitting {
   Sitting {
-    app: App { ..App.new(random.new(1)), game: game.Game.new(:bo) },
+    app: App { ..App.new(random.new(1), :playing), game: game.Game.new(:bo) },
     session: ui.Session.new(size),
   }
 }
@@ -86,4 +86,13 @@ test "a round with no tags has no replays" {
   sitting.app.phase = :announcing(1)
   expect sitting.play("", 1).contains("Enter play again  Q quit")
   expect sitting.play("r", 1).contains("Enter play again  Q quit")
+}
+
+test "the children play behind the title for as long as it's up, and Enter starts afresh" {
+  set_time_limit(120s)
+  var sitting = Sitting.new()
+  sitting.app.phase = :title
+  for _ in 0..game.round_ticks + 100 { sitting.app.tick() }
+  expect sitting.screen().contains("Press Enter to play.") and sitting.app.game.clock == 100
+  expect sitting.play("\r").starts_with(" 3:00") and sitting.app.phase is :playing
 }
