@@ -16,7 +16,10 @@ pub const rows = square.height + 2
 const flash_ticks: F32 = 16
 const flash_radius: F32 = 4
 
-const dusk = rgb(0.2, 0.17, 0.34)
+// The light from the sky fades from one to the other over a round.
+const sunset = rgb(0.27, 0.19, 0.32)
+const night = rgb(0.12, 0.14, 0.3)
+const sky_steps = 30
 
 const stone = rgb(0.7, 0.66, 0.62)
 const water = rgb(0.2, 0.5, 1)
@@ -65,7 +68,7 @@ pub fn draw(game: Game) -> Frame {
   }
 
   for cell in square.cells {
-    for half, shown in tile(game, cell, light_on(cell, game.lights) + flash(game, cell)) {
+    for half, shown in tile(game, cell, light_on(cell, game) + flash(game, cell)) {
       frame.put(2 * cell.x + half, cell.y + 1, shown.text, shown.style)
     }
   }
@@ -111,13 +114,18 @@ fn draw_car(edit frame: Frame, headlights: Light, facing: square.Direction) {
   frame.put(2 * left, row, body, style_of(shading.white, paintwork))
 }
 
+// It darkens in steps, since each change sends the whole picture to the terminal again.
+fn sky(clock: game.Ticks) -> Rgb {
+  sunset.mix(night, F32(clock * sky_steps / game.round_ticks) / F32(sky_steps))
+}
+
 // Each light fades with distance, but not to nothing, so that the edge of the shade can be seen.
-fn light_on(cell: Cell, lights: [Light]) -> Rgb {
-  var total = dusk
-  for source in lights {
+fn light_on(cell: Cell, game: Game) -> Rgb {
+  var total = sky(game.clock)
+  for source in game.lights {
     if not source.shines_on(cell) { continue }
     nearness = 1 - F32(source.distance_squared(cell)).sqrt() / F32(source.kind.reach)
-    total += glow(source.kind) * (0.14 + nearness * nearness)
+    total += glow(source.kind) * (0.17 + 0.9 * nearness * nearness)
   }
 
   total
@@ -151,7 +159,7 @@ fn tile(game: Game, cell: Cell, lit: Rgb) -> [Glyph; 2] {
   // What can't be walked on has to stay in sight.
   match cell.ground() {
     :paving => [shadow_glyph(name); 2]
-    :water | :hedge => scenery(cell, dusk + coat(name) * 0.12)
+    :water | :hedge => scenery(cell, night + coat(name) * 0.12)
     :lamp | :kiosk => scenery(cell, lit)
   }
 }

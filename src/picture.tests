@@ -40,3 +40,5 @@ test "a car is drawn on its own road, facing the way that it goes" {
   expect lines[0].contains("<o[]o=") == is_on_top_road
   expect lines[rows - 1].contains("=o[]o>") != is_on_top_road
 }
+
+expect sky(0) == sunset and sky(100) == sunset and sky(game.round_ticks).r < sky(1800).r < sunset.r
