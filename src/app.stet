@@ -64,7 +64,11 @@ fn App.demonstrate(edit self) {
 fn App.play(edit self) {
   var moves = @computer.next_moves(@game)
   moves[Int(Name.player)] = @controls.next_move(@game.child(:player))
+  was_it = @game.chaser == :player
   @game.tick(moves)
+
+  // A player who was caught ducking wouldn't want to begin the chase at half speed.
+  if @game.chaser == :player and not was_it { @controls.stand_up() }
   @recorder.record(@game)
   if @game.is_over() { @phase = :announcing(announcement_ticks) }
 }

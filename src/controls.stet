@@ -26,6 +26,8 @@ pub fn Controls.turn(edit self, direction: Direction) {
 
 pub fn Controls.stop(edit self) { self = Controls { is_ducking: @is_ducking } }
 
+pub fn Controls.stand_up(edit self) { @is_ducking = false }
+
 pub fn Controls.toggle_duck(edit self) { @is_ducking = not @is_ducking }
 
 // Returns the move for this tick.

@@ -2,6 +2,7 @@
 import random
 import ./game
 import ./square { Cell }
+import ./staging
 
 type Sitting { app: App, session: ui.Session }
 
@@ -95,4 +96,11 @@ test "the children play behind the title for as long as it's up, and Enter start
   for _ in 0..game.round_ticks + 100 { sitting.app.tick() }
   expect sitting.screen().contains("Press Enter to play.") and sitting.app.game.clock == 100
   expect sitting.play("\r").starts_with(" 3:00") and sitting.app.phase is :playing
+}
+
+test "a player who's caught ducking stands up to chase" {
+  var sitting = Sitting.new()
+  sitting.app.game = staging.scene(:bo, Cell { x: 20, y: 5 }, Cell { x: 23, y: 6 })
+  expect sitting.play(" ", 1).contains("Space stand")
+  expect sitting.play("", 55).contains("Space duck") and sitting.app.game.chaser == :player
 }
