@@ -94,13 +94,12 @@ fn words(text: Str, style: Style = bar) -> List<Run> { [Run { text, style }] }
 
 pub fn title_card(edit frame: Frame) {
   you = words("You are ") + words("ME", picture.badge(:player, false))
-  chaser = words(". Whoever is ")
-    + words("IT", picture.badge(:player, true))
-    + words(" has to step on a shadow.")
+  chaser = words(". The child in ") + words("red", picture.badge(:player, true)) + words(" is it.")
   card(edit frame, [
     words("S H A D O W   T A G   A T   D U S K", loud),
     [],
     you + chaser,
+    words("Step on a shadow to tag its owner."),
     words("Be it for the least time in three minutes."),
     [],
     words("Arrows or WASD run, and X stops."),

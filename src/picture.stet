@@ -30,7 +30,7 @@ const canvas = rgb(0.8, 0.74, 0.62)
 const lamp_glass = rgb(1, 0.86, 0.3)
 const alarm = rgb(0.95, 0.1, 0.1)
 const paintwork = rgb(0.15, 0.35, 0.8)
-const iron = rgb(0.2, 0.15, 0.1)
+const iron = rgb(0.1, 0.1, 0.1)
 
 table coat(name: Name) -> Rgb {
   :player => rgb(1, 1, 1)
@@ -192,7 +192,7 @@ fn scenery(cell: Cell, lit: Rgb) -> [Glyph; 2] {
       ]
     }
     :water => [glyph("~", water * lit * 1.8, water * lit); 2]
-    :hedge => [glyph("%", leaves * lit * 1.8, leaves * lit); 2]
+    :hedge => [glyph("%", leaves + leaves * lit, leaves * lit); 2]
     :kiosk => [glyph("#", awning * 0.8, awning), glyph("#", canvas * 0.8, canvas)]
     :lamp => [glyph("(", shading.white, lamp_glass), glyph(")", shading.white, lamp_glass)]
   }
