@@ -1,5 +1,6 @@
 // The state of the whole program. It knows nothing about the screen or the clock.
 import random { Rng }
+import ./chaser
 import ./child { Name }
 import ./computer { Computer }
 import ./controls { Controls }
@@ -29,12 +30,12 @@ pub data App {
 }
 
 pub fn App.new(take rng: Rng, phase: Phase) -> App {
-  chaser = Name.all[rng.below(child.count)]
+  first_chaser = Name.all[rng.below(child.count)]
   cars = traffic.timetable(game.round_ticks, edit rng)
   computer = Computer.new(rng.next())
   App {
     phase,
-    game: Game.new(chaser, cars),
+    game: Game.new(first_chaser, cars),
     controls: Controls.new(),
     computer,
     recorder: Recorder.new(),
@@ -62,6 +63,10 @@ fn App.demonstrate(edit self) {
 }
 
 fn App.play(edit self) {
+  claim before Game.tick(played, moves) {
+    played.chaser == :player or chaser.goes_for_nearest_shadow(played, moves[Int(played.chaser)])
+  }
+
   var moves = @computer.next_moves(@game)
   moves[Int(Name.player)] = @controls.next_move(@game.child(:player))
   was_it = @game.chaser == :player

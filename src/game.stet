@@ -79,6 +79,16 @@ pub fn Game.tick(edit self, moves: Moves) {
     child.keeps_to_speed_limit((old self).child(name), @child(name))
   }
 
+  // Every child who's ready takes the step that was asked for, unless it's counting.
+  claim every name: Name {
+    if (name != old @chaser or old @count_left == 0)
+        and moves[Int(name)].direction is some(direction)
+        and (old self).child(name).is_ready(moves[Int(name)].is_ducking)
+        and (old self).child(name).at.step(direction) is some(next) {
+      @child(name).at == next
+    }
+  }
+
   // Someone else becomes it exactly when the chaser, having counted, is on that child's shadow.
   claim if old @count_left == 0 and @shadows.at(@child(old @chaser).at) is some(shadow) {
     @chaser == shadow.owner

@@ -142,6 +142,14 @@ fn flash(game: Game, cell: Cell) -> Rgb {
 // A child takes up the whole cell, unless someone else's shadow or a second child is there too.
 // Then that has the right half, so a tag can always be seen.
 fn tile(game: Game, cell: Cell, lit: Rgb) -> [Glyph; 2] {
+  claim every name: Name {
+    if game.child(name).at == cell
+        and game.shadows.at(cell) is some(shadow)
+        and shadow.owner != name {
+      result[1] == shadow_glyph(shadow.owner)
+    }
+  }
+
   owner = game.shadows.at(cell)?.owner
   visitors = ([game.chaser] + Name.all.filter(name => name != game.chaser)).filter(name => {
     game.child(name).at == cell and owner != name
@@ -164,7 +172,21 @@ fn tile(game: Game, cell: Cell, lit: Rgb) -> [Glyph; 2] {
   }
 }
 
-fn shadow_glyph(owner: Name) -> Glyph { glyph("░", coat(owner) * 0.8, coat(owner) * 0.08) }
+// Whenever a tick makes someone else it, that tick's picture has their shadow under the old chaser.
+pub fn a_tag_is_seen(before: Game, moves: game.Moves, lit: Rgb) -> Bool {
+  require not before.is_over()
+
+  claim result
+
+  var after = before
+  after.tick(moves)
+  after.chaser == before.chaser
+    or tile(after, after.child(before.chaser).at, lit)[1] == shadow_glyph(after.chaser)
+}
+
+pub fn shadow_style(owner: Name) -> Style { style_of(coat(owner) * 0.8, coat(owner) * 0.08) }
+
+fn shadow_glyph(owner: Name) -> Glyph { Glyph { text: "░", style: shadow_style(owner) } }
 
 // The chaser's is reversed, so that it stands out even on a terminal that has no colors.
 pub fn badge(name: Name, is_chaser: Bool) -> Style {

@@ -1,6 +1,8 @@
 // A Session runs the view with no terminal.
 import random
+import ./chaser
 import ./game
+import ./picture
 import ./square { Cell }
 import ./staging
 
@@ -13,9 +15,11 @@ fn Sitting.new(size: (Int, Int) = (80, 24)) -> Sitting {
   }
 }
 
-fn Sitting.screen(edit self) -> Text {
-  @session.render((edit provider) => with ui.View = edit provider { show(edit @app) }).text()
+fn Sitting.frame(edit self) -> Frame {
+  @session.render((edit provider) => with ui.View = edit provider { show(edit @app) })
 }
+
+fn Sitting.screen(edit self) -> Text { @frame().text() }
 
 // Types the keys, lets some ticks pass, and returns the screen.
 fn Sitting.play(edit self, keys: Str, ticks: Int = 0) -> Text {
@@ -103,4 +107,54 @@ test "a player who's caught ducking stands up to chase" {
   sitting.app.game = staging.scene(:bo, Cell { x: 20, y: 5 }, Cell { x: 23, y: 6 })
   expect sitting.play(" ", 1).contains("Space stand")
   expect sitting.play("", 55).contains("Space duck") and sitting.app.game.chaser == :player
+}
+
+// The character at the right of a cell, and its style.
+fn right_half(frame: Frame, cell: Cell) -> (Char, tui.Style) {
+  row = frame.runs()[cell.y + 2]
+    .flat_map(run => run.text.char_list().map(char => (char, run.style)))
+  row[2 * cell.x + 1]
+}
+
+// The first four are in the order of the directions.
+const steering_keys = ["w", "s", "a", "d", "x", " "]
+
+fn key_to_chase(played: game.Game) -> Str {
+  if chaser.next_move(played).direction is some(direction) {
+    steering_keys[Int(direction)]
+  } else {
+    ""
+  }
+}
+
+// The player runs about at random, but has to chase in earnest or there'd be no more tags.
+test "through a whole round, every tag is on a cell that's drawn as that child's shadow" {
+  set_time_limit(120s)
+  var sitting = Sitting.new(), rng = random.new(3), tags = 0
+  _ = sitting.frame()
+  while sitting.app.game.ticks_left() > 1 {
+    was_it = sitting.app.game.chaser
+    if was_it == :player {
+      sitting.session.send_keys(key_to_chase(sitting.app.game))
+    } else if rng.chance(0.15) {
+      sitting.session.send_keys(steering_keys[rng.below(steering_keys.size)])
+    }
+
+    sitting.session.advance(child.tick_length)
+    frame = sitting.frame()
+    played = sitting.app.game
+
+    // One name on the scoreboard is marked as it.
+    expect ui.highlighted_text(frame).lines()[0].trim() == played.chaser.upright
+    if played.chaser == was_it { continue }
+    tags += 1
+    expect right_half(frame, played.child(was_it).at) == ('░', picture.shadow_style(played.chaser))
+  }
+
+  expect tags >= 5
+}
+
+test "no keys, at any size of screen, upset the game" (keys: Text, width: u8, height: u8) {
+  var sitting = Sitting.new((Int(width), Int(height)))
+  expect sitting.play(keys, 2).lines().size <= height
 }
