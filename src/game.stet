@@ -1,5 +1,4 @@
 // The state of one round, and the rules that take it from one tick to the next.
-import arrays
 import ./child { Child, Move, Name }
 import ./keeper { Keeper }
 import ./light { Light }
@@ -46,7 +45,8 @@ const starts = [
 ]
 
 pub fn Game.new(chaser: Name, cars: List<Car> = [], places: [Cell; child.count] = starts) -> Game {
-  children = arrays.map(places, place => Child.new(place))
+  var children = [Child.new(places[0]); child.count]
+  for i in 1..child.count { children[i] = Child.new(places[i]) }
   keepers = square.kiosks.map(kiosk => Keeper.new(kiosk))
   lights = lights_at(0, cars, keepers)
   Game { children, cars, keepers, lights, shadows: shadows.cast(children, lights, chaser), chaser }
