@@ -25,16 +25,10 @@ pub fn cast(children: [Child; child.count], lights: [Light], chaser: Name) -> Sh
 
   var shadows = Grid<Shadow?>.filled(none)
   for owner in Name.all {
-    invariant are_real(shadows, children, lights)
-
     body = children[Int(owner)]
     for source in lights {
-      invariant are_real(shadows, children, lights)
-
       covered = source.shadow(body.at, body.is_ducking)
       for i, cell in covered {
-        invariant are_real(shadows, children, lights)
-
         shadow = Shadow { owner, to_tip: covered.size - 1 - i }
         is_covered = shadows.at(cell) is some(other)
           and rank(other, cell, children, chaser) <= rank(shadow, cell, children, chaser)

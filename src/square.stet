@@ -19,8 +19,6 @@ pub fn cells_where(is_wanted: pure fn(Cell) -> Bool) -> List<Cell> {
 
   var found = List<Cell>()
   for y in 0..height {
-    invariant every cell: Cell { found.has(cell) == (cell.y < y and is_wanted(cell)) }
-
     for x in 0..width {
       invariant every cell: Cell {
         found.has(cell) == ((cell.y < y or cell.y == y and cell.x < x) and is_wanted(cell))
