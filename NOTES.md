@@ -13,3 +13,17 @@
 5. The round lasts three minutes, and whoever was it for the least time wins.
 6. Ducking never makes my shadow bigger, and where no light reaches me I have none.
 7. A replay shows what really happened.
+
+## Other rules
+- A tick is 50 ms. A cell is two characters wide, and steps go up, down, left or right.
+- The first child to be it is chosen at random. Whoever becomes it stands and counts for two seconds, which count as time being it.
+- Children can run through each other. Touching a child isn't a tag, but a lit child's shadow begins at their feet, so they can be caught there.
+- When a child stands on someone else's shadow, the right half of the cell shows that shadow.
+- Where shadows overlap, the cell belongs to the nearer child, and only that child can be tagged on it. The chaser's own shadow never covers another.
+- Hedges and water stop feet but not light, so a shadow on them is out of reach. Only kiosks block light.
+- A computer chaser goes by the shadows of the last tick that was drawn. With none in reach, it walks toward the nearest child.
+- Computer runners sometimes lead the chaser toward whoever is winning.
+- A kiosk's keeper gives a warning after three seconds of loitering by anyone but the chaser, and the light comes on a second and a half later. It stays on until the shade has been empty for three seconds.
+- A player who's tagged while ducking stands up.
+- The clock stops while the game is paused or the terminal is too small.
+- A round with fewer than three tags has fewer replays.
