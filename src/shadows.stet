@@ -1,5 +1,7 @@
 // Works out whose shadow lies on each cell. A cell has one owner at most, since it can only be
 // drawn in one child's color.
+part proofs/shadows
+
 import ./child { Child, Name }
 import ./light { Light }
 import ./square { Cell, Grid }
@@ -13,22 +15,102 @@ pub spec fn is_thrown_on(cell: Cell, body: Child, lights: [Light]) -> Bool {
   any source in lights { source.shadow(body.at, body.is_ducking).has(cell) }
 }
 
-// Every shadow on the ground is one that its owner really casts.
+// Every shadow on the ground is one that its owner really casts, and its tip is where it says.
 pub spec fn are_real(shadows: Shadows, children: [Child; child.count], lights: [Light]) -> Bool {
   every cell: Cell {
-    if shadows.at(cell) is some(shadow) { is_thrown_on(cell, children[Int(shadow.owner)], lights) }
+    if shadows.at(cell) is some(shadow) {
+      body = children[Int(shadow.owner)]
+      any source in lights {
+        covered = source.shadow(body.at, body.is_ducking)
+        shadow.to_tip < covered.size and covered[covered.size - 1 - shadow.to_tip] == cell
+      }
+    }
+  }
+}
+
+// Whether one child's shadow may hide another's on this cell. This is the rule as NOTES.md gives
+// it, and mustn't use `rank`, which it checks.
+pub spec fn may_hide(
+  top: Name,
+  under: Name,
+  cell: Cell,
+  children: [Child; child.count],
+  chaser: Name,
+) -> Bool {
+  (near, far) = (children[Int(top)].at.steps_apart(cell), children[Int(under)].at.steps_apart(cell))
+  top != chaser
+    and (under == chaser
+      or near < far
+      or near == far and places_after(chaser, top) < places_after(chaser, under))
+}
+
+spec fn places_after(first: Name, name: Name) -> Int {
+  Int(name) - Int(first) + if Int(name) < Int(first) { child.count } else { 0 }
+}
+
+// The cell has this shadow on it, or a longer one of the same child's, or one that may hide it.
+spec fn is_laid(
+  shadow: Shadow,
+  cell: Cell,
+  shadows: Shadows,
+  children: [Child; child.count],
+  chaser: Name,
+) -> Bool {
+  shadows.at(cell) is some(top)
+    and if top.owner == shadow.owner {
+      top.to_tip >= shadow.to_tip
+    } else {
+      may_hide(top.owner, shadow.owner, cell, children, chaser)
+    }
+}
+
+spec fn is_all_laid(
+  owner: Name,
+  source: Light,
+  shadows: Shadows,
+  children: [Child; child.count],
+  chaser: Name,
+) -> Bool {
+  covered = source.shadow(children[Int(owner)].at, children[Int(owner)].is_ducking)
+  every i, cell in covered {
+    is_laid(Shadow { owner, to_tip: covered.size - 1 - i }, cell, shadows, children, chaser)
+  }
+}
+
+// No shadow is missing, of any child, from any light.
+pub spec fn are_complete(
+  shadows: Shadows,
+  children: [Child; child.count],
+  lights: [Light],
+  chaser: Name,
+) -> Bool {
+  every owner: Name {
+    every source in lights { is_all_laid(owner, source, shadows, children, chaser) }
   }
 }
 
 pub fn cast(children: [Child; child.count], lights: [Light], chaser: Name) -> Shadows {
   claim are_real(result, children, lights)
+  claim are_complete(result, children, lights, chaser)
 
   var shadows = Grid<Shadow?>.filled(none)
-  for owner in Name.all {
+  for done, owner in Name.all {
+    invariant first_are_complete(done, shadows, children, lights, chaser)
+
     body = children[Int(owner)]
-    for source in lights {
+    for lit, source in lights {
+      invariant first_are_complete(done, shadows, children, lights, chaser)
+      invariant every j in 0..lit { is_all_laid(owner, lights[j], shadows, children, chaser) }
+
       covered = source.shadow(body.at, body.is_ducking)
+      spec before = shadows
       for i, cell in covered {
+        invariant loses_nothing(before, shadows, children, chaser)
+        invariant every j in 0..i {
+          earlier = Shadow { owner, to_tip: covered.size - 1 - j }
+          is_laid(earlier, covered[j], shadows, children, chaser)
+        }
+
         shadow = Shadow { owner, to_tip: covered.size - 1 - i }
         is_covered = shadows.at(cell) is some(other)
           and rank(other, cell, children, chaser) <= rank(shadow, cell, children, chaser)

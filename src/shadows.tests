@@ -46,3 +46,21 @@ test "of two children on one cell, it isn't always the player whose shadow shows
   owners = Name.all.filter_map(chaser => owner_at(cast(together, light.streetlamps, chaser), 25, 5))
   expect owners == [:bo, :jo, :al, :vi, :player]
 }
+
+test "every kind of light throws every child's shadow, whoever is it" {
+  (name, chaser) = (each(Name.all), each(Name.all))
+  (source, feet, tip) = each(
+    (light.streetlamps[0], Cell { x: 20, y: 5 }, Cell { x: 25, y: 5 }),
+    (
+      Light { x: 10, y: 20, kind: :headlights, facing: :right },
+      Cell { x: 20, y: 18 },
+      Cell { x: 30, y: 16 },
+    ),
+    (Light { x: 34, y: 14, kind: :kiosk }, Cell { x: 34, y: 10 }, Cell { x: 34, y: 8 }),
+  )
+
+  var children = [Child.new(in_shade); child.count]
+  children[Int(name)] = Child.new(feet)
+  shadows = cast(children, [source], chaser)
+  expect shadows.at(feet)?.owner == name and shadows.at(tip) == Shadow { owner: name, to_tip: 0 }
+}

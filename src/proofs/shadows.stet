@@ -1,0 +1,81 @@
+// What `cast` means for the children, and the terms that its loops are described in.
+part of shadows
+
+// A cell that a runner throws a shadow on always has one that the chaser can catch.
+pub proof fn no_shadow_is_lost(
+  children: [Child; child.count],
+  lights: [Light],
+  chaser: Name,
+  name: Name,
+  cell: Cell,
+) {
+  require is_thrown_on(cell, children[Int(name)], lights)
+
+  claim cast(children, lights, chaser).at(cell) is some(shadow)
+    and (shadow.owner != chaser or name == chaser)
+}
+
+pub proof fn an_unlit_child_has_no_shadow(
+  children: [Child; child.count],
+  lights: [Light],
+  chaser: Name,
+  name: Name,
+) {
+  require every source in lights { not source.shines_on(children[Int(name)].at) }
+
+  claim every cell: Cell { cast(children, lights, chaser).at(cell)?.owner != name }
+}
+
+// This is about what shows on the ground, with every light and every other child's shadow there.
+pub proof fn ducking_adds_no_cell(
+  upright: [Child; child.count],
+  ducked: [Child; child.count],
+  lights: [Light],
+  chaser: Name,
+  name: Name,
+  cell: Cell,
+) {
+  require every other: Name { other == name or ducked[Int(other)] == upright[Int(other)] }
+  require ducked[Int(name)].at == upright[Int(name)].at, not upright[Int(name)].is_ducking
+
+  claim if cast(ducked, lights, chaser).at(cell)?.owner == name {
+    cast(upright, lights, chaser).at(cell)?.owner == name
+  }
+
+  prove every source in lights {
+    every i, covered in source.shadow(ducked[Int(name)].at, true) {
+      source.shadow(ducked[Int(name)].at, false).get(i) == covered
+    }
+  } by {
+    light.ducking_only_shortens(source, ducked[Int(name)].at)
+  }
+}
+
+spec fn first_are_complete(
+  count: Int,
+  shadows: Shadows,
+  children: [Child; child.count],
+  lights: [Light],
+  chaser: Name,
+) -> Bool {
+  every owner: Name {
+    if Int(owner) < count {
+      every source in lights { is_all_laid(owner, source, shadows, children, chaser) }
+    }
+  }
+}
+
+spec fn loses_nothing(
+  before: Shadows,
+  after: Shadows,
+  children: [Child; child.count],
+  chaser: Name,
+) -> Bool {
+  every cell: Cell {
+    every shadow: Shadow {
+      if is_laid(shadow, cell, before, children, chaser) {
+        is_laid(shadow, cell, after, children, chaser)
+      }
+    }
+  }
+}
