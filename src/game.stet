@@ -34,7 +34,12 @@ pub type Game {
 }
   // Each tick of the round so far has been charged to one child.
   claim @ticks_as_it.sum() == @clock
+  claim if @last_tag is some(tag) { tag.clock <= @clock and tag.caught == @chaser }
+
+  // The lights and the shadows are always this tick's, and none is missing.
+  claim are_switched_on(@lights, @clock, @cars, @keepers)
   claim shadows.are_real(@shadows, @children, @lights)
+  claim shadows.are_complete(@shadows, @children, @lights, @new_tag()?.chaser else @chaser)
 
 const starts = [
   Cell { x: 19, y: 13 },
@@ -52,7 +57,18 @@ pub fn Game.new(chaser: Name, cars: List<Car> = [], places: [Cell; child.count] 
   Game { children, cars, keepers, lights, shadows: shadows.cast(children, lights, chaser), chaser }
 }
 
+spec fn are_switched_on(lights: [Light], clock: Ticks, cars: [Car], keepers: [Keeper]) -> Bool {
+  every source: Light {
+    lights.has(source)
+      == (light.streetlamps.has(source)
+        or (any car in cars { car.headlights(clock) == source })
+        or any keeper in keepers { keeper.light() == source })
+  }
+}
+
 fn lights_at(clock: Ticks, cars: [Car], keepers: [Keeper]) -> List<Light> {
+  claim are_switched_on(result, clock, cars, keepers)
+
   light.streetlamps
     + cars.filter_map(car => car.headlights(clock))
     + keepers.filter_map(keeper => keeper.light())
@@ -65,6 +81,12 @@ pub fn Game.time_as_it(self, name: Name) -> Ticks { @ticks_as_it[Int(name)] }
 pub fn Game.ticks_left(self) -> Ticks { round_ticks - @clock }
 
 pub fn Game.is_over(self) -> Bool { @clock == round_ticks }
+
+// The tag that was made on this very tick, if there was one.
+pub fn Game.new_tag(self) -> Tag? {
+  tag = try @last_tag
+  if tag.clock == @clock { tag } else { none }
+}
 
 // Everyone moves, then the shadows fall, and then the chaser's feet are checked.
 pub fn Game.tick(edit self, moves: Moves) {
@@ -96,6 +118,32 @@ pub fn Game.tick(edit self, moves: Moves) {
     @chaser == old @chaser
   }
 
+  // So nobody whose shadow is under the chaser's feet goes unnoticed, whatever light throws it.
+  claim every name: Name {
+    if old @count_left == 0
+        and name != old @chaser
+        and shadows.is_thrown_on(@child(old @chaser).at, @child(name), @lights) {
+      @chaser != old @chaser
+    }
+  }
+
+  // Nobody is caught on a cell that their own shadow doesn't fall on.
+  claim if @chaser != old @chaser {
+    shadows.is_thrown_on(@child(old @chaser).at, @child(@chaser), @lights)
+  }
+
+  // Each tag is noted as it happened, and starts the count. Otherwise the count runs down.
+  claim if @chaser != old @chaser {
+    @count_left == count_ticks
+      and @new_tag() is some(tag)
+      and tag.chaser == old @chaser
+      and tag.at == @child(old @chaser).at
+      and @shadows.at(tag.at) == shadows.Shadow { owner: tag.caught, to_tip: tag.to_tip }
+      and tag.chase_ticks == @clock - (old @last_tag?.clock else 0)
+  } else {
+    @count_left == max(old @count_left - 1, 0) and @last_tag == old @last_tag
+  }
+
   is_counting = @count_left > 0
   var children = @children
   for name in Name.all {
@@ -117,6 +165,8 @@ pub fn Game.tick(edit self, moves: Moves) {
 }
 
 fn Game.tag_underfoot(edit self) {
+  proved require @new_tag() is none
+
   at = @child(@chaser).at
   shadow = @shadows.at(at) else return
   if shadow.owner == @chaser { return }

@@ -82,3 +82,14 @@ test "a child who loiters in the shade gets a shadow, but a chaser who waits the
   play(edit staged, 55)
   expect (staged.shadows.at(hideout) is none) == (staged.chaser == :bo)
 }
+
+test "only a child other than the chaser wakes a keeper, whichever child it is" {
+  (name, chaser) = (each(Name.all), each(Name.all))
+  (kiosk, hideout) = each((0, in_shade), (1, Cell { x: 39, y: 19 }))
+  var places = [Cell { x: 19, y: 0 }; child.count]
+  places[Int(name)] = hideout
+  var staged = Game.new(chaser, places: places)
+  play(edit staged, 40)
+  expect staged.keepers[kiosk].mood == :watching(if name == chaser { 0 } else { 40 })
+  expect staged.keepers[1 - kiosk].mood == :watching(0)
+}

@@ -23,7 +23,7 @@ pub fn Recorder.record(edit self, game: Game) {
   @recent.push_back(Frozen.of(game))
   if @recent.size > run_up_ticks { @recent.pop_front() }
 
-  if game.last_tag is some(tag) and tag.clock == game.clock {
+  if game.new_tag() is some(tag) {
     @clips.push(Clip { tag, states: @recent.map(state => state) })
     @clips.sort_by(clip => (clip.tag.to_tip, -clip.tag.chase_ticks))
     @clips.truncate(clips_kept)
