@@ -49,16 +49,23 @@ pub spec fn keeps_to_speed_limit(before: Child, after: Child) -> Bool {
   steps <= 1 and 6 * steps + after.stride <= before.stride + if after.is_ducking { 1 } else { 2 }
 }
 
+// The child does all that it was asked to and nothing else, and is held up by nothing but the speed
+// limit and what's in the way.
+pub spec fn obeys(before: Child, move: Move, after: Child) -> Bool {
+  stride = before.stride + if move.is_ducking { 1 } else { 2 }
+  after.is_ducking == move.is_ducking
+    and if stride >= 6
+        and move.direction is some(direction)
+        and before.at.step(direction) is some(next) {
+          after.at == next and after.stride == 0
+        } else {
+          after.at == before.at and after.stride == min(stride, 6)
+        }
+}
+
 pub fn Child.act(edit self, move: Move) {
   claim keeps_to_speed_limit(old self, self)
-  claim @is_ducking == move.is_ducking
-  claim if move.direction is some(direction)
-      and (old self).is_ready(move.is_ducking)
-      and (old @at).step(direction) is some(next) {
-    @at == next
-  } else {
-    @at == old @at
-  }
+  claim obeys(old self, move, self)
 
   @is_ducking = move.is_ducking
   if @is_ready(move.is_ducking)

@@ -50,6 +50,11 @@ const starts = [
 ]
 
 pub fn Game.new(chaser: Name, cars: List<Car> = [], places: [Cell; child.count] = starts) -> Game {
+  // Everyone starts level, and the first chaser has to count like any other.
+  claim result.clock == 0 and result.last_tag is none and result.cars == cars
+  claim result.chaser == chaser and result.count_left == count_ticks
+  claim every name: Name { result.child(name) == Child.new(places[Int(name)]) }
+
   var children = [Child.new(places[0]); child.count]
   for i in 1..child.count { children[i] = Child.new(places[i]) }
   keepers = square.kiosks.map(kiosk => Keeper.new(kiosk))
@@ -80,7 +85,11 @@ pub fn Game.time_as_it(self, name: Name) -> Ticks { @ticks_as_it[Int(name)] }
 
 pub fn Game.ticks_left(self) -> Ticks { round_ticks - @clock }
 
-pub fn Game.is_over(self) -> Bool { @clock == round_ticks }
+pub fn Game.is_over(self) -> Bool {
+  claim result == (@clock * child.tick_length.ms() >= 3 * 60 * 1000)
+
+  @clock == round_ticks
+}
 
 // The tag that was made on this very tick, if there was one.
 pub fn Game.new_tag(self) -> Tag? {
@@ -92,7 +101,7 @@ pub fn Game.new_tag(self) -> Tag? {
 pub fn Game.tick(edit self, moves: Moves) {
   require not @is_over()
 
-  claim @clock == old @clock + 1
+  claim @clock == old @clock + 1 and @cars == old @cars
   claim every name: Name {
     @time_as_it(name) == (old self).time_as_it(name) + if name == old @chaser { 1 } else { 0 }
   }
@@ -101,14 +110,10 @@ pub fn Game.tick(edit self, moves: Moves) {
     child.keeps_to_speed_limit((old self).child(name), @child(name))
   }
 
-  // Every child who's ready takes the step that was asked for, unless it's counting.
+  // Every child makes its own move, except that a chaser who's counting stands still.
   claim every name: Name {
-    if (name != old @chaser or old @count_left == 0)
-        and moves[Int(name)].direction is some(direction)
-        and (old self).child(name).is_ready(moves[Int(name)].is_ducking)
-        and (old self).child(name).at.step(direction) is some(next) {
-      @child(name).at == next
-    }
+    move = if name == old @chaser and old @count_left > 0 { Move {} } else { moves[Int(name)] }
+    child.obeys((old self).child(name), move, @child(name))
   }
 
   // Someone else becomes it exactly when the chaser, having counted, is on that child's shadow.

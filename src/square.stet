@@ -89,12 +89,28 @@ pub spec fn Direction.opposite(self) -> Direction {
 
 // Returns the cell that one step leads to, or none if something's in the way.
 pub fn Cell.step(self, direction: Direction) -> Cell? {
+  // A walk is made of these steps, so one that's refused would be missing from every claim about
+  // it.
+  claim every next: Cell {
+    (result == next)
+      == (next.is_open() and match direction {
+        :up => next.x == @x and next.y == @y - 1
+        :down => next.x == @x and next.y == @y + 1
+        :left => next.x == @x - 1 and next.y == @y
+        :right => next.x == @x + 1 and next.y == @y
+      })
+  }
+
   next = try cell_at(@x + direction.x, @y + direction.y)
   if next.is_open() { next } else { none }
 }
 
 // How many steps apart two cells would be if nothing were in the way.
-pub fn Cell.steps_apart(self, other: Cell) -> Int { (@x - other.x).abs() + (@y - other.y).abs() }
+pub fn Cell.steps_apart(self, other: Cell) -> Int {
+  claim result == max(@x, other.x) - min(@x, other.x) + max(@y, other.y) - min(@y, other.y)
+
+  (@x - other.x).abs() + (@y - other.y).abs()
+}
 
 // A value for every cell.
 pub type Grid<T> { rows: [[T; width]; height] }

@@ -10,3 +10,42 @@ test "the square is the same when it's turned half way round, so neither side is
     expect cell.ground() == Cell { x: width - 1 - cell.x, y: height - 1 - cell.y }.ground()
   }
 }
+
+const plan = """
+  ........................................
+  ........................................
+  ........................................
+  ....###..........%%%%%%%................
+  ....###............................%....
+  ....###....O..................O....%....
+  ....###............................%....
+  ...................................%....
+  .................~~~~~~............%....
+  .................~~~~~~.................
+  .................~~~~~~.................
+  ....%............~~~~~~.................
+  ....%...................................
+  ....%............................###....
+  ....%....O..................O....###....
+  ....%............................###....
+  ................%%%%%%%..........###....
+  ........................................
+  ........................................
+  ........................................
+  """
+
+table symbol(ground: Ground) -> Char {
+  :paving => '.'
+  :lamp   => 'O'
+  :kiosk  => '#'
+  :water  => '~'
+  :hedge  => '%'
+}
+
+test "the square is laid out as planned, and only its paving can be stood on" {
+  rows = plan.lines().map(line => line.char_list())
+  for cell in cells {
+    expect symbol(cell.ground()) == rows[cell.y][cell.x]
+    expect cell.is_open() == (rows[cell.y][cell.x] == '.')
+  }
+}
