@@ -68,6 +68,7 @@ fn Kind.shadow_length(self, distance: Size, is_ducking: Bool) -> Size {
 // The cells of a child's shadow, from the feet to the tip.
 pub fn Light.shadow(self, feet: Cell, is_ducking: Bool) -> List<Cell> {
   claim result.is_empty() == not @shines_on(feet)
+  claim if @shines_on(feet) { result[0] == feet }
 
   if not @shines_on(feet) { return [] }
   var covered = @standing_shadow(feet)

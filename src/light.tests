@@ -61,3 +61,106 @@ test "headlights only shine ahead, and throw a longer shadow than a lamp does" {
   expect beam.shadow(Cell { x: 20, y: 18 }, false).last() == Cell { x: 30, y: 16 }
   expect beam.shadow(Cell { x: 20, y: 18 }, true).size == 4
 }
+
+// Every lamp and kiosk bulb, and headlights all along both roads.
+fn lights_of_a_round() -> List<Light> {
+  bulbs: List<Light> = [Light { x: 5, y: 4, kind: :kiosk }, Light { x: 34, y: 14, kind: :kiosk }]
+  var all_lights = streetlamps + bulbs
+  for x in -24..=42 {
+    all_lights.push(Light { x, y: 20, kind: :headlights, facing: :right })
+    all_lights.push(Light { x: 39 - x, y: -1, kind: :headlights, facing: :left })
+  }
+
+  all_lights
+}
+
+// What follows is a plain model of the light. It uses floats, and none of the code's helpers.
+
+// The part of a ray, as fractions of its length, that lies within some columns or some rows.
+fn part_within(from: Int, to: Int, first: Int, last: Int) -> (F64, F64) {
+  if from == to {
+    return if first <= from <= last { (0, 1) } else { (1, 0) }
+  }
+
+  (a, b) = ((F64(first - from) - 0.5) / F64(to - from), (F64(last - from) + 0.5) / F64(to - from))
+  (max(min(a, b), 0), min(max(a, b), 1))
+}
+
+fn plain_is_blocked(source: Light, cell: Cell) -> Bool {
+  square.kiosks.any(kiosk => {
+    across = part_within(source.x, cell.x, kiosk.left, kiosk.right)
+    down = part_within(source.y, cell.y, kiosk.top, kiosk.bottom)
+
+    // A ray that starts inside comes from the kiosk's own bulb.
+    0 < max(across.0, down.0) < min(across.1, down.1)
+  })
+}
+
+fn plain_is_lit(source: Light, cell: Cell) -> Bool {
+  (across, down) = (F64(cell.x - source.x), F64(cell.y - source.y))
+  reach: F64 = match source.kind {
+    :streetlamp => 13
+    :headlights => 24
+    :kiosk => 8
+  }
+
+  is_in_beam = match source.facing {
+    some(:right) => across >= down.abs()
+    some(:left) => -across >= down.abs()
+    else => true
+  }
+
+  (across * across + down * down).sqrt() <= reach
+    and is_in_beam
+    and not plain_is_blocked(source, cell)
+}
+
+fn plain_shadow(source: Light, feet: Cell, is_ducking: Bool) -> List<Cell> {
+  if not plain_is_lit(source, feet) { return [] }
+  (across, down) = (F64(feet.x - source.x), F64(feet.y - source.y))
+  distance = max(across.abs(), down.abs())
+  length = match (source.kind, is_ducking) {
+    (:headlights, true) => min(distance, 3)
+    (:headlights, false) => min(distance, 10)
+    (_, true) => (distance / 5).floor()
+    (_, false) => (distance / 2).ceil()
+  }
+
+  var covered: List<Cell> = [feet]
+  while F64(covered.size) <= length {
+    x = (across * F64(covered.size) / distance).round().to_int() else panic("it's small")
+    y = (down * F64(covered.size) / distance).round().to_int() else panic("it's small")
+    cell = square.cell_at(feet.x + x, feet.y + y) else break
+    if plain_is_blocked(source, cell) { break }
+    covered.push(cell)
+  }
+
+  covered
+}
+
+test "every light of a round reaches the cells, and throws the shadows, that a plain model says" {
+  set_time_limit(120s)
+  for source in lights_of_a_round() {
+    for cell in square.cells {
+      expect source.shines_on(cell) == plain_is_lit(source, cell)
+      expect source.shadow(cell, false) == plain_shadow(source, cell, false)
+      expect source.shadow(cell, true) == plain_shadow(source, cell, true)
+    }
+  }
+}
+
+test "a shadow is unbroken, leads away from its light, and never lies on a kiosk" {
+  set_time_limit(120s)
+  paving = square.cells_where(cell => cell.is_open())
+  for source in lights_of_a_round() {
+    for feet in paving {
+      covered = source.shadow(feet, false)
+      for i in 1..covered.size {
+        (near, far) = (covered[i - 1], covered[i])
+        expect (far.x - near.x).abs() <= 1 and (far.y - near.y).abs() <= 1
+        expect source.distance_squared(far) > source.distance_squared(near)
+        expect far.ground() is not :kiosk
+      }
+    }
+  }
+}
