@@ -46,6 +46,8 @@ pub fn App.new(take rng: Rng, phase: Phase) -> App {
 pub fn App.tick(edit self) {
   match @phase {
     :title => @demonstrate()
+    // The last tick is drawn like any other before the results cover it, as it may have a tag.
+    :playing if @game.is_over() => @phase = :announcing(announcement_ticks)
     :playing => @play()
     :announcing(left) => @phase = if left > 1 { :announcing(left - 1) } else { @first_replay() }
     :replaying(position) => @phase = if position.next(@recorder.clips) is some(next) {
@@ -75,7 +77,6 @@ fn App.play(edit self) {
   // A player who was caught ducking wouldn't want to begin the chase at half speed.
   if @game.chaser == :player and not was_it { @controls.stand_up() }
   @recorder.record(@game)
-  if @game.is_over() { @phase = :announcing(announcement_ticks) }
 }
 
 // A round may end without a single tag.

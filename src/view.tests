@@ -116,6 +116,22 @@ fn right_half(frame: Frame, cell: Cell) -> (Char, tui.Style) {
   row[2 * cell.x + 1]
 }
 
+test "a tag on the last tick is drawn too, before the results cover the middle of the square" {
+  // The player tags Bo and then stands close by, so Bo tags back as soon as the count ends.
+  bo_at = Cell { x: 20, y: 5 }
+  var staged = staging.scene(:player, Cell { x: 26, y: 5 }, bo_at)
+  staging.play(edit staged, staged.ticks_left() - game.count_ticks - 2)
+  staging.play(edit staged, 10, child.Move { direction: :left })
+  staging.play(edit staged, staged.ticks_left() - 1)
+
+  var sitting = Sitting.new()
+  sitting.app.game = staged
+  _ = sitting.play("", 1)
+  expect sitting.app.game.is_over() and sitting.app.game.new_tag()?.at == bo_at
+  expect right_half(sitting.frame(), bo_at) == ('░', picture.shadow_style(:player))
+  expect sitting.play("", 1).count("s as it") == 5
+}
+
 // The first four are in the order of the directions.
 const steering_keys = ["w", "s", "a", "d", "x", " "]
 
@@ -132,7 +148,7 @@ test "through a whole round, every tag is on a cell that's drawn as that child's
   set_time_limit(120s)
   var sitting = Sitting.new(), rng = random.new(3), tags = 0
   _ = sitting.frame()
-  while sitting.app.game.ticks_left() > 1 {
+  while not sitting.app.game.is_over() {
     was_it = sitting.app.game.chaser
     if was_it == :player {
       sitting.session.send_keys(key_to_chase(sitting.app.game))
