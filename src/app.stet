@@ -20,22 +20,44 @@ pub type Phase =
   | replaying(Position)
   | results
 
-pub data App {
-  phase: Phase,
-  game: Game,
-  controls: Controls,
+pub type App {
+  pub readonly phase: Phase,
+  pub readonly game: Game,
+  pub controls: Controls,
   computer: Computer,
-  recorder: Recorder,
+  pub readonly recorder: Recorder,
   rng: Rng,
 }
+  // What's recorded is the ticks that led up to now, with none left out.
+  claim every i, state in @recorder.history {
+    state.clock == @game.clock - (@recorder.history.size - 1 - i)
+  }
+  claim if @recorder.history.last() is some(state) { state == @game }
+
+  // Nobody is named the winner before the round is over.
+  claim match @phase {
+    :title => @recorder.history.is_empty() and not @game.is_over()
+    :playing | :paused => true
+    :announcing(_) | :results => @game.is_over()
+    :replaying(position) => @game.is_over() and position.clip < @recorder.clips.size
+  }
 
 pub fn App.new(take rng: Rng, phase: Phase) -> App {
+  require phase is :title | :playing
+
+  claim result.phase == phase and result.game.clock == 0 and result.recorder.history.is_empty()
+
   first_chaser = Name.all[rng.below(child.count)]
   cars = traffic.timetable(game.round_ticks, edit rng)
+  App { ..App.playing(Game.new(first_chaser, cars), rng), phase }
+}
+
+// Plays on from this state of a round.
+pub fn App.playing(take round: Game, take rng: Rng) -> App {
   computer = Computer.new(rng.next())
   App {
-    phase,
-    game: Game.new(first_chaser, cars),
+    phase: :playing,
+    game: round,
     controls: Controls.new(),
     computer,
     recorder: Recorder.new(),
@@ -44,6 +66,17 @@ pub fn App.new(take rng: Rng, phase: Phase) -> App {
 }
 
 pub fn App.tick(edit self) {
+  // While a round is on, it goes forward by one tick, which is recorded. Then it stays as it ended.
+  claim if old @phase is :playing and not (old @game).is_over() {
+    @phase is :playing
+      and @game.clock == old @game.clock + 1
+      and @recorder.history == old @recorder.history + [@game]
+  } else {
+    old @phase is :title or @game == old @game and @recorder == old @recorder
+  }
+
+  claim if old @phase is :playing and (old @game).is_over() { @phase is :announcing(_) }
+
   match @phase {
     :title => @demonstrate()
     // The last tick is drawn like any other before the results cover it, as it may have a tag.
@@ -60,13 +93,26 @@ pub fn App.tick(edit self) {
 }
 
 fn App.demonstrate(edit self) {
+  proved require @phase is :title
+
+  claim before Game.tick(played, moves) {
+    chaser.goes_for_nearest_shadow(played, moves[Int(played.chaser)])
+  }
+
   @game.tick(@computer.next_moves(@game))
   if @game.is_over() { self = App.new(@rng, :title) }
 }
 
 fn App.play(edit self) {
+  proved require @phase is :playing
+
   claim before Game.tick(played, moves) {
     played.chaser == :player or chaser.goes_for_nearest_shadow(played, moves[Int(played.chaser)])
+  }
+
+  // The player's move is the one that the controls gave.
+  claim before Game.tick(_, moves) {
+    last Controls.next_move returned move and moves[Int(Name.player)] == move
   }
 
   var moves = @computer.next_moves(@game)

@@ -13,21 +13,88 @@ const hold_ticks = 2 * ticks_per_second
 // The last state is the tick of the tag.
 pub data Clip { tag: Tag, states: List<Frozen<Game>> }
 
-// The closest tag is first in `clips`.
-pub type Recorder { recent: Deque<Frozen<Game>>, pub readonly clips: List<Clip> }
+// The states are the ones that end with `history[last]`, in order and with none left out.
+pub spec fn is_run_up(states: [Frozen<Game>], history: [Game], last: Int) -> Bool {
+  0 <= last < history.size
+    and states.size == min(last + 1, run_up_ticks)
+    and every i, state in states { state.value == history[last + 1 - states.size + i] }
+}
 
-pub fn Recorder.new() -> Recorder { Recorder { recent: Deque(), clips: [] } }
+pub spec fn really_happened(clip: Clip, history: [Game]) -> Bool {
+  any last in 0..history.size {
+    history[last].new_tag() == clip.tag and is_run_up(clip.states, history, last)
+  }
+}
+
+spec fn is_as_close(tag: Tag, other: Tag) -> Bool {
+  tag.to_tip < other.to_tip or tag.to_tip == other.to_tip and tag.chase_ticks >= other.chase_ticks
+}
+
+// The closest comes first, and no tag comes twice.
+spec fn are_ranked(clips: [Clip]) -> Bool {
+  every j in 0..clips.size {
+    every i in 0..j {
+      is_as_close(clips[i].tag, clips[j].tag) and clips[i].tag != clips[j].tag
+    }
+  }
+}
+
+// A tag is only left out if three others are as close.
+spec fn is_kept_or_beaten(tag: Tag, clips: [Clip]) -> Bool {
+  (any clip in clips { clip.tag == tag })
+    or clips.size == 3 and every clip in clips { is_as_close(clip.tag, tag) }
+}
+
+// The closest tag is first in `clips`. `history` is every state that has been recorded.
+pub type Recorder {
+  recent: Deque<Frozen<Game>>,
+  pub readonly clips: List<Clip>,
+  pub readonly history: ProofOnly<List<Game>>,
+}
+  claim @recent.size == min(@history.size, run_up_ticks)
+  claim every i in 0..@recent.size {
+    @recent[i].value == @history[@history.size - @recent.size + i]
+  }
+  claim every clip in @clips { really_happened(clip, @history) }
+  claim @clips.size == min(@history.count(state => state.new_tag() is not none), 3)
+  claim are_ranked(@clips)
+  claim every state in @history {
+    if state.new_tag() is some(tag) { is_kept_or_beaten(tag, @clips) }
+  }
+
+pub fn Recorder.new() -> Recorder {
+  claim result.history.is_empty()
+
+  Recorder { recent: Deque(), clips: [], history: proof_only([]) }
+}
 
 // Call this after every tick.
 pub fn Recorder.record(edit self, game: Game) {
+  proved require every state in @history { state.clock < game.clock }
+
+  claim @history == old @history + [game]
+
+  @history = proof_only(@history + [game])
   @recent.push_back(Frozen.of(game))
   if @recent.size > run_up_ticks { @recent.pop_front() }
 
   if game.new_tag() is some(tag) {
-    @clips.push(Clip { tag, states: @recent.map(state => state) })
-    @clips.sort_by(clip => (clip.tag.to_tip, -clip.tag.chase_ticks))
-    @clips.truncate(clips_kept)
+    keep_if_close(edit @clips, Clip { tag, states: @recent.map(state => state) })
   }
+}
+
+fn keep_if_close(edit clips: List<Clip>, take latest: Clip) {
+  proved require clips.size <= 3, are_ranked(clips), every clip in clips { clip.tag != latest.tag }
+
+  claim clips.size == min(old clips.size + 1, 3) and are_ranked(clips)
+  claim every clip in clips { clip == old latest or (old clips).has(clip) }
+  claim every tag: Tag {
+    if tag == old latest.tag or is_kept_or_beaten(tag, old clips) { is_kept_or_beaten(tag, clips) }
+  }
+
+  clips.push(latest)
+  clips.sort_by(clip => (clip.tag.to_tip, -clip.tag.chase_ticks))
+  clips.truncate(clips_kept)
 }
 
 // How far the replays have got.

@@ -9,11 +9,12 @@ import ./staging
 type Sitting { app: App, session: ui.Session }
 
 fn Sitting.new(size: (Int, Int) = (80, 24)) -> Sitting {
-  Sitting {
-    app: App { ..App.new(random.new(1), :playing), game: game.Game.new(:bo) },
-    session: ui.Session.new(size),
-  }
+  Sitting { app: App.playing(game.Game.new(:bo), random.new(1)), session: ui.Session.new(size) }
 }
+
+fn Sitting.of(take app: App) -> Sitting { Sitting { ..Sitting.new(), app } }
+
+fn Sitting.at(staged: game.Game) -> Sitting { Sitting.of(App.playing(staged, random.new(1))) }
 
 fn Sitting.frame(edit self) -> Frame {
   @session.render((edit provider) => with ui.View = edit provider { show(edit @app) })
@@ -87,24 +88,24 @@ test "when time runs out, the winner is shown, then the replays, and Enter start
 }
 
 test "a round with no tags has no replays" {
-  var sitting = Sitting.new()
-  sitting.app.phase = :announcing(1)
+  var staged = staging.scene(:bo, staging.in_shade, Cell { x: 20, y: 5 })
+  staging.play(edit staged, staged.ticks_left())
+  var sitting = Sitting.at(staged)
+  expect sitting.play("", 80).contains("Time's up!")
   expect sitting.play("", 1).contains("Enter play again  Q quit")
   expect sitting.play("r", 1).contains("Enter play again  Q quit")
 }
 
 test "the children play behind the title for as long as it's up, and Enter starts afresh" {
   set_time_limit(120s)
-  var sitting = Sitting.new()
-  sitting.app.phase = :title
+  var sitting = Sitting.of(App.new(random.new(1), :title))
   for _ in 0..game.round_ticks + 100 { sitting.app.tick() }
   expect sitting.screen().contains("Press Enter to play.") and sitting.app.game.clock == 100
   expect sitting.play("\r").starts_with(" 3:00") and sitting.app.phase is :playing
 }
 
 test "a player who's caught ducking stands up to chase" {
-  var sitting = Sitting.new()
-  sitting.app.game = staging.scene(:bo, Cell { x: 20, y: 5 }, Cell { x: 23, y: 6 })
+  var sitting = Sitting.at(staging.scene(:bo, Cell { x: 20, y: 5 }, Cell { x: 23, y: 6 }))
   expect sitting.play(" ", 1).contains("Space stand")
   expect sitting.play("", 55).contains("Space duck") and sitting.app.game.chaser == :player
 }
@@ -124,8 +125,7 @@ test "a tag on the last tick is drawn too, before the results cover the middle o
   staging.play(edit staged, 10, child.Move { direction: :left })
   staging.play(edit staged, staged.ticks_left() - 1)
 
-  var sitting = Sitting.new()
-  sitting.app.game = staged
+  var sitting = Sitting.at(staged)
   _ = sitting.play("", 1)
   expect sitting.app.game.is_over() and sitting.app.game.new_tag()?.at == bo_at
   expect right_half(sitting.frame(), bo_at) == ('░', picture.shadow_style(:player))
