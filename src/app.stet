@@ -77,6 +77,13 @@ pub fn App.tick(edit self) {
 
   claim if old @phase is :playing and (old @game).is_over() { @phase is :announcing(_) }
 
+  // The replays run from their start to their end.
+  claim if old @phase is :replaying(position) {
+    @phase == if position.next(@recorder.clips) is some(next) { :replaying(next) } else { :results }
+  } else if @phase is :replaying(position) {
+    position == Position {}
+  }
+
   match @phase {
     :title => @demonstrate()
     // The last tick is drawn like any other before the results cover it, as it may have a tag.
@@ -131,15 +138,21 @@ fn App.first_replay(self) -> Phase {
 }
 
 pub fn App.replay_again(edit self) {
+  claim @game == old @game and @recorder == old @recorder
+
   if @phase is :results { @phase = @first_replay() }
 }
 
 pub fn App.toggle_pause(edit self) {
+  claim @game == old @game and @recorder == old @recorder
+
   if @phase is :playing { @phase = :paused } else if @phase is :paused { @phase = :playing }
 }
 
 // What Enter does.
 pub fn App.go_on(edit self) {
+  claim old @phase is :title | :results or @game == old @game and @recorder == old @recorder
+
   match @phase {
     :playing => {}
     :paused => @phase = :playing

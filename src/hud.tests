@@ -25,3 +25,13 @@ test "a player who's sheltering is warned of the kiosk's light" {
   play(edit staged, 25)
   expect news(staged) == "Kiosk light coming on!"
 }
+
+test "a replay's caption says who caught whom, and how near to a miss it was" {
+  at = Cell { x: 0, y: 0 }
+  tag = game.Tag { chaser: :bo, caught: :player, at, to_tip: 0, clock: 50, chase_ticks: 50 }
+  expect caption(tag) == "Bo stepped on your shadow, on the very tip"
+  expect caption(game.Tag { ..tag, chaser: :player, caught: :vi, to_tip: 1 })
+    == "You stepped on Vi's shadow, 1 cell from the tip"
+  expect caption(game.Tag { ..tag, caught: :al, to_tip: 7 })
+    == "Bo stepped on Al's shadow, 7 cells from the tip"
+}

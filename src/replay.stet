@@ -102,11 +102,27 @@ pub data Position { clip: Size = 0, ticks: Size = 0 }
 
 // Returns none when the last clip has ended.
 pub fn Position.next(self, clips: [Clip]) -> Position? {
+  // Nothing is skipped, and a clip only ends once its last state has been held for two seconds.
+  claim if @ticks + 1 < 2 * clips[@clip].states.size + 40 {
+    result is some(next) and next.clip == @clip and next.ticks == @ticks + 1
+  } else if @clip + 1 < clips.size {
+    result is some(next) and next.clip == @clip + 1 and next.ticks == 0
+  } else {
+    result is none
+  }
+
   if @ticks + 1 < slowdown * clips[@clip].states.size + hold_ticks {
     return Position { clip: @clip, ticks: @ticks + 1 }
   }
 
   if @clip + 1 < clips.size { Position { clip: @clip + 1 } } else { none }
+}
+
+// A clip goes through its states at half speed, and then stays on the tag.
+pub spec fn Position.is_at(self, shown: Game, clips: [Clip]) -> Bool {
+  clips.get(@clip) is some(clip) and any i, state in clip.states {
+    shown == state.value and 2 * i <= @ticks and (@ticks < 2 * i + 2 or i == clip.states.size - 1)
+  }
 }
 
 pub fn Position.state(self, clips: [Clip]) -> read Game {

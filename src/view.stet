@@ -5,6 +5,7 @@ import ./app { App }
 import ./child
 import ./controls { Controls }
 import ./hud { columns, rows }
+import ./picture
 
 // This runs several times for each key or timer, so the state only changes inside a handler.
 pub fn show(edit app: App) {
@@ -28,6 +29,16 @@ pub fn show(edit app: App) {
 }
 
 fn screen(app: App) -> Frame {
+  // The picture is of the game as it is now, or in a replay, of a state that it really was in.
+  claim picture.draw.calls.size == 1
+  claim before picture.draw(shown) {
+    if app.phase is :replaying(position) {
+      position.is_at(shown, app.recorder.clips) and app.recorder.history.has(shown)
+    } else {
+      shown == app.game
+    }
+  }
+
   clips = app.recorder.clips
   var frame =
     hud.scene(if app.phase is :replaying(position) { position.state(clips) } else { app.game })

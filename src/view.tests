@@ -2,9 +2,9 @@
 import random
 import ./chaser
 import ./game
-import ./picture
 import ./square { Cell }
 import ./staging
+import ./traffic
 
 type Sitting { app: App, session: ui.Session }
 
@@ -21,6 +21,11 @@ fn Sitting.frame(edit self) -> Frame {
 }
 
 fn Sitting.screen(edit self) -> Text { @frame().text() }
+
+fn Sitting.next_frame(edit self) -> Frame {
+  @session.advance(child.tick_length)
+  @frame()
+}
 
 // Types the keys, lets some ticks pass, and returns the screen.
 fn Sitting.play(edit self, keys: Str, ticks: Int = 0) -> Text {
@@ -156,8 +161,7 @@ test "through a whole round, every tag is on a cell that's drawn as that child's
       sitting.session.send_keys(steering_keys[rng.below(steering_keys.size)])
     }
 
-    sitting.session.advance(child.tick_length)
-    frame = sitting.frame()
+    frame = sitting.next_frame()
     played = sitting.app.game
 
     // One name on the scoreboard is marked as it.
@@ -168,6 +172,41 @@ test "through a whole round, every tag is on a cell that's drawn as that child's
   }
 
   expect tags >= 5
+}
+
+// Everything but the status line, with its colors.
+fn scene_of(frame: Frame) -> List<List<tui.Run>> { frame.runs().first_items(rows - 1) }
+
+test "a replay puts on the screen what was there before the tag, at half speed, and holds the tag" {
+  set_time_limit(120s)
+
+  // Only the last 25 seconds of the round are played on the screen.
+  var staged = game.Game.new(:bo, [traffic.Car { sets_off_at: 3250, is_on_top_road: true }])
+  staging.play(edit staged, 3100)
+
+  var sitting = Sitting.at(staged), seen = List<List<List<tui.Run>>>()
+  _ = sitting.frame()
+  while not sitting.app.game.is_over() {
+    if sitting.app.game.chaser == :player {
+      sitting.session.send_keys(key_to_chase(sitting.app.game))
+    }
+
+    seen.push(scene_of(sitting.next_frame()))
+  }
+
+  clips = sitting.app.recorder.clips
+  expect clips.size == 3
+  _ = sitting.play("", 80)
+  for i, clip in clips {
+    run_up = seen[..clip.tag.clock - staged.clock].last_items(50)
+    for tick in 0..2 * run_up.size + 40 {
+      frame = sitting.next_frame()
+      expect scene_of(frame) == run_up[min(tick / 2, run_up.size - 1)]
+      expect frame.text().contains("REPLAY {i + 1}/3  {hud.caption(clip.tag)} ")
+    }
+  }
+
+  expect sitting.play("", 1).contains("Time to go home.")
 }
 
 test "no keys, at any size of screen, upset the game" (keys: Text, width: u8, height: u8) {
