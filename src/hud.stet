@@ -109,6 +109,16 @@ pub fn title_card(edit frame: Frame) {
 }
 
 pub fn results_card(edit frame: Frame, game: Game) {
+  // The card's headline is the verdict on just those who were it for the least time.
+  claim card.calls.size == 1
+  claim before card(_, lines) {
+    any verdict(named) returned headline {
+      lines.get(1) == words(headline, loud) and every name: Name {
+        named.has(name) == every other: Name { game.time_as_it(name) <= game.time_as_it(other) }
+      }
+    }
+  }
+
   winners = game.winners()
   var lines: List<List<Run>> = [[], words(verdict(winners), loud), []]
   for name in Name.all.sorted_by(name => game.time_as_it(name)) {

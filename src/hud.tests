@@ -10,6 +10,14 @@ expect verdict([:player]) == "You win!"
 expect verdict([:jo]) == "Jo wins!"
 expect verdict([:player, :bo, :vi]) == "You, Bo and Vi share the win!"
 
+test "a verdict names every winner once, and nobody else" {
+  chosen = each(1..32)
+  winners = Name.all.filter(name => ((chosen >> Int(name)) & 1) == 1)
+  for name in Name.all {
+    expect verdict(winners).count(name.title) == if winners.has(name) { 1 } else { 0 }
+  }
+}
+
 test "a tag is announced for a few seconds" {
   var staged = staging.scene(:player, Cell { x: 26, y: 5 }, Cell { x: 20, y: 5 })
   expect news(staged) == "You're it! Step on a shadow."

@@ -39,6 +39,10 @@ fn screen(app: App) -> Frame {
     }
   }
 
+  // The results are this round's, and are shown when it's over.
+  claim before hud.results_card(_, ended) { ended == app.game and ended.is_over() }
+  claim if app.phase is :announcing(_) | :results { hud.results_card called }
+
   clips = app.recorder.clips
   var frame =
     hud.scene(if app.phase is :replaying(position) { position.state(clips) } else { app.game })

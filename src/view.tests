@@ -92,6 +92,58 @@ test "when time runs out, the winner is shown, then the replays, and Enter start
   expect sitting.play("\r").starts_with(" 3:00") and sitting.app.recorder.clips.is_empty()
 }
 
+// The lines of the card that's on the screen, without its border or its blank lines.
+fn card_lines(shown: Str) -> List<Text> {
+  shown.lines()
+    .filter_map(line => line.split_text("│").get(1))
+    .map(inside => inside.words().list().join(" "))
+    .filter(line => not line.is_empty())
+}
+
+// Plays a round in which nobody moves. Those in the huddle tag each other in turn, every 41 ticks.
+fn huddled_round(huddle: [child.Name]) -> game.Game {
+  var places = [Cell { x: 12, y: 18 }; child.count]
+  for name in huddle { places[Int(name)] = Cell { x: 27, y: 3 } }
+  var staged = game.Game.new(huddle[0], places: places)
+  staging.play(edit staged, staged.ticks_left())
+  staged
+}
+
+test "the results name the winners and list each child's time, before and after the replays" {
+  set_time_limit(120s)
+  var sitting = Sitting.at(huddled_round([:jo, :al, :vi, :player, :bo]))
+  expected: List<Text> = [
+    "You and Bo share the win!",
+    "ME 34.85 s as it",
+    "BO 34.85 s as it",
+    "VI 36.50 s as it",
+    "JO 36.90 s as it",
+    "AL 36.90 s as it",
+  ]
+
+  shown = sitting.play("", 1)
+  expect shown.contains("Time's up!") and card_lines(shown) == expected
+  expect shown.lines()[0].words().list().join(" ")
+    == "0:00 ME 34.85 BO 34.85 JO 36.90 AL 36.90 VI 36.50"
+  expect sitting.play("\r").contains("Time to go home.")
+    and card_lines(sitting.screen()) == expected
+}
+
+test "whoever was never it is named the winner, and nobody else is" {
+  set_time_limit(120s)
+  (winner, headline) = each(
+    (child.Name.player, "You win!"),
+    (child.Name.bo, "Bo wins!"),
+    (child.Name.jo, "Jo wins!"),
+    (child.Name.al, "Al wins!"),
+    (child.Name.vi, "Vi wins!"),
+  )
+
+  var sitting = Sitting.at(huddled_round(child.Name.all.filter(name => name != winner)))
+  lines = card_lines(sitting.play("", 1))
+  expect lines[0] == headline and lines[1] == "{winner.upright} 0.00 s as it"
+}
+
 test "a round with no tags has no replays" {
   var staged = staging.scene(:bo, staging.in_shade, Cell { x: 20, y: 5 })
   staging.play(edit staged, staged.ticks_left())
