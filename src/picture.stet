@@ -150,6 +150,20 @@ fn tile(game: Game, cell: Cell, lit: Rgb) -> [Glyph; 2] {
     }
   }
 
+  // Paving that holds a shadow shows it, unless its owner is standing there.
+  claim if cell.is_open()
+      and game.shadows.at(cell) is some(shadow)
+      and game.child(shadow.owner).at != cell {
+    result[1] == shadow_glyph(shadow.owner)
+  }
+
+  // Nothing else is drawn as a shadow, so a chaser can trust any that it sees.
+  claim every shown in result {
+    if shown.text == "░" {
+      game.shadows.at(cell) is some(shadow) and shown == shadow_glyph(shadow.owner)
+    }
+  }
+
   owner = game.shadows.at(cell)?.owner
   visitors = ([game.chaser] + Name.all.filter(name => name != game.chaser)).filter(name => {
     game.child(name).at == cell and owner != name

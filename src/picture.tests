@@ -1,4 +1,6 @@
+import random
 import ./child { Move }
+import ./computer { Computer }
 import ./staging { in_shade, play, scene }
 
 fn text_at(frame: Frame, cell: Cell) -> Text {
@@ -14,6 +16,52 @@ test "empty paving is drawn as a shadow just where there is one" {
     if not cell.is_open() or played.children.any(body => body.at == cell) { continue }
     expect (text_at(frame, cell) == "░░") == (played.shadows.at(cell) is not none)
   }
+}
+
+// Checks both halves of each open cell against who's standing there and whose shadow it holds.
+fn expect_true_picture(played: Game) {
+  lines = draw(played).runs().map(runs => {
+    runs.flat_map(run => run.text.char_list().map(char => ("{char}", run.style)))
+  })
+
+  for cell in square.cells {
+    if not cell.is_open() { continue }
+    (left, right) = (lines[cell.y + 1][2 * cell.x], lines[cell.y + 1][2 * cell.x + 1])
+    here = Name.all.filter(name => played.child(name).at == cell)
+    owner = played.shadows.at(cell)?.owner
+    if owner is some(name) and here != [name] {
+      expect right == ("░", shadow_style(name))
+      expect (left == right) == here.is_empty()
+    } else {
+      expect left.0 != "░" and right.0 != "░"
+    }
+
+    if here is [name] {
+      letters = if played.child(name).is_ducking { name.ducked } else { name.upright }
+      expect letters.starts_with(left.0) and (right.0 == "░" or letters.ends_with(right.0))
+      if name == played.chaser and played.count_left == 0 { expect left.1.reverse }
+    }
+
+    // Nobody else is marked as it.
+    if left.1.reverse or right.1.reverse { expect here.has(played.chaser) }
+  }
+}
+
+test "all through a round, each child and shadow is drawn where it is, and only one child is red" {
+  set_time_limit(120s)
+  var rng = random.new(4), computer = Computer.new(rng.next())
+  var played = Game.new(:al, traffic.timetable(game.round_ticks, edit rng))
+  while not played.is_over() {
+    played.tick(computer.next_moves(played))
+    if played.clock % 17 == 0 or played.new_tag() is not none { expect_true_picture(played) }
+  }
+}
+
+test "a keeper's window shows whether it's asleep, warning or lit" {
+  var staged = scene(:bo, in_shade, Cell { x: 20, y: 5 })
+  (ticks, sign) = each((0, "zz"), (20, "HEY!"), (50, "SHOO"))
+  play(edit staged, ticks)
+  expect draw(staged).text().lines()[5].contains(sign)
 }
 
 test "no two children's shadows look alike" {
