@@ -1,5 +1,5 @@
 // How a computer child plays when it's it. It goes by the shadows that are on the screen.
-import ./child { Move }
+import ./child { Move, Name }
 import ./game { Game }
 import ./square { Cell }
 import ./walking { can_reach, is_best_step }
@@ -13,13 +13,23 @@ pub fn targets(game: Game) -> List<Cell> {
   square.cells_where(cell => game.shadows.at(cell) is some(shadow) and shadow.owner != game.chaser)
 }
 
+// Where the other children are standing.
+pub fn runners(game: Game) -> List<Cell> {
+  claim every cell: Cell {
+    result.has(cell) == any name: Name { name != game.chaser and game.child(name).at == cell }
+  }
+
+  Name.all.filter(name => name != game.chaser).map(name => game.child(name).at)
+}
+
+// A shadow that can't be reached doesn't draw the chaser, even when there's no other.
 pub spec fn goes_for_nearest_shadow(game: Game, move: Move) -> Bool {
   from = game.child(game.chaser).at
   not move.is_ducking
     and if any steps: Int { can_reach(from, targets(game), steps) } {
       is_best_step(move.direction, from, targets(game))
     } else {
-      true
+      is_best_step(move.direction, from, runners(game))
     }
 }
 
@@ -32,8 +42,7 @@ pub fn next_move(game: Game) -> Move {
   if step_toward(from, shadows) is some(direction) { return Move { direction } }
 
   // With no shadow to be had, the best place to wait for one is beside a child.
-  others = child.Name.all.filter(name => name != game.chaser).map(name => game.child(name).at)
-  Move { direction: step_toward(from, others) }
+  Move { direction: step_toward(from, runners(game)) }
 }
 
 // Of two equal ways, the one that looks more direct keeps the chaser close if the goal moves.

@@ -51,7 +51,26 @@ test "the square fits a standard terminal, and is centered on a larger one" {
 test "the game waits while the terminal is too small" {
   var sitting = Sitting.new(each((79, 24), (80, 23)))
   expect sitting.play("a", 5).contains("at least 80 by 24")
-  expect sitting.player_at() == Cell { x: 19, y: 13 }
+  expect sitting.player_at() == Cell { x: 19, y: 13 } and sitting.app.game.clock == 0
+  sitting.session.resize((80, 24))
+  expect sitting.play("", 20).starts_with(" 2:59") and sitting.app.game.clock == 20
+}
+
+test "each steering key leads its own way" {
+  (key, x, y) = each(
+    ("w", 19, 12),
+    ("\x1b[A", 19, 12),
+    ("s", 19, 14),
+    ("\x1b[B", 19, 14),
+    ("a", 18, 13),
+    ("\x1b[D", 18, 13),
+    ("d", 20, 13),
+    ("\x1b[C", 20, 13),
+  )
+
+  var sitting = Sitting.new()
+  _ = sitting.play(key, 1)
+  expect sitting.player_at() == Cell { x, y }
 }
 
 test "arrows and letters steer, with or without Caps Lock, and X stops" {

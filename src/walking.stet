@@ -137,6 +137,7 @@ proof fn all_marks_are_walks(distances: Distances, goals: [Cell]) {
 pub spec fn is_best_step(step: Direction?, from: Cell, goals: [Cell]) -> Bool {
   if step is some(direction) {
     from.step(direction) is some(next)
+      and (any steps: Int { can_reach(from, goals, steps) })
       and (any steps: Int { can_reach(next, goals, steps) })
       and every steps: Int {
         if can_reach(from, goals, steps) { can_reach(next, goals, steps - 1) }

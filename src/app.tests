@@ -1,0 +1,41 @@
+test "any child may be it first" {
+  rounds = List.filled_by(100, seed => App.new(random.new(u64(seed)), :playing))
+  for name in Name.all {
+    expect rounds.count(started => started.game.chaser == name) >= 10
+  }
+}
+
+test "a car's headlights come by in the first quarter of a minute" {
+  var started = App.new(random.new(each(1, 2)), :playing)
+  while not started.game.lights.any(source => source.kind is :headlights) {
+    expect started.game.clock < 300
+    started.tick()
+  }
+}
+
+test "a round isn't the same as the one before it" {
+  var started = App.new(random.new(1), :title)
+  before = started.game
+  started.go_on()
+  expect started.phase is :playing and started.game != before
+}
+
+test "Enter and R do nothing in the middle of a round" {
+  var started = App.new(random.new(1), :playing)
+  for _ in 0..10 { started.tick() }
+  started.go_on()
+  started.replay_again()
+  expect started.phase is :playing and started.game.clock == 10
+}
+
+test "a player who holds a direction, or keeps pressing it, runs at the full speed limit" {
+  var started = App.playing(Game.new(:bo), random.new(1))
+  is_repeating = each(true, false)
+  started.controls.turn(:left)
+  for _ in 0..30 {
+    if is_repeating { started.controls.turn(:left) }
+    started.tick()
+  }
+
+  expect started.game.child(:player).at.x == 19 - 10
+}
