@@ -39,3 +39,10 @@ test "a player who holds a direction, or keeps pressing it, runs at the full spe
 
   expect started.game.child(:player).at.x == 19 - 10
 }
+
+test "a player who's it can still choose to duck" {
+  var started = App.playing(Game.new(:player), random.new(1))
+  started.controls.toggle_duck()
+  for _ in 0..game.count_ticks + 3 { started.tick() }
+  expect started.game.chaser == :player and started.game.child(:player).is_ducking
+}

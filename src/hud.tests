@@ -43,3 +43,18 @@ test "a replay's caption says who caught whom, and how near to a miss it was" {
   expect caption(game.Tag { ..tag, caught: :al, to_tip: 7 })
     == "Bo stepped on Al's shadow, 7 cells from the tip"
 }
+
+test "a player who's it is told to wait until the count is over" {
+  var staged = Game.new(:player)
+  play(edit staged, 39)
+  expect news(staged) == "You're it! Counting..."
+  play(edit staged, 1)
+  expect news(staged) == "You're it! Step on a shadow."
+}
+
+test "the results highlight the winners' times, and no others" {
+  var frame = Frame.new((columns, rows))
+  results_card(edit frame, staging.scene(:bo, staging.in_shade, Cell { x: 20, y: 5 }))
+  times = frame.runs().flat_map(runs => runs.filter(run => run.text.contains("s as it")))
+  expect times.map(run => run.style) == [loud, loud, loud, loud, bar]
+}

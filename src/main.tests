@@ -36,3 +36,16 @@ test "it says so if there's no terminal" {
   Terminal.attached = false
   expect main() == 1 and Log.lines.any(line => line.contains("can't use the terminal"))
 }
+
+test "each run of the program is a different game" {
+  run_as_written()
+  var drawn = List<List<u8>>()
+  for _ in 0..2 {
+    start = Stdout.out.size
+    Stdin.after(1s, "q")
+    expect main() == 0
+    drawn.push(copy Stdout.out[start..])
+  }
+
+  expect drawn[0] != drawn[1]
+}
