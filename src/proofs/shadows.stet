@@ -42,13 +42,54 @@ pub proof fn ducking_adds_no_cell(
     cast(upright, lights, chaser).at(cell)?.owner == name
   }
 
-  prove every source in lights {
-    every i, covered in source.shadow(ducked[Int(name)].at, true) {
-      source.shadow(ducked[Int(name)].at, false).get(i) == covered
+  (low, high) = (cast(ducked, lights, chaser), cast(upright, lights, chaser))
+  if low.at(cell)?.owner == name {
+    // The child throws a shadow here when upright too, so whatever shows then is theirs or hides
+    // it.
+    prove every source in lights {
+      if source.shadow(ducked[Int(name)].at, true).has(cell) {
+        source.shadow(ducked[Int(name)].at, false).has(cell)
+      }
+    } by {
+      light.ducking_only_shortens(source, ducked[Int(name)].at)
     }
-  } by {
-    light.ducking_only_shortens(source, ducked[Int(name)].at)
+
+    only_thrown_shows(low, ducked, lights, cell)
+    prove is_thrown_on(cell, upright[Int(name)], lights)
+    thrown_shows_or_is_hidden(high, upright, lights, chaser, name, cell)
+
+    // A shadow that hid it would have hidden the ducked one as well.
+    if high.at(cell) is some(top) and top.owner != name {
+      only_thrown_shows(high, upright, lights, cell)
+      thrown_shows_or_is_hidden(low, ducked, lights, chaser, top.owner, cell)
+    }
   }
+}
+
+proof fn only_thrown_shows(
+  shadows: Shadows,
+  children: [Child; child.count],
+  lights: [Light],
+  cell: Cell,
+) {
+  require are_real(shadows, children, lights)
+
+  claim if shadows.at(cell) is some(top) { is_thrown_on(cell, children[Int(top.owner)], lights) }
+}
+
+proof fn thrown_shows_or_is_hidden(
+  shadows: Shadows,
+  children: [Child; child.count],
+  lights: [Light],
+  chaser: Name,
+  name: Name,
+  cell: Cell,
+) {
+  require are_complete(shadows, children, lights, chaser)
+  require is_thrown_on(cell, children[Int(name)], lights)
+
+  claim shadows.at(cell) is some(top)
+    and (top.owner == name or may_hide(top.owner, name, cell, children, chaser))
 }
 
 spec fn first_are_complete(
