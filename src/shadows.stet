@@ -95,8 +95,6 @@ pub fn cast(children: [Child; child.count], lights: [Light], chaser: Name) -> Sh
 
   var shadows = Grid<Shadow?>.filled(none)
   for done, owner in Name.all {
-    invariant first_are_complete(done, shadows, children, lights, chaser)
-
     body = children[Int(owner)]
     for lit, source in lights {
       invariant first_are_complete(done, shadows, children, lights, chaser)

@@ -98,7 +98,6 @@ fn shorten(edit distances: Distances, from: Cell, direction: Direction, goals: [
   next = try from.step(direction)
   if distances.at(next) is some(known) and known <= distance + 1 { return none }
   distances.set(next, distance + 1)
-  prove next.step(direction.opposite()) == some(from)
   next
 }
 

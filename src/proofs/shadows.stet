@@ -51,11 +51,10 @@ pub proof fn ducking_adds_no_cell(
         source.shadow(ducked[Int(name)].at, false).has(cell)
       }
     } by {
+      // This is the same rule for one light, with nobody else about.
       light.ducking_only_shortens(source, ducked[Int(name)].at)
     }
 
-    only_thrown_shows(low, ducked, lights, cell)
-    prove is_thrown_on(cell, upright[Int(name)], lights)
     thrown_shows_or_is_hidden(high, upright, lights, chaser, name, cell)
 
     // A shadow that hid it would have hidden the ducked one as well.
