@@ -19,7 +19,7 @@
 - The first child to be it is chosen at random. Whoever becomes it stands and counts for two seconds, which count as time being it.
 - Children can run through each other. Touching a child isn't a tag, but a lit child's shadow begins at their feet, so they can be caught there.
 - When a child stands on someone else's shadow, the right half of the cell shows that shadow.
-- Where shadows overlap, the cell belongs to the nearer child, and only that child can be tagged on it. The chaser's own shadow never covers another.
+- Where shadows overlap, the cell belongs to the nearer child, and only that child can be tagged on it. If they're equally near, it goes to whoever comes sooner after the chaser on the scoreboard, going round. The chaser's own shadow never covers another.
 - Hedges and water stop feet but not light, so a shadow on them is out of reach. Only kiosks block light.
 - A computer chaser goes by the shadows of the last tick that was drawn. With none in reach, it walks toward the nearest child.
 - Computer runners sometimes lead the chaser toward whoever is winning.
@@ -27,4 +27,5 @@
 - A player who's tagged while ducking stands up.
 - The clock stops while the game is paused or the terminal is too small.
 - The last tick is drawn like any other, and the results come up one tick later.
+- A replay shows the two and a half seconds up to a tag at half speed, and holds the tag for two seconds.
 - A round with fewer than three tags has fewer replays.

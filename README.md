@@ -21,20 +21,28 @@ You are `ME`, and the child in red is it. Shadows are `░░`, in their owner's
 Run away from a lamp, and your shadow goes safely ahead of you. Behind a kiosk you have no shadow at all, until a car comes by or the keeper wakes up.
 
 ## What's proved
-- Someone else becomes it exactly when the chaser, having finished counting, is on a cell that holds their shadow. That tick's picture of the cell has their shadow in it. Putting the cells on the screen is only tested.
-- One child is it, since the game has room for just one name there. Each tick adds to that child's time and nobody else's, and the winners are exactly those with the least.
-- Every child has the same speed limit, of one step in three ticks, and only ever stands on open paving.
-- If another child's shadow can be walked to, a computer chaser's next step is on a shortest walk to the nearest one. It doesn't duck, and takes that step as soon as the limit allows.
-- Every shadow on the ground is one that its owner casts from some light. A light that doesn't reach a child casts none, and ducking never adds a cell to what a light casts.
+- **Tags.** Someone else becomes it exactly when the chaser, having finished counting, is on a cell that holds their shadow. If any other child throws a shadow there, someone who does is caught. Each tag starts the count, which then runs down.
+- **Shadows.** The shadows on the ground are just those that the children throw on that tick, from the streetlamps, every passing car and every lit kiosk. None is missing, unless another child's lies over it. The nearer child's shows, and the chaser's never hides another. A lit child's shadow begins at their feet, a child whom no light reaches has none, and ducking never adds a cell to it. Where each light reaches, and the shape of what it throws, are only tested.
+- **The picture.** A cell of paving is drawn with the shadow that it holds, unless that shadow's owner is the only one standing there, and no cell is drawn with a shadow that it doesn't hold. So a tick with a tag has the caught child's shadow under the chaser. Putting the cells on the screen is only tested.
+- **Time.** One child is it, since the game has room for just one name there. Each tick adds to that child's time and nobody else's. A round ends after three minutes' worth of ticks, and its result then stays as it is until the next round. That a tick comes every 50 ms is only tested.
+- **The winner.** The results only come once the round is over, and the card's headline is made from exactly the children with the least time as it. Its wording, and the list of times, are only tested.
+- **Speed.** Every child has the same speed limit, of one step in three ticks, and only ever stands on open paving. Each makes just the move that it asked for, as soon as the limit allows, except a chaser who's counting. Turning keys into the player's moves is only tested.
+- **Chasing.** If another child's shadow can be walked to, a computer chaser's next step is on a shortest walk to the nearest one. If none can, it's on a shortest walk to the nearest child. It doesn't duck.
+- **Replays.** The clips are of the round's three closest tags, or of all if there were fewer, with the closest first and none twice. Each holds the very ticks that led up to its tag, with none left out. A replay draws them in order at half speed, and then holds the tag. When the replays start, their captions, and getting the picture to the screen are only tested.
+
+These proofs are about calls that return. That the game never panics is only tested, and indexes and arithmetic that the compiler couldn't prove safe are checked at run time.
 
 ## What's only tested
-The layout of the square, where light reaches, the shapes of shadows and which one shows where they overlap, cars, kiosk keepers, how the other children flee, the choice and playback of replays, the keys, and the screen. Tests also play whole rounds, and check each tag against the screen. `slow/round.py tmp/main` checks that a round takes three minutes of real time.
+Besides what's named above: the layout of the square, when cars come and keepers wake, who's it first, how the other children flee, pausing, and the rest of the screen.
+
+Every light of a round is compared with a plain model, on every cell. Tests also play whole rounds and check each tag against the screen, compare each frame of the replays with what was on the screen at the time, and read the results off the card. `slow/round.py tmp/main` checks that a round takes three minutes of real time.
 
 ## The code
 | In src/ | What it has |
 |-|-|
 | square, walking | The map, and shortest walks across it |
 | light, shadows, traffic, keeper | The lights, and what they cast |
+| proofs/shadows | Lemmas about the shadows on the ground |
 | child, game | The speed limit, and the rules of a round |
 | computer, chaser, runner, controls | How the computer and the player choose their moves |
 | replay, app | The closest tags, and the way from title to results |
