@@ -9,10 +9,13 @@ import extra/tui
 
 // Plays the program's output on `screen`, which is a terminal emulator, until that shows `text`.
 fn wait_for(terminal: net.Conn, edit screen: tui.Pane, text: Str) {
-  while not screen.frame(0).text().contains(text) {
-    output = tasks.limit_waits(10s, () => terminal.next()) catch _ { none }
-    _ = screen.push(output else panic("it didn't show {text}, but {screen.frame(0).text()}"))
-  }
+  tasks.limit_waits(
+    30s,
+    () => while not screen.frame(0).text().contains(text) {
+      output = terminal.next() catch _ { none }
+      _ = screen.push(output else panic("it didn't show {text}, but {screen.frame(0).text()}"))
+    },
+  )
 }
 
 fn main() {
@@ -22,6 +25,11 @@ fn main() {
     output: :terminal,
     rows: 24,
     columns: 80,
+    // In full color, a few frames are enough to fill the terminal's buffer.
+    settings: [
+      exec.EnvVar { name: "TERM", value: "xterm" },
+      exec.EnvVar { name: "COLORTERM", value: "truecolor" },
+    ],
     input_permit: exec.any_input(),
   }
 
@@ -32,6 +40,9 @@ fn main() {
   wait_for(terminal, edit screen, "Press Enter to play.")
   terminal.add("\r".bytes)
   wait_for(terminal, edit screen, "P pause")
+
+  // While the terminal takes no output the round waits, so the clock doesn't pass 2:58 unseen.
+  _ = tasks.sleep(5s)
   wait_for(terminal, edit screen, "2:58")
   terminal.add("p".bytes)
   wait_for(terminal, edit screen, "Paused.")
