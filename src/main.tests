@@ -1,7 +1,9 @@
 // These tests run the real main on a fake terminal. Time is simulated, so waiting takes no time.
 import sockets { FakeSignals }
 import system { FakeEnv, FakeLog, FakeStdin, FakeStdout }
+import tasks
 import unix { FakeTerminal }
+import extra/tui
 
 with Env = FakeEnv.new(),
   Log = FakeLog.new(),
@@ -48,4 +50,60 @@ test "each run of the program is a different game" {
   }
 
   expect drawn[0] != drawn[1]
+}
+
+// A terminal that stops taking output for a while, and after that takes `lag` over each write.
+type SlowStdout { lag: Duration, stalls_at: MonotonicTime, recovers_at: MonotonicTime }
+
+SlowStdout is Stdout {
+  forward write, flush
+
+  fn write_unbuffered(self, data: [u8], more_ms: Int) -> Stdout.write_unbuffered {
+    now = Clock.monotonic()
+    if now >= @stalls_at { _ = tasks.sleep(max(@recovers_at - now, @lag)) }
+    Stdout.write_unbuffered(data, more_ms)
+  }
+}
+
+const end_of_frame = "\x1b[?2026l"
+
+// The ticks that reached the terminal. Each is known by the total of the times on its scoreboard.
+fn ticks_drawn() -> List<Int> {
+  var screen = tui.Pane.new(80, 24, 0), ticks = List<Int>()
+  for frame in Stdout.out.utf8_lossy().split_text(end_of_frame) {
+    _ = screen.push(frame.bytes)
+    scoreboard = screen.frame(0).text().lines()[0]
+    if scoreboard.is_blank() { continue }  // The program has left the screen.
+    ticks.push(scoreboard.words().filter_map(word => word.replace(".", "").to_int()).sum() / 5)
+  }
+
+  ticks.dedup()
+  ticks
+}
+
+type Milliseconds = Int where 0 <= it <= 1500
+
+test "however slow the terminal is, every tick is drawn, and the game goes on after a stall" (
+  lag: Milliseconds,
+  stall_start: Milliseconds,
+  stall_length: Milliseconds,
+) {
+  set_time_limit(120s)
+  run_as_written()
+  Stdin.input = ['\r']
+  started_by = Clock.monotonic() + 50ms
+  stalls_at = started_by + Duration.from_ms(stall_start)
+  recovers_at = stalls_at + Duration.from_ms(stall_length)
+
+  // A fake's scheduled key, unlike a real one, doesn't arrive while a timer is always overdue.
+  Signals.after(4s, :term)
+  with Stdout = SlowStdout { lag: Duration.from_ms(lag), stalls_at, recovers_at } {
+    expect main() == 130
+  }
+
+  ticks = ticks_drawn()
+  expect ticks == List.filled_by(ticks.size, i => i)
+
+  // After the stall, a tick waits for one write and one beat at most.
+  expect ticks.size >= stall_start / 50 + (3950 - stall_start - stall_length) / (lag + 50)
 }
