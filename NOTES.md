@@ -25,7 +25,7 @@
 - Computer runners sometimes lead the chaser toward whoever is winning.
 - A kiosk's keeper gives a warning after three seconds of loitering by anyone but the chaser, and the light comes on a second and a half later. It stays on until the shade has been empty for three seconds.
 - A player who's tagged while ducking stands up.
-- The clock stops while the game is paused or the terminal is too small.
+- The clock stops while the game is paused, or the terminal is too small or hasn't yet taken the last frame.
 - The last tick is drawn like any other, and the results come up one tick later.
 - A replay shows the two and a half seconds up to a tag at half speed, and holds the tag for two seconds.
 - A round with fewer than three tags has fewer replays.

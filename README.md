@@ -47,3 +47,4 @@ Every light of a round is compared with a plain model, on every cell. Tests also
 | computer, chaser, runner, controls | How the computer and the player choose their moves |
 | replay, app | The closest tags, and the way from title to results |
 | picture, hud, view, main | The screen, the keys and the terminal |
+| pacing | Whether the terminal is keeping up |

@@ -8,6 +8,7 @@ import screen_io { ScreenIo }
 import terminal
 import extra/term_ui as ui
 import ./app { App }
+import ./pacing { Backlog }
 import ./view
 
 // Play tag in a lamplit square, where only shadows can be caught.
@@ -16,14 +17,19 @@ data Options is cli.Cli {}
 // How long the program has to finish after a signal such as SIGTERM.
 const time_to_stop = 5s
 
+fn run_view(edit app: App) -> ui.Ending {
+  options = ui.Options { uses_mouse: false, uses_alt: false }
+  with Backlog = pacing.Writes.new(), ScreenIo = pacing.WatchedScreen {} {
+    ui.run_without_undo(options, (edit provider) => with ui.View = edit provider {
+      view.show(edit app, is_behind: not Backlog.is_empty())
+    })
+  }
+}
+
 // Takes over the terminal, runs the view until it ends, and then puts the terminal back.
 fn run_on_screen(edit app: App) -> ui.Ending {
-  (ending, received) = terminal.full_screen(time_to_stop, screen => with ScreenIo = screen.io() {
-    options = ui.Options { uses_mouse: false, uses_alt: false }
-    ui.run_without_undo(options, (edit provider) => with ui.View = edit provider {
-      view.show(edit app)
-    })
-  })
+  (ending, received) =
+    terminal.full_screen(time_to_stop, screen => with ScreenIo = screen.io() { run_view(edit app) })
 
   // If a signal stopped the program, it exits by that signal once main has returned.
   if received is some(signal) { Signals.exit_with_signal(signal) }

@@ -8,7 +8,8 @@ import ./hud { columns, rows }
 import ./picture
 
 // This runs several times for each key or timer, so the state only changes inside a handler.
-pub fn show(edit app: App) {
+// `is_behind` says that the terminal hasn't yet taken the last frame.
+pub fn show(edit app: App, is_behind: Bool) {
   ui.intercept_keys(event => {
     :key(key, :plain | :shift) = event else return false
     press(edit app, if key is :char(letter) { :char(letter.lower_ascii()) } else { key })
@@ -21,7 +22,8 @@ pub fn show(edit app: App) {
       return ui.text("Make the terminal at least {columns} by {rows}, or press Q to quit.")
     }
 
-    if ui.every("tick", child.tick_length) { app.tick() }
+    // A tick that the terminal had no time for would never be drawn, and might have a tag.
+    if ui.every("tick", child.tick_length) and not is_behind { app.tick() }
     ui.canvas((edit frame) => {
       frame.put_frame((free_columns - columns) / 2, (free_rows - rows) / 2, screen(app))
     })

@@ -17,7 +17,9 @@ fn Sitting.of(take app: App) -> Sitting { Sitting { ..Sitting.new(), app } }
 fn Sitting.at(staged: game.Game) -> Sitting { Sitting.of(App.playing(staged, random.new(1))) }
 
 fn Sitting.frame(edit self) -> Frame {
-  @session.render((edit provider) => with ui.View = edit provider { show(edit @app) })
+  @session.render((edit provider) => with ui.View = edit provider {
+    show(edit @app, is_behind: false)
+  })
 }
 
 fn Sitting.screen(edit self) -> Text { @frame().text() }
