@@ -80,6 +80,18 @@ test "the chaser and the player can both be seen in a crowd" {
   expect text_at(draw(scene(:vi, in_shade, in_shade)), in_shade) == "VM"
 }
 
+test "the player can be seen on a lit cell that another runner shares" {
+  lit = Cell { x: 20, y: 5 }
+  expect text_at(draw(scene(each(:jo, :al, :vi), lit, lit)), lit) == "M░"
+}
+
+test "a tag in a crowd shows the foot of the child who made it" {
+  lit = Cell { x: 20, y: 5 }
+  var staged = Game.new(:vi, places: [in_shade, lit, lit, in_shade, lit])
+  play(edit staged, game.count_ticks + 1)
+  expect staged.chaser == :bo and text_at(draw(staged), lit) == "V░"
+}
+
 test "a car is drawn on its own road, facing the way that it goes" {
   is_on_top_road = each(true, false)
   var played = Game.new(:bo, [traffic.Car { sets_off_at: 0, is_on_top_road }])
