@@ -164,6 +164,21 @@ fn tile(game: Game, cell: Cell, lit: Rgb) -> [Glyph; 2] {
     }
   }
 
+  // Only a child who matters more can take another's place. Nobody takes that of the child who has
+  // just made a tag, and no runner takes the chaser's or the player's.
+  claim every name: Name {
+    if game.child(name).at == cell {
+      any shown: Name {
+        tagger = game.new_tag()?.chaser
+        game.child(shown).at == cell
+          and result[0] == figure(game, shown)[0]
+          and (shown == name
+            or shown == tagger
+            or name != tagger and (shown == game.chaser or name != game.chaser and name != :player))
+      }
+    }
+  }
+
   owner = game.shadows.at(cell)?.owner
   visitors = ([game.chaser] + Name.all.filter(name => name != game.chaser)).filter(name => {
     game.child(name).at == cell and owner != name
@@ -195,7 +210,8 @@ pub fn a_tag_is_seen(before: Game, moves: game.Moves, lit: Rgb) -> Bool {
   var after = before
   after.tick(moves)
   after.chaser == before.chaser
-    or tile(after, after.child(before.chaser).at, lit)[1] == shadow_glyph(after.chaser)
+    or tile(after, after.child(before.chaser).at, lit)
+      == [figure(after, before.chaser)[0], shadow_glyph(after.chaser)]
 }
 
 pub fn shadow_style(owner: Name) -> Style { style_of(coat(owner) * 0.8, coat(owner) * 0.08) }
