@@ -18,7 +18,7 @@
 - A tick is 50 ms. A cell is two characters wide, and steps go up, down, left or right.
 - The first child to be it is chosen at random. Whoever becomes it stands and counts for two seconds, which count as time being it.
 - Children can run through each other. Touching a child isn't a tag, but a lit child's shadow begins at their feet, so they can be caught there.
-- When a child stands on someone else's shadow, the right half of the cell shows that shadow.
+- When a child stands on someone else's shadow, the right half of the cell shows that shadow. In a crowd, the left half shows the child who has just made a tag, or else the chaser, or else the player.
 - Where shadows overlap, the cell belongs to the nearer child, and only that child can be tagged on it. If they're equally near, it goes to whoever comes sooner after the chaser on the scoreboard, going round. The chaser's own shadow never covers another.
 - Hedges and water stop feet but not light, so a shadow on them is out of reach. Only kiosks block light.
 - A computer chaser goes by the shadows of the last tick that was drawn. With none in reach, it walks toward the nearest child.

@@ -180,18 +180,17 @@ fn tile(game: Game, cell: Cell, lit: Rgb) -> [Glyph; 2] {
   }
 
   owner = game.shadows.at(cell)?.owner
-  visitors = ([game.chaser] + Name.all.filter(name => name != game.chaser)).filter(name => {
-    game.child(name).at == cell and owner != name
-  })
+  if foremost(game, cell) is some(first) {
+    [left, right] = figure(game, first)
+    second = Name.all.first_where(name => name != first and game.child(name).at == cell)
+    if owner is some(name) and (name != first or second is not none) {
+      return [left, shadow_glyph(name)]
+    }
 
-  if visitors.first() is some(visitor) {
-    [left, right] = figure(game, visitor)
-    if owner is some(name) { return [left, shadow_glyph(name)] }
-    return [left, if visitors.get(1) is some(second) { figure(game, second)[0] } else { right }]
+    return [left, if second is some(name) { figure(game, name)[0] } else { right }]
   }
 
   name = owner else return scenery(cell, lit)
-  if game.child(name).at == cell { return figure(game, name) }
 
   // What can't be walked on has to stay in sight.
   match cell.ground() {
@@ -199,6 +198,13 @@ fn tile(game: Game, cell: Cell, lit: Rgb) -> [Glyph; 2] {
     :water | :hedge => scenery(cell, night + coat(name) * 0.12)
     :lamp | :kiosk => scenery(cell, lit)
   }
+}
+
+// Of the children on a cell, the one who's drawn first. The player's name is the first of all.
+fn foremost(game: Game, cell: Cell) -> Name? {
+  if game.new_tag() is some(tag) and game.child(tag.chaser).at == cell { return tag.chaser }
+  if game.child(game.chaser).at == cell { return game.chaser }
+  Name.all.first_where(name => game.child(name).at == cell)
 }
 
 // Whenever a tick makes someone else it, that tick's picture has their shadow under the old chaser.
