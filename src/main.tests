@@ -4,6 +4,10 @@ import system { FakeEnv, FakeLog, FakeStdin, FakeStdout }
 import tasks
 import unix { FakeTerminal }
 import extra/tui
+import ./child { Name }
+import ./game { Game }
+import ./square
+import ./staging
 
 with Env = FakeEnv.new(),
   Log = FakeLog.new(),
@@ -67,15 +71,22 @@ SlowStdout is Stdout {
 
 const end_of_frame = "\x1b[?2026l"
 
-// The ticks that reached the terminal. Each is known by the total of the times on its scoreboard.
-fn ticks_drawn() -> List<Int> {
-  var screen = tui.Pane.new(80, 24, 0), ticks = List<Int>()
-  for frame in Stdout.out.utf8_lossy().split_text(end_of_frame) {
-    _ = screen.push(frame.bytes)
-    scoreboard = screen.frame(0).text().lines()[0]
-    if scoreboard.is_blank() { continue }  // The program has left the screen.
-    ticks.push(scoreboard.words().filter_map(word => word.replace(".", "").to_int()).sum() / 5)
+// What the terminal showed, a frame at a time, until the program left the screen.
+fn frames_drawn() -> List<tui.Frame> {
+  var screen = tui.Pane.new(80, 24, 0), frames = List<tui.Frame>()
+  for output in Stdout.out.utf8_lossy().split_text(end_of_frame) {
+    _ = screen.push(output.bytes)
+    if not screen.frame(0).text().is_blank() { frames.push(screen.frame(0)) }
   }
+
+  frames
+}
+
+// A tick is known by the total of the times on its scoreboard.
+fn ticks_drawn() -> List<Int> {
+  var ticks = frames_drawn().map(frame => {
+    frame.text().lines()[0].words().filter_map(word => word.replace(".", "").to_int()).sum() / 5
+  })
 
   ticks.dedup()
   ticks
@@ -106,4 +117,31 @@ test "however slow the terminal is, every tick is drawn, and the game goes on af
 
   // After the stall, a tick waits for one write and one beat at most.
   expect ticks.size >= stall_start / 50 + (3950 - stall_start - stall_length) / (lag + 50)
+}
+
+// Starts a round, and returns the character and the style that each child's shadow is drawn in.
+fn looks_of_shadows() -> List<(Char, tui.Style)> {
+  run_as_written()
+  Stdin.after(100ms, "\rp")
+  Stdin.after(200ms, "q")
+  expect main() == 0
+
+  frames = frames_drawn()
+  starts = Name.all.map(chaser => Game.new(chaser))
+  Name.all.map(owner => {
+    cell = square.cells.first_where(cell => {
+      cell.is_open()
+        and starts.all(
+          start => start.shadows.at(cell)?.owner == owner and start.child(owner).at != cell
+        )
+    }) else panic("everyone starts in the light")
+
+    staging.right_half(frames[frames.size - 1], cell)
+  })
+}
+
+test "without colors, my shadow doesn't look like Bo's" {
+  Env.vars["NO_COLOR"] = "1"
+  looks = looks_of_shadows()
+  expect looks[Int(Name.player)] != looks[Int(Name.bo)]
 }

@@ -1,4 +1,5 @@
-// Helpers for setting up a scene in which only the player and Bo matter.
+// Helpers for setting up a scene in which only the player and Bo matter, and for looking at it.
+import extra/tui { Frame }
 import ./child { Move, Name }
 import ./game { Game }
 import ./square { Cell }
@@ -14,4 +15,11 @@ pub fn scene(chaser: Name, player: Cell, bo: Cell) -> Game {
 
 pub fn play(edit staged: Game, ticks: Int, player: Move = Move {}, bo: Move = Move {}) {
   for _ in 0..ticks { staged.tick([player, bo, Move {}, Move {}, Move {}]) }
+}
+
+// The character at the right of a cell on the screen, and its style.
+pub fn right_half(frame: Frame, cell: Cell) -> (Char, tui.Style) {
+  row = frame.runs()[cell.y + 2]
+    .flat_map(run => run.text.char_list().map(char => (char, run.style)))
+  row[2 * cell.x + 1]
 }

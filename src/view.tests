@@ -3,7 +3,7 @@ import random
 import ./chaser
 import ./game
 import ./square { Cell }
-import ./staging
+import ./staging { right_half }
 import ./traffic
 
 type Sitting { app: App, session: ui.Session }
@@ -186,13 +186,6 @@ test "a player who's caught ducking stands up to chase" {
   var sitting = Sitting.at(staging.scene(:bo, Cell { x: 20, y: 5 }, Cell { x: 23, y: 6 }))
   expect sitting.play(" ", 1).contains("Space stand")
   expect sitting.play("", 55).contains("Space duck") and sitting.app.game.chaser == :player
-}
-
-// The character at the right of a cell, and its style.
-fn right_half(frame: Frame, cell: Cell) -> (Char, tui.Style) {
-  row = frame.runs()[cell.y + 2]
-    .flat_map(run => run.text.char_list().map(char => (char, run.style)))
-  row[2 * cell.x + 1]
 }
 
 test "a tag on the last tick is drawn too, before the results cover the middle of the square" {
