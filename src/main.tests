@@ -145,3 +145,14 @@ test "without colors, my shadow doesn't look like Bo's" {
   looks = looks_of_shadows()
   expect looks[Int(Name.player)] != looks[Int(Name.bo)]
 }
+
+test "on every kind of terminal, each child's shadow has a look of its own" {
+  Env.vars["TERM"] = each("dumb", "xterm", "xterm-256color")
+  if each(false, true) { Env.vars["COLORTERM"] = "truecolor" }
+  if each(false, true) { Env.vars["NO_COLOR"] = "1" }
+
+  looks = looks_of_shadows()
+  for look in looks {
+    expect look.0 != ' ' and looks.count(other => other == look) == 1
+  }
+}
