@@ -6,7 +6,7 @@ Play tag with four computer children in a lamplit square, where only shadows can
 
 It needs a terminal of at least 80 by 24. It looks best in 24-bit color (`COLORTERM=truecolor`), and can be played with fewer colors or none.
 
-You are `ME`, and the child in red is it. Shadows are `░░`, in their owner's color.
+You are `ME`, and the child in red is it. Shadows are `░░`, in their owner's color. With no colors, yours is `░░`, Bo's is `//`, Jo's is `\\`, Al's is `++` and Vi's is `**`, and the child in reverse video is it.
 
 | Key | What it does |
 |-|-|

@@ -25,9 +25,9 @@ fn clock(ticks_left: Int) -> Text {
 }
 
 // The picture, under a line that has the time left and each child's seconds as it.
-pub fn scene(game: Game) -> Frame {
+pub fn scene(game: Game, has_color: Bool) -> Frame {
   var frame = Frame.new((columns, rows))
-  frame.put_frame(0, 1, picture.draw(game))
+  frame.put_frame(0, 1, picture.draw(game, has_color))
   frame.put(0, 0, " {clock(game.ticks_left())}".pad_end(columns), loud)
   for i, name in Name.all {
     is_chaser = name == game.chaser

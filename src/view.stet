@@ -9,7 +9,7 @@ import ./picture
 
 // This runs several times for each key or timer, so the state only changes inside a handler.
 // `is_behind` says that the terminal hasn't yet taken the last frame.
-pub fn show(edit app: App, is_behind: Bool) {
+pub fn show(edit app: App, has_color: Bool, is_behind: Bool) {
   ui.intercept_keys(event => {
     :key(key, :plain | :shift) = event else return false
     press(edit app, if key is :char(letter) { :char(letter.lower_ascii()) } else { key })
@@ -25,15 +25,15 @@ pub fn show(edit app: App, is_behind: Bool) {
     // A tick that the terminal had no time for would never be drawn, and might have a tag.
     if ui.every("tick", child.tick_length) and not is_behind { app.tick() }
     ui.canvas((edit frame) => {
-      frame.put_frame((free_columns - columns) / 2, (free_rows - rows) / 2, screen(app))
+      frame.put_frame((free_columns - columns) / 2, (free_rows - rows) / 2, screen(app, has_color))
     })
   })
 }
 
-fn screen(app: App) -> Frame {
+fn screen(app: App, has_color: Bool) -> Frame {
   // The picture is of the game as it is now, or in a replay, of a state that it really was in.
   claim picture.draw.calls.size == 1
-  claim before picture.draw(shown) {
+  claim before picture.draw(shown, _) {
     if app.phase is :replaying(position) {
       position.is_at(shown, app.recorder.clips) and app.recorder.history.has(shown)
     } else {
@@ -46,8 +46,8 @@ fn screen(app: App) -> Frame {
   claim if app.phase is :announcing(_) | :results { hud.results_card called }
 
   clips = app.recorder.clips
-  var frame =
-    hud.scene(if app.phase is :replaying(position) { position.state(clips) } else { app.game })
+  state = if app.phase is :replaying(position) { position.state(clips) } else { app.game }
+  var frame = hud.scene(state, has_color)
   match app.phase {
     :title => {
       hud.title_card(edit frame)
