@@ -108,3 +108,11 @@ test "water that a shadow falls on still looks like water, since it can't be ste
   wet = Cell { x: 19, y: 10 }
   expect staged.shadows.at(wet) is not none and text_at(draw(staged, has_color: true), wet) == "~~"
 }
+
+test "shade stops looking like shade when the kiosk's light comes on" {
+  var staged = scene(:bo, in_shade, Cell { x: 20, y: 5 })
+  hideout = Cell { x: 2, y: 4 }
+  expect text_at(draw(staged, has_color: false), hideout) == "  "
+  play(edit staged, 50)
+  expect text_at(draw(staged, has_color: false), hideout) == ". "
+}
