@@ -173,6 +173,13 @@ fn tile(game: Game, cell: Cell, lit: Rgb, has_color: Bool) -> [Glyph; 2] {
     }
   }
 
+  // Bare paving is blank just where a child would have no shadow, so a runner can trust it.
+  claim if cell.is_open()
+      and game.shadows.at(cell) is none
+      and every body in game.children { body.at != cell } {
+    (result[0].text == " ") == every source in game.lights { source.shadow(cell, false).is_empty() }
+  }
+
   // Only a child who matters more can take another's place. Nobody takes that of the child who has
   // just made a tag, and no runner takes the chaser's or the player's.
   claim every name: Name {
