@@ -18,7 +18,7 @@ You are `ME`, and the child in red is it. Shadows are `░░`, in their owner's
 | R | Watch the replays again |
 | Q | Quit |
 
-Run away from a lamp, and your shadow goes safely ahead of you. Behind a kiosk you have no shadow at all, until a car comes by or the keeper wakes up.
+Run away from a lamp, and your shadow goes safely ahead of you. Behind a kiosk, where the paving has no dots, you have no shadow at all, until a car comes by or the keeper wakes up.
 
 ## What's proved
 - **Tags.** Someone else becomes it exactly when the chaser, having finished counting, is on a cell that holds their shadow. If any other child throws a shadow there, someone who does is caught. Each tag starts the count, which then runs down.

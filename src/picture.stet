@@ -206,13 +206,13 @@ fn tile(game: Game, cell: Cell, lit: Rgb, has_color: Bool) -> [Glyph; 2] {
     return [left, if second is some(name) { figure(game, name)[0] } else { right }]
   }
 
-  name = owner else return scenery(cell, lit)
+  name = owner else return scenery(game, cell, lit)
 
   // What can't be walked on has to stay in sight.
   match cell.ground() {
     :paving => [shadow_glyph(name, has_color); 2]
-    :water | :hedge => scenery(cell, night + coat(name) * 0.12)
-    :lamp | :kiosk => scenery(cell, lit)
+    :water | :hedge => scenery(game, cell, night + coat(name) * 0.12)
+    :lamp | :kiosk => scenery(game, cell, lit)
   }
 }
 
@@ -258,14 +258,12 @@ fn figure(game: Game, name: Name) -> [Glyph; 2] {
   [Glyph { text: letters[..1], style }, Glyph { text: letters[1..], style }]
 }
 
-fn scenery(cell: Cell, lit: Rgb) -> [Glyph; 2] {
+fn scenery(game: Game, cell: Cell, lit: Rgb) -> [Glyph; 2] {
   match cell.ground() {
     :paving => {
       slab = stone * lit
-      [
-        glyph(if light.is_shade(cell) { " " } else { "." }, slab * 0.8, slab),
-        glyph(" ", slab, slab),
-      ]
+      is_lit = game.lights.any(source => source.shines_on(cell))
+      [glyph(if is_lit { "." } else { " " }, slab * 0.8, slab), glyph(" ", slab, slab)]
     }
     :water => [glyph("~", water * lit * 1.8, water * lit); 2]
     :hedge => [glyph("%", leaves + leaves * lit, leaves * lit); 2]
