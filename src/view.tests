@@ -188,6 +188,11 @@ test "a player who's caught ducking stands up to chase" {
   expect sitting.play("", 55).contains("Space duck") and sitting.app.game.chaser == :player
 }
 
+test "a duck that's asked for during the count shows in the key help" {
+  var sitting = Sitting.at(game.Game.new(:player))
+  expect sitting.play(" ", 1).contains("Space stand")
+}
+
 test "a tag on the last tick is drawn too, before the results cover the middle of the square" {
   // The player tags Bo and then stands close by, so Bo tags back as soon as the count ends.
   bo_at = Cell { x: 20, y: 5 }
