@@ -193,6 +193,27 @@ test "a duck that's asked for during the count shows in the key help" {
   expect sitting.play(" ", 1).contains("Space stand")
 }
 
+type Input = tick | space | run | stop
+
+test "whatever came before, Space does what the key help says" (is_it: Bool, inputs: List<Input>) {
+  set_time_limit(120s)
+  var sitting = Sitting.at(game.Game.new(if is_it { :player } else { :bo }))
+  for input in inputs.first_items(20) {
+    match input {
+      :tick => sitting.app.tick()
+      :space => press(edit sitting.app, :char(' '))
+      :run => press(edit sitting.app, :down)
+      :stop => press(edit sitting.app, :char('x'))
+    }
+  }
+
+  help = sitting.screen()
+  press(edit sitting.app, :char(' '))
+  while sitting.app.game.clock <= game.count_ticks { sitting.app.tick() }
+  is_ducking = sitting.app.game.child(:player).is_ducking
+  expect help.contains(if is_ducking { "Space duck" } else { "Space stand" })
+}
+
 test "a tag on the last tick is drawn too, before the results cover the middle of the square" {
   // The player tags Bo and then stands close by, so Bo tags back as soon as the count ends.
   bo_at = Cell { x: 20, y: 5 }
