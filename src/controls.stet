@@ -8,7 +8,7 @@ pub type Controls {
   // A second turn that was typed before the first had its step, as when dodging round a lamp.
   next_heading: Direction? = none,
   is_turning: Bool = false,
-  is_ducking: Bool = false,
+  pub readonly is_ducking: Bool = false,
 }
 
 pub fn Controls.new() -> Controls { Controls {} }

@@ -54,7 +54,7 @@ fn screen(app: App, has_color: Bool) -> Frame {
       hud.status_line(edit frame, "Press Enter to play.", "Q quit")
     }
     :playing => {
-      duck = if app.game.child(:player).is_ducking { "stand" } else { "duck" }
+      duck = if app.controls.is_ducking { "stand" } else { "duck" }
       keys = "Arrows run  X stop  Space {duck}  P pause  Q quit"
       hud.status_line(edit frame, hud.news(app.game), keys)
     }
