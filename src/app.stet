@@ -77,6 +77,13 @@ pub fn App.tick(edit self) {
 
   claim if old @phase is :playing and (old @game).is_over() { @phase is :announcing(_) }
 
+  // The announcement runs down, and the replays follow by themselves. A pause waits for a key.
+  claim if old @phase is :announcing(left) {
+    if left > 1 { @phase == :announcing(left - 1) } else { @begins_replays() }
+  }
+
+  claim if old @phase is :title | :paused | :results { @phase == old @phase }
+
   // The replays run from their start to their end.
   claim if old @phase is :replaying(position) {
     @phase == if position.next(@recorder.clips) is some(next) { :replaying(next) } else { :results }
@@ -132,6 +139,11 @@ fn App.play(edit self) {
   @recorder.record(@game)
 }
 
+spec fn App.begins_replays(self) -> Bool {
+  has_tag = @recorder.history.count(state => state.new_tag() is not none) > 0
+  if has_tag { @phase == :replaying(Position {}) } else { @phase is :results }
+}
+
 // A round may end without a single tag.
 fn App.first_replay(self) -> Phase {
   if @recorder.clips.is_empty() { :results } else { :replaying(Position {}) }
@@ -139,6 +151,7 @@ fn App.first_replay(self) -> Phase {
 
 pub fn App.replay_again(edit self) {
   claim @game == old @game and @recorder == old @recorder
+  claim if old @phase is :results { @begins_replays() } else { @phase == old @phase }
 
   if @phase is :results { @phase = @first_replay() }
 }
@@ -152,6 +165,11 @@ pub fn App.toggle_pause(edit self) {
 // What Enter does.
 pub fn App.go_on(edit self) {
   claim old @phase is :title | :results or @game == old @game and @recorder == old @recorder
+
+  // A new round has its whole three minutes, and nothing left over from the one before.
+  claim if old @phase is :title | :results {
+    @phase is :playing and @game.clock == 0 and @recorder.history.is_empty()
+  }
 
   match @phase {
     :playing => {}
