@@ -78,7 +78,7 @@ pub fn caption(tag: game.Tag) -> Text {
 }
 
 // A box in the middle of the screen, with each line centered in it.
-fn card(edit frame: Frame, lines: [List<Run>]) {
+pub fn card(edit frame: Frame, lines: [List<Run>]) {
   inside = 6 + (lines.map(line => tui.row_width(line)).max() else 0)
   (left, top) = ((columns - inside) / 2 - 1, (rows - lines.size) / 2)
   frame.put(left, top - 1, "╭{"─".repeat(inside)}╮", bar)

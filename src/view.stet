@@ -45,6 +45,9 @@ fn screen(app: App, has_color: Bool) -> Frame {
   claim before hud.results_card(_, ended) { ended == app.game and ended.is_over() }
   claim if app.phase is :announcing(_) | :results { hud.results_card called }
 
+  // No card covers the square, and so perhaps a tag, during a round or a replay.
+  claim if app.phase is :playing | :paused | :replaying(_) { hud.card never called }
+
   clips = app.recorder.clips
   state = if app.phase is :replaying(position) { position.state(clips) } else { app.game }
   var frame = hud.scene(state, has_color)
