@@ -10,10 +10,18 @@ pub type Controls {
   is_turning: Bool = false,
   pub readonly is_ducking: Bool = false,
 }
+  claim @is_turning or @next_heading is none
+
+// The way that the player will run once every turn that was typed has been made.
+spec fn Controls.last_heading(self) -> Direction? { @next_heading else @heading }
 
 pub fn Controls.new() -> Controls { Controls {} }
 
 pub fn Controls.turn(edit self, direction: Direction) {
+  // The last key wins, but doesn't undo a turn that's still waiting for its step.
+  claim @last_heading() == direction and @is_ducking == old @is_ducking
+  claim if old @is_turning { @heading == old @heading } else { @heading == direction }
+
   if @heading == direction {
     @next_heading = none
   } else if @is_turning {
@@ -32,6 +40,12 @@ pub fn Controls.toggle_duck(edit self) { @is_ducking = not @is_ducking }
 
 // Returns the move for this tick.
 pub fn Controls.next_move(edit self, player: Child) -> Move {
+  claim result == Move { direction: old @heading, is_ducking: old @is_ducking }
+
+  // A second turn isn't lost, and waits for just one step.
+  claim @last_heading() == (old self).last_heading() and @is_ducking == old @is_ducking
+  claim @heading == if player.is_ready(@is_ducking) { @last_heading() } else { old @heading }
+
   move = Move { direction: @heading, is_ducking: @is_ducking }
   if player.is_ready(@is_ducking) {
     @is_turning = false
