@@ -118,7 +118,7 @@ fn App.demonstrate(edit self) {
 }
 
 fn App.play(edit self) {
-  proved require @phase is :playing
+  proved require @phase is :playing, not @game.is_over()
 
   claim before Game.tick(played, moves) {
     played.chaser == :player or chaser.goes_for_nearest_shadow(played, moves[Int(played.chaser)])

@@ -47,6 +47,8 @@ pub fn next_move(game: Game) -> Move {
 
 // Of two equal ways, the one that looks more direct keeps the chaser close if the goal moves.
 fn step_toward(from: Cell, goals: [Cell]) -> square.Direction? {
+  require from.is_open()
+
   walking.best_step(from, goals, next => {
     goals.map(goal => (goal.x - next.x).pow(2) + (goal.y - next.y).pow(2)).min() else 0
   })

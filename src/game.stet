@@ -17,7 +17,14 @@ pub type Moves = [Move; child.count]
 
 // `to_tip` is how much of the shadow lay beyond the chaser's foot, and `chase_ticks` is how long
 // the chaser had been it.
-pub data Tag { chaser: Name, caught: Name, at: Cell, to_tip: Size, clock: Ticks, chase_ticks: Int }
+pub data Tag {
+  chaser: Name,
+  caught: Name,
+  at: Cell,
+  to_tip: Size,
+  clock: Ticks,
+  chase_ticks: Ticks,
+}
 
 pub type Game {
   pub readonly children: [Child; child.count],
@@ -50,6 +57,8 @@ const starts = [
 ]
 
 pub fn Game.new(chaser: Name, cars: List<Car> = [], places: [Cell; child.count] = starts) -> Game {
+  require places.all(place => place.is_open())
+
   // Everyone starts level, and the first chaser has to count like any other.
   claim result.clock == 0 and result.last_tag is none and result.cars == cars
   claim result.chaser == chaser and result.count_left == count_ticks

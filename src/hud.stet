@@ -14,7 +14,7 @@ const bar = Style { color: :rgb(190, 180, 200), background: :rgb(16, 14, 28) }
 const loud = Style { ..bar, color: :rgb(255, 220, 110), bold: true }
 
 // Two places are enough to show every tick, so times that look equal are equal.
-fn seconds(ticks: Int) -> Text {
+fn seconds(ticks: game.Ticks) -> Text {
   hundredths = ticks * 100 / child.ticks_per_second
   "{hundredths / 100}.{(hundredths % 100).zero_pad(2)}"
 }
@@ -134,6 +134,8 @@ pub fn results_card(edit frame: Frame, game: Game) {
 }
 
 fn verdict(winners: [Name]) -> Text {
+  require not winners.is_empty()
+
   match winners {
     [:player] => "You win!"
     [winner] => "{winner.title} wins!"

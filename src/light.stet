@@ -96,7 +96,9 @@ fn Light.standing_shadow(self, feet: Cell) -> List<Cell> {
 }
 
 // Halves round away from zero, so shadows have the same shape on every side of a light.
-fn divide_rounding(amount: Int, divisor: Int) -> Int {
+fn divide_rounding(amount: Int, divisor: Size) -> Int {
+  require divisor > 0, -(1 << 56) <= amount <= 1 << 56
+
   amount.sign() * ((2 * amount.abs() + divisor) / (2 * divisor))
 }
 

@@ -1,6 +1,8 @@
 // shadow-tag
 //
 // Plays Shadow Tag at Dusk on the terminal until the user quits.
+must only panic explicitly
+
 import cli
 import io
 import random

@@ -11,7 +11,9 @@ pub fn Writes.new() -> Writes { Writes {} }
 
 pub fn Writes.begin(edit self) { @unfinished += 1 }
 
-pub fn Writes.finish(edit self) { @unfinished -= 1 }
+pub fn Writes.finish(edit self) {
+  @unfinished = Size.of(@unfinished - 1) else panic("a write begins before it finishes")
+}
 
 pub fn Writes.is_empty(self) -> Bool { @unfinished == 0 }
 

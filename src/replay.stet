@@ -102,6 +102,8 @@ pub data Position { clip: Size = 0, ticks: Size = 0 }
 
 // Returns none when the last clip has ended.
 pub fn Position.next(self, clips: [Clip]) -> Position? {
+  proved require @clip < clips.size
+
   // Nothing is skipped, and a clip only ends once its last state has been held for two seconds.
   claim if @ticks + 1 < 2 * clips[@clip].states.size + 40 {
     result is some(next) and next.clip == @clip and next.ticks == @ticks + 1
@@ -126,6 +128,8 @@ pub spec fn Position.is_at(self, shown: Game, clips: [Clip]) -> Bool {
 }
 
 pub fn Position.state(self, clips: [Clip]) -> read Game {
+  proved require @clip < clips.size, not clips[@clip].states.is_empty()
+
   states = clips[@clip].states
   states[min(@ticks / slowdown, states.size - 1)].value
 }

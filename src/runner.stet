@@ -29,7 +29,7 @@ const reaction_time = 9
 const paving: List<Cell> = square.cells_where(cell => cell.is_open())
 
 // The times are by the game's clock. At `thinks_at` it will pick another spot.
-pub type Runner { spot: Cell? = none, chose_at: Int = 0, thinks_at: Int = 0 }
+pub type Runner { spot: Cell? = none, chose_at: game.Ticks = 0, thinks_at: Int = 0 }
 
 pub fn Runner.new() -> Runner { Runner {} }
 

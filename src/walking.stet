@@ -97,7 +97,8 @@ fn shorten(edit distances: Distances, from: Cell, direction: Direction, goals: [
   distance = distances.at(from) else panic("a cell is marked before it's queued")
   next = try from.step(direction)
   if distances.at(next) is some(known) and known <= distance + 1 { return none }
-  distances.set(next, distance + 1)
+  farther = Size.of(distance + 1) else panic("no walk has more steps than the square has cells")
+  distances.set(next, farther)
   next
 }
 
