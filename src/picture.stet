@@ -263,7 +263,10 @@ fn scenery(game: Game, cell: Cell, lit: Rgb) -> [Glyph; 2] {
     :paving => {
       slab = stone * lit
       is_lit = game.lights.any(source => source.shines_on(cell))
-      [glyph(if is_lit { "." } else { " " }, slab * 0.8, slab), glyph(" ", slab, slab)]
+
+      // Both halves have one style, since changes of style are most of what the terminal is sent.
+      style = style_of(slab * 0.8, slab)
+      [Glyph { text: if is_lit { "." } else { " " }, style }, Glyph { text: " ", style }]
     }
     :water => [glyph("~", water * lit * 1.8, water * lit); 2]
     :hedge => [glyph("%", leaves + leaves * lit, leaves * lit); 2]
