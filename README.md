@@ -4,7 +4,7 @@ Play tag with four computer children in a lamplit square, where only shadows can
     stet build
     tmp/main
 
-It needs a terminal of at least 80 by 24. It looks best in 24-bit color (`COLORTERM=truecolor`), and can be played with fewer colors or none.
+It needs a terminal of at least 80 by 24. It looks best in 24-bit color (`COLORTERM=truecolor`), and can be played with fewer colors or none. In 24-bit color it sends about 140 KB a second, and a terminal that can't keep up slows the game down.
 
 You are `ME`, and the child in red is it. Shadows are `░░`, in their owner's color. With no colors, yours is `░░`, Bo's is `//`, Jo's is `\\`, Al's is `++` and Vi's is `**`, and the child in reverse video is it.
 
@@ -23,19 +23,19 @@ Run away from a lamp, and your shadow goes safely ahead of you. Behind a kiosk, 
 ## What's proved
 - **Tags.** Someone else becomes it exactly when the chaser, having finished counting, is on a cell that holds their shadow. If any other child throws a shadow there, someone who does is caught. Each tag starts the count, which then runs down.
 - **Shadows.** The shadows on the ground are just those that the children throw on that tick, from the streetlamps, every passing car and every lit kiosk. None is missing, unless another child's lies over it. The nearer child's shows, and the chaser's never hides another. A lit child's shadow begins at their feet, a child whom no light reaches has none, and ducking never adds a cell to it. Where each light reaches, and the shape of what it throws, are only tested.
-- **The picture.** A cell of paving is drawn with the shadow that it holds, unless that shadow's owner is the only one standing there, and no cell is drawn with a shadow that it doesn't hold. So a tick with a tag has the caught child's shadow under the chaser. Putting the cells on the screen is only tested.
-- **Time.** One child is it, since the game has room for just one name there. Each tick adds to that child's time and nobody else's. A round ends after three minutes' worth of ticks, and its result then stays as it is until the next round. That a tick comes every 50 ms is only tested.
+- **The picture.** A cell of paving is drawn with the shadow that it holds, unless that shadow's owner is the only one standing there, and never with a shadow that it doesn't hold. On the tick of a tag, its cell shows the chaser and the caught child's shadow. The player is only ever hidden by the chaser, or by a child who has just made a tag. Bare paving is blank just where a child would have no shadow. Neither the title nor the results card is drawn during a round or a replay. Putting the cells on the screen, that every tick gets there, and that each child's shadow looks different are only tested.
+- **Time.** One child is it, since the game has room for just one name there. Each tick adds to that child's time and nobody else's. A round starts from zero and ends after three minutes' worth of ticks, and its result then stays as it is until the next round. That a tick comes every 50 ms is only tested.
 - **The winner.** The results only come once the round is over, and the card's headline is made from exactly the children with the least time as it. Its wording, and the list of times, are only tested.
-- **Speed.** Every child has the same speed limit, of one step in three ticks, and only ever stands on open paving. Each makes just the move that it asked for, as soon as the limit allows, except a chaser who's counting. Turning keys into the player's moves is only tested.
+- **Speed.** Every child has the same speed limit, of one step in three ticks, and only ever stands on open paving. Each makes just the move that it asked for, as soon as the limit allows, except a chaser who's counting. The last turn that the player typed is never lost, unless they stop, and waits for one step at most. Which key does what is only tested.
 - **Chasing.** If another child's shadow can be walked to, a computer chaser's next step is on a shortest walk to the nearest one. If none can, it's on a shortest walk to the nearest child. It doesn't duck.
-- **Replays.** The clips are of the round's three closest tags, or of all if there were fewer, with the closest first and none twice. Each holds the very ticks that led up to its tag, with none left out. A replay draws them in order at half speed, and then holds the tag. When the replays start, their captions, and getting the picture to the screen are only tested.
+- **Replays.** The clips are of the round's three closest tags, or of all if there were fewer, with the closest first and none twice. Each holds the very ticks that led up to its tag, with none left out. A replay draws them in order at half speed, and then holds the tag. If there was a tag, the replays follow the announcement of the winner by themselves. How long that lasts, the captions, and getting the picture to the screen are only tested.
 
-These proofs are about calls that return. That the game never panics is only tested, and indexes and arithmetic that the compiler couldn't prove safe are checked at run time.
+These proofs are about calls that return. No index, sum or contract in the game's own code can fail. That it never reaches one of its five explicit `panic` calls, or a panic in a library, is only tested, as is that the search for a walk ends.
 
 ## What's only tested
 Besides what's named above: the layout of the square, when cars come and keepers wake, who's it first, how the other children flee, pausing, and the rest of the screen.
 
-Every light of a round is compared with a plain model, on every cell. Tests also play whole rounds and check each tag against the screen, compare each frame of the replays with what was on the screen at the time, and read the results off the card. `slow/round.py tmp/main` checks that a round takes three minutes of real time.
+Every light of a round is compared with a plain model, on every cell. Tests also play whole rounds and check each tag against the screen, compare each frame of the replays with what was on the screen at the time, and read the results off the card. Others run the whole program on terminals that lag, stall or lack colors, and read back what it drew. `slow/round.py tmp/main` checks that a round takes three minutes of real time.
 
 ## The code
 | In src/ | What it has |
