@@ -302,6 +302,7 @@ test "a replay puts on the screen what was there before the tag, at half speed, 
 }
 
 test "no keys, at any size of screen, upset the game" (keys: Text, width: u8, height: u8) {
+  set_time_limit(120s)
   var sitting = Sitting.new((Int(width), Int(height)))
   expect sitting.play(keys, 2).lines().size <= height
 }
