@@ -1,4 +1,5 @@
 // The words around and over the picture: the scoreboard, the status line and the cards.
+import colors { ColorSupport }
 import extra/tui { Frame, Run, Style }
 import ./child { Name }
 import ./game { Game }
@@ -25,9 +26,9 @@ fn clock(ticks_left: Int) -> Text {
 }
 
 // The picture, under a line that has the time left and each child's seconds as it.
-pub fn scene(game: Game, has_color: Bool) -> Frame {
+pub fn scene(game: Game, palette: ColorSupport) -> Frame {
   var frame = Frame.new((columns, rows))
-  frame.put_frame(0, 1, picture.draw(game, has_color))
+  frame.put_frame(0, 1, picture.draw(game, palette))
   frame.put(0, 0, " {clock(game.ticks_left())}".pad_end(columns), loud)
   for i, name in Name.all {
     is_chaser = name == game.chaser

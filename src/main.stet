@@ -21,10 +21,10 @@ const time_to_stop = 5s
 
 fn run_view(edit app: App) -> ui.Ending {
   options = ui.Options { uses_mouse: false, uses_alt: false }
-  has_color = ScreenIo.palette() is not :plain | :no_color
+  palette = ScreenIo.palette()
   with Backlog = pacing.Writes.new(), ScreenIo = pacing.WatchedScreen {} {
     ui.run_without_undo(options, (edit provider) => with ui.View = edit provider {
-      view.show(edit app, has_color, is_behind: not Backlog.is_empty())
+      view.show(edit app, palette, is_behind: not Backlog.is_empty())
     })
   }
 }

@@ -1,4 +1,5 @@
 // Paints the square. A cell is two characters wide, which makes it about as wide as it's tall.
+import colors { ColorSupport }
 import shading { Rgb, rgb }
 import extra/tui { Color, Frame, Style }
 import ./child { Name }
@@ -66,7 +67,7 @@ fn style_of(ink: Rgb, paper: Rgb) -> Style { Style { color: color(ink), backgrou
 
 fn glyph(text: Str, ink: Rgb, paper: Rgb) -> Glyph { Glyph { text, style: style_of(ink, paper) } }
 
-pub fn draw(game: Game, has_color: Bool) -> Frame {
+pub fn draw(game: Game, palette: ColorSupport) -> Frame {
   var frame = Frame.new((columns, rows))
   draw_road(edit frame, 0)
   draw_road(edit frame, rows - 1)
@@ -77,7 +78,7 @@ pub fn draw(game: Game, has_color: Bool) -> Frame {
   }
 
   for cell in square.cells {
-    for half, shown in tile(game, cell, light_on(cell, game) + flash(game, cell), has_color) {
+    for half, shown in tile(game, cell, light_on(cell, game) + flash(game, cell), palette) {
       frame.put(2 * cell.x + half, cell.y + 1, shown.text, shown.style)
     }
   }
@@ -150,12 +151,12 @@ fn flash(game: Game, cell: Cell) -> Rgb {
 
 // A child takes up the whole cell, unless someone else's shadow or a second child is there too.
 // Then that has the right half, so a tag can always be seen.
-fn tile(game: Game, cell: Cell, lit: Rgb, has_color: Bool) -> [Glyph; 2] {
+fn tile(game: Game, cell: Cell, lit: Rgb, palette: ColorSupport) -> [Glyph; 2] {
   claim every name: Name {
     if game.child(name).at == cell
         and game.shadows.at(cell) is some(shadow)
         and shadow.owner != name {
-      result[1] == shadow_glyph(shadow.owner, has_color)
+      result[1] == shadow_glyph(shadow.owner, palette)
     }
   }
 
@@ -163,13 +164,13 @@ fn tile(game: Game, cell: Cell, lit: Rgb, has_color: Bool) -> [Glyph; 2] {
   claim if cell.is_open()
       and game.shadows.at(cell) is some(shadow)
       and game.child(shadow.owner).at != cell {
-    result[1] == shadow_glyph(shadow.owner, has_color)
+    result[1] == shadow_glyph(shadow.owner, palette)
   }
 
   // Nothing else is drawn as a shadow, so a chaser can trust any that it sees.
   claim every shown in result {
-    if any name: Name { shown.text == shadow_glyph(name, has_color).text } {
-      game.shadows.at(cell) is some(shadow) and shown == shadow_glyph(shadow.owner, has_color)
+    if any name: Name { shown.text == shadow_glyph(name, palette).text } {
+      game.shadows.at(cell) is some(shadow) and shown == shadow_glyph(shadow.owner, palette)
     }
   }
 
@@ -200,7 +201,7 @@ fn tile(game: Game, cell: Cell, lit: Rgb, has_color: Bool) -> [Glyph; 2] {
     [left, right] = figure(game, first)
     second = Name.all.first_where(name => name != first and game.child(name).at == cell)
     if owner is some(name) and (name != first or second is not none) {
-      return [left, shadow_glyph(name, has_color)]
+      return [left, shadow_glyph(name, palette)]
     }
 
     return [left, if second is some(name) { figure(game, name)[0] } else { right }]
@@ -210,7 +211,7 @@ fn tile(game: Game, cell: Cell, lit: Rgb, has_color: Bool) -> [Glyph; 2] {
 
   // What can't be walked on has to stay in sight.
   match cell.ground() {
-    :paving => [shadow_glyph(name, has_color); 2]
+    :paving => [shadow_glyph(name, palette); 2]
     :water | :hedge => scenery(game, cell, night + coat(name) * 0.12)
     :lamp | :kiosk => scenery(game, cell, lit)
   }
@@ -224,7 +225,7 @@ fn foremost(game: Game, cell: Cell) -> Name? {
 }
 
 // Whenever a tick makes someone else it, that tick's picture has their shadow under the old chaser.
-pub fn a_tag_is_seen(before: Game, moves: game.Moves, lit: Rgb, has_color: Bool) -> Bool {
+pub fn a_tag_is_seen(before: Game, moves: game.Moves, lit: Rgb, palette: ColorSupport) -> Bool {
   require not before.is_over()
 
   claim result
@@ -232,14 +233,15 @@ pub fn a_tag_is_seen(before: Game, moves: game.Moves, lit: Rgb, has_color: Bool)
   var after = before
   after.tick(moves)
   after.chaser == before.chaser
-    or tile(after, after.child(before.chaser).at, lit, has_color)
-      == [figure(after, before.chaser)[0], shadow_glyph(after.chaser, has_color)]
+    or tile(after, after.child(before.chaser).at, lit, palette)
+      == [figure(after, before.chaser)[0], shadow_glyph(after.chaser, palette)]
 }
 
 pub fn shadow_style(owner: Name) -> Style { style_of(coat(owner) * 0.8, coat(owner) * 0.08) }
 
-fn shadow_glyph(owner: Name, has_color: Bool) -> Glyph {
-  Glyph { text: if has_color { "░" } else { hatching(owner) }, style: shadow_style(owner) }
+fn shadow_glyph(owner: Name, palette: ColorSupport) -> Glyph {
+  text = if palette is :plain | :no_color { hatching(owner) } else { "░" }
+  Glyph { text, style: shadow_style(owner) }
 }
 
 // The chaser's is reversed, so that it stands out even on a terminal that has no colors.

@@ -11,7 +11,7 @@ fn text_at(frame: Frame, cell: Cell) -> Text {
 test "empty paving is drawn as a shadow just where there is one" {
   var played = Game.new(:bo)
   play(edit played, each(0, 20), Move { direction: each(:left, :right) })
-  frame = draw(played, has_color: true)
+  frame = draw(played, :true_color)
   for cell in square.cells {
     if not cell.is_open() or played.children.any(body => body.at == cell) { continue }
     expect (text_at(frame, cell) == "░░") == (played.shadows.at(cell) is not none)
@@ -20,7 +20,7 @@ test "empty paving is drawn as a shadow just where there is one" {
 
 // Checks both halves of each open cell against who's standing there and whose shadow it holds.
 fn expect_true_picture(played: Game) {
-  lines = draw(played, has_color: true).runs().map(runs => {
+  lines = draw(played, :true_color).runs().map(runs => {
     runs.flat_map(run => run.text.char_list().map(char => ("{char}", run.style)))
   })
 
@@ -61,42 +61,44 @@ test "a keeper's window shows whether it's asleep, warning or lit" {
   var staged = scene(:bo, in_shade, Cell { x: 20, y: 5 })
   (ticks, sign) = each((0, "zz"), (20, "HEY!"), (50, "SHOO"))
   play(edit staged, ticks)
-  expect draw(staged, has_color: true).text().lines()[5].contains(sign)
+  expect draw(staged, :true_color).text().lines()[5].contains(sign)
 }
 
 test "no two children's shadows look alike" {
   for name in Name.all {
-    expect Name.all.count(other => shadow_glyph(other, true) == shadow_glyph(name, true)) == 1
+    expect Name.all.count(
+      other => shadow_glyph(other, :true_color) == shadow_glyph(name, :true_color)
+    ) == 1
   }
 }
 
 test "a tag shows the chaser's foot on the shadow" {
   var staged = scene(:player, Cell { x: 26, y: 5 }, Cell { x: 20, y: 5 })
   play(edit staged, 1, Move { direction: :left })
-  expect text_at(draw(staged, has_color: true), Cell { x: 25, y: 5 }) == "M░"
+  expect text_at(draw(staged, :true_color), Cell { x: 25, y: 5 }) == "M░"
 }
 
 test "the chaser and the player can both be seen in a crowd" {
-  expect text_at(draw(scene(:vi, in_shade, in_shade), has_color: true), in_shade) == "VM"
+  expect text_at(draw(scene(:vi, in_shade, in_shade), :true_color), in_shade) == "VM"
 }
 
 test "the player can be seen on a lit cell that another runner shares" {
   lit = Cell { x: 20, y: 5 }
-  expect text_at(draw(scene(each(:jo, :al, :vi), lit, lit), has_color: true), lit) == "M░"
+  expect text_at(draw(scene(each(:jo, :al, :vi), lit, lit), :true_color), lit) == "M░"
 }
 
 test "a tag in a crowd shows the foot of the child who made it" {
   lit = Cell { x: 20, y: 5 }
   var staged = Game.new(:vi, places: [in_shade, lit, lit, in_shade, lit])
   play(edit staged, game.count_ticks + 1)
-  expect staged.chaser == :bo and text_at(draw(staged, has_color: true), lit) == "V░"
+  expect staged.chaser == :bo and text_at(draw(staged, :true_color), lit) == "V░"
 }
 
 test "a car is drawn on its own road, facing the way that it goes" {
   is_on_top_road = each(true, false)
   var played = Game.new(:bo, [traffic.Car { sets_off_at: 0, is_on_top_road }])
   play(edit played, 80)
-  lines = draw(played, has_color: true).text().lines()
+  lines = draw(played, :true_color).text().lines()
   expect lines[0].contains("<o[]o=") == is_on_top_road
   expect lines[rows - 1].contains("=o[]o>") != is_on_top_road
 }
@@ -106,13 +108,13 @@ expect sky(0) == sunset and sky(100) == sunset and sky(game.round_ticks).r < sky
 test "water that a shadow falls on still looks like water, since it can't be stepped on" {
   staged = scene(:bo, Cell { x: 16, y: 8 }, in_shade)
   wet = Cell { x: 19, y: 10 }
-  expect staged.shadows.at(wet) is not none and text_at(draw(staged, has_color: true), wet) == "~~"
+  expect staged.shadows.at(wet) is not none and text_at(draw(staged, :true_color), wet) == "~~"
 }
 
 test "shade stops looking like shade when the kiosk's light comes on" {
   var staged = scene(:bo, in_shade, Cell { x: 20, y: 5 })
   hideout = Cell { x: 2, y: 4 }
-  expect text_at(draw(staged, has_color: false), hideout) == "  "
+  expect text_at(draw(staged, :no_color), hideout) == "  "
   play(edit staged, 50)
-  expect text_at(draw(staged, has_color: false), hideout) == ". "
+  expect text_at(draw(staged, :no_color), hideout) == ". "
 }

@@ -1,4 +1,5 @@
 // What the screen shows, and what each key does.
+import colors { ColorSupport }
 import extra/term_ui as ui
 import extra/tui { Frame, Key }
 import ./app { App }
@@ -9,7 +10,7 @@ import ./picture
 
 // This runs several times for each key or timer, so the state only changes inside a handler.
 // `is_behind` says that the terminal hasn't yet taken the last frame.
-pub fn show(edit app: App, has_color: Bool, is_behind: Bool) {
+pub fn show(edit app: App, palette: ColorSupport, is_behind: Bool) {
   ui.intercept_keys(event => {
     :key(key, :plain | :shift) = event else return false
     press(edit app, if key is :char(letter) { :char(letter.lower_ascii()) } else { key })
@@ -25,12 +26,12 @@ pub fn show(edit app: App, has_color: Bool, is_behind: Bool) {
     // A tick that the terminal had no time for would never be drawn, and might have a tag.
     if ui.every("tick", child.tick_length) and not is_behind { app.tick() }
     ui.canvas((edit frame) => {
-      frame.put_frame((free_columns - columns) / 2, (free_rows - rows) / 2, screen(app, has_color))
+      frame.put_frame((free_columns - columns) / 2, (free_rows - rows) / 2, screen(app, palette))
     })
   })
 }
 
-fn screen(app: App, has_color: Bool) -> Frame {
+fn screen(app: App, palette: ColorSupport) -> Frame {
   // The picture is of the game as it is now, or in a replay, of a state that it really was in.
   claim picture.draw.calls.size == 1
   claim before picture.draw(shown, _) {
@@ -50,7 +51,7 @@ fn screen(app: App, has_color: Bool) -> Frame {
 
   clips = app.recorder.clips
   state = if app.phase is :replaying(position) { position.state(clips) } else { app.game }
-  var frame = hud.scene(state, has_color)
+  var frame = hud.scene(state, palette)
   match app.phase {
     :title => {
       hud.title_card(edit frame)

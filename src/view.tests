@@ -18,7 +18,7 @@ fn Sitting.at(staged: game.Game) -> Sitting { Sitting.of(App.playing(staged, ran
 
 fn Sitting.frame(edit self) -> Frame {
   @session.render((edit provider) => with ui.View = edit provider {
-    show(edit @app, has_color: true, is_behind: false)
+    show(edit @app, :true_color, is_behind: false)
   })
 }
 
