@@ -119,14 +119,20 @@ test "however slow the terminal is, every tick is drawn, and the game goes on af
   expect ticks.size >= stall_start / 50 + (3950 - stall_start - stall_length) / (lag + 50)
 }
 
-// Starts a round, and returns the character and the style that each child's shadow is drawn in.
-fn looks_of_shadows() -> List<(Char, tui.Style)> {
+// Starts a round, and returns what the terminal shows before its first tick is over.
+fn start_of_round() -> tui.Frame {
   run_as_written()
   Stdin.after(100ms, "\rp")
   Stdin.after(200ms, "q")
   expect main() == 0
 
   frames = frames_drawn()
+  frames[frames.size - 1]
+}
+
+// The character and the style that each child's shadow is drawn in.
+fn looks_of_shadows() -> List<(Char, tui.Style)> {
+  frame = start_of_round()
   starts = Name.all.map(chaser => Game.new(chaser))
   Name.all.map(owner => {
     cell = square.cells.first_where(cell => {
@@ -136,7 +142,7 @@ fn looks_of_shadows() -> List<(Char, tui.Style)> {
         )
     }) else panic("everyone starts in the light")
 
-    staging.right_half(frames[frames.size - 1], cell)
+    staging.right_half(frame, cell)
   })
 }
 
@@ -155,4 +161,22 @@ test "on every kind of terminal, each child's shadow has a look of its own" {
   for look in looks {
     expect look.0 != ' ' and looks.count(other => other == look) == 1
   }
+}
+
+fn dots_at_start() -> List<tui.Style> {
+  dots = start_of_round()
+    .runs()[2..22]
+    .flat_map(runs => runs.filter(run => run.text.contains(".")).map(run => run.style))
+  expect not dots.is_empty()
+  dots
+}
+
+test "in 16 colors, the lit paving isn't red at the start of a round" {
+  Env.vars["TERM"] = "xterm"
+  for dot in dots_at_start() { expect dot.background is not :red | :numbered(9) }
+}
+
+test "in 16 or 256 colors, the dots can be seen at the start of a round" {
+  Env.vars["TERM"] = each("xterm", "xterm-256color")
+  for dot in dots_at_start() { expect dot.color != dot.background }
 }
