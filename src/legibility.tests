@@ -1,0 +1,129 @@
+// Checks the square as a terminal with 16 or 256 colors shows it, which may not be as it was drawn.
+import colors { ColorSupport }
+import random
+import extra/tui { Color, Style }
+import ./child { Name }
+import ./computer { Computer }
+import ./game { Game }
+import ./hud
+import ./square { Cell }
+import ./staging
+import ./traffic
+
+// Each row of the screen, as characters with their styles.
+fn shown(played: Game, palette: ColorSupport) -> List<List<(Char, Style)>> {
+  var display = tui.Display.new(tui.Modes { palette }), terminal = tui.Pane.new(80, 24, 0)
+  _ = terminal.push(display.draw(hud.scene(played, palette)).bytes)
+  terminal.frame(0).runs().map(runs => {
+    var row = runs.flat_map(run => run.text.char_list().map(char => (char, run.style)))
+    row.grow_to(80, (' ', Style {}))
+    row
+  })
+}
+
+// The chaser's color and every child's, as the scoreboard shows them.
+fn worn_colors(palette: ColorSupport) -> List<Color> {
+  [Name.bo, :jo].flat_map(chaser => {
+    scoreboard = shown(Game.new(chaser), palette)[0]
+    Name.all.map(name => {
+      style = scoreboard[10 + 14 * Int(name)].1
+      if style.reverse { style.color } else { style.background }
+    })
+  })
+}
+
+const basic_colors = [Color.black, :red, :green, :yellow, :blue, :magenta, :cyan, :white]
+
+const first_sixteen = [
+  0x000000, 0xcd0000, 0x00cd00, 0xcdcd00, 0x0000ee, 0xcd00cd, 0x00cdcd, 0xe5e5e5,
+  0x7f7f7f, 0xff0000, 0x00ff00, 0xffff00, 0x5c5cff, 0xff00ff, 0x00ffff, 0xffffff,
+]
+
+// The red, green and blue that xterm shows.
+fn levels(color: Color) -> List<Int> {
+  number = if color is :numbered(n) {
+    Int(n)
+  } else {
+    basic_colors.find(color) else panic("{color}")
+  }
+
+  if number < 16 {
+    return [16, 8, 0].map(shift => (first_sixteen[number] >> shift) & 255)
+  }
+
+  if number >= 232 { return List.filled(3, 8 + 10 * (number - 232)) }
+  [36, 6, 1].map(place => [0, 95, 135, 175, 215, 255][(number - 16) / place % 6])
+}
+
+fn distance(a: [Int], b: [Int]) -> Int { [0, 1, 2].sum(i => (a[i] - b[i]).pow(2)).isqrt() }
+
+// A shadow's character is a quarter ink, and some terminals draw it as that one flat color.
+fn blended(shadow: Style) -> List<Int> {
+  (ink, paper) = (levels(shadow.color), levels(shadow.background))
+  [0, 1, 2].map(i => (ink[i] + 3 * paper[i]) / 4)
+}
+
+fn is_near_fresh_tag(played: Game, cell: Cell) -> Bool {
+  tag = played.last_tag else return false
+  played.clock - tag.clock < 16 and (cell.x - tag.at.x).pow(2) + (cell.y - tag.at.y).pow(2) < 16
+}
+
+fn expect_legible(played: Game, palette: ColorSupport, worn: [Color]) {
+  screen = shown(played, palette)
+  var pavings = List<Color>(), shadows = List<(Name, Style)>()
+  for cell in square.cells {
+    ground = cell.ground()
+    if ground is :lamp | :kiosk or played.children.any(body => body.at == cell) { continue }
+    for (char, style) in screen[cell.y + 2][2 * cell.x..2 * cell.x + 2] {
+      if ground is :paving and played.shadows.at(cell) is some(shadow) {
+        shadows.push_unique((shadow.owner, style))
+        continue
+      }
+
+      expect not worn.has(style.background)
+      if char != ' ' {
+        expect style.color != style.background and not worn.has(style.color)
+      }
+
+      if ground is not :paving { continue }
+      pavings.push_unique(style.background)
+      if style.background is :red | :numbered(9) { expect is_near_fresh_tag(played, cell) }
+    }
+  }
+
+  for (owner, style) in shadows {
+    for paving in pavings { expect distance(blended(style), levels(paving)) >= 60 }
+    for (other, other_style) in shadows {
+      if other != owner {
+        expect distance(levels(style.color), levels(other_style.color)) >= 80
+      }
+    }
+  }
+}
+
+test "on every tick of a round, the dots, the children and each shadow stand out from the ground" {
+  set_time_limit(120s)
+  palette: ColorSupport = each(:ansi16, :ansi256)
+  worn = worn_colors(palette)
+  var rng = random.new(4), computer = Computer.new(rng.next())
+  var played = Game.new(:al, traffic.timetable(game.round_ticks, edit rng))
+  expect_legible(played, palette, worn)
+  while not played.is_over() {
+    played.tick(computer.next_moves(played))
+    expect_legible(played, palette, worn)
+  }
+}
+
+test "they stand out in the last second too, with a car passing and a kiosk lit" {
+  palette: ColorSupport = each(:ansi16, :ansi256)
+  worn = worn_colors(palette)
+  car = traffic.Car { sets_off_at: 3530, is_on_top_road: each(true, false) }
+  (left, right) = (staging.in_shade, Cell { x: 39, y: 19 })
+  var staged = Game.new(:bo, [car], [left, Cell { x: 20, y: 5 }, right, left, right])
+  staging.play(edit staged, game.round_ticks - 20)
+  while not staged.is_over() {
+    staging.play(edit staged, 1)
+    expect staged.lights.count(source => source.kind is :kiosk | :headlights) == 3
+    expect_legible(staged, palette, worn)
+  }
+}
