@@ -32,7 +32,7 @@ pub fn scene(game: Game, palette: ColorSupport) -> Frame {
   frame.put(0, 0, " {clock(game.ticks_left())}".pad_end(columns), loud)
   for i, name in Name.all {
     is_chaser = name == game.chaser
-    frame.put(9 + 14 * i, 0, " {name.upright} ", picture.badge(name, is_chaser))
+    frame.put(9 + 14 * i, 0, " {name.upright} ", picture.badge(name, is_chaser, palette))
     frame.append(" {seconds(game.time_as_it(name))}", if is_chaser { loud } else { bar })
   }
 
@@ -93,9 +93,11 @@ pub fn card(edit frame: Frame, lines: [List<Run>]) {
 
 fn words(text: Str, style: Style = bar) -> List<Run> { [Run { text, style }] }
 
-pub fn title_card(edit frame: Frame) {
-  you = words("You are ") + words("ME", picture.badge(:player, false))
-  chaser = words(". The child in ") + words("red", picture.badge(:player, true)) + words(" is it.")
+pub fn title_card(edit frame: Frame, palette: ColorSupport) {
+  you = words("You are ") + words("ME", picture.badge(:player, false, palette))
+  chaser = words(". The child in ")
+    + words("red", picture.badge(:player, true, palette))
+    + words(" is it.")
   card(edit frame, [
     words("S H A D O W   T A G   A T   D U S K", loud),
     [],
@@ -109,7 +111,7 @@ pub fn title_card(edit frame: Frame) {
   ])
 }
 
-pub fn results_card(edit frame: Frame, game: Game) {
+pub fn results_card(edit frame: Frame, game: Game, palette: ColorSupport) {
   // The card's headline is the verdict on just those who were it for the least time.
   claim card.calls.size == 1
   claim before card(_, lines) {
@@ -126,7 +128,8 @@ pub fn results_card(edit frame: Frame, game: Game) {
     style = if winners.has(name) { loud } else { bar }
     time = seconds(game.time_as_it(name)).pad_start(6)
     lines.push(
-      words(" {name.upright} ", picture.badge(name, false)) + words(" {time} s as it", style)
+      words(" {name.upright} ", picture.badge(name, false, palette))
+        + words(" {time} s as it", style)
     )
   }
 

@@ -54,7 +54,7 @@ test "a player who's it is told to wait until the count is over" {
 
 test "the results highlight the winners' times, and no others" {
   var frame = Frame.new((columns, rows))
-  results_card(edit frame, staging.scene(:bo, staging.in_shade, Cell { x: 20, y: 5 }))
+  results_card(edit frame, staging.scene(:bo, staging.in_shade, Cell { x: 20, y: 5 }), :true_color)
   times = frame.runs().flat_map(runs => runs.filter(run => run.text.contains("s as it")))
   expect times.map(run => run.style) == [loud, loud, loud, loud, bar]
 }

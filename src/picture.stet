@@ -7,6 +7,7 @@ import ./game { Game }
 import ./keeper { Keeper }
 import ./light { Light }
 import ./square { Cell }
+import ./swatch { Swatch }
 import ./traffic
 
 pub const columns = 2 * square.width
@@ -14,8 +15,8 @@ pub const columns = 2 * square.width
 // There's a road above the square, and another below it.
 pub const rows = square.height + 2
 
-const flash_ticks: F32 = 16
-const flash_radius: F32 = 4
+const flash_ticks = 16
+const flash_radius = 4
 
 // The light from the sky fades from one to the other over a round.
 const sunset = rgb(0.27, 0.19, 0.32)
@@ -39,6 +40,14 @@ table coat(name: Name) -> Rgb {
   :jo     => rgb(0.8, 1, 0.25)
   :al     => rgb(1, 0.5, 0.9)
   :vi     => rgb(0.62, 0.6, 1)
+}
+
+table coat_swatch(name: Name) -> Swatch {
+  :player => :player
+  :bo     => :bo
+  :jo     => :jo
+  :al     => :al
+  :vi     => :vi
 }
 
 // What tells the shadows apart on a terminal that has no colors.
@@ -66,6 +75,15 @@ fn channel(level: F32) -> u8 { u8(F64(level * 255).to_int_clamped(0, 255)) }
 fn style_of(ink: Rgb, paper: Rgb) -> Style { Style { color: color(ink), background: color(paper) } }
 
 fn glyph(text: Str, ink: Rgb, paper: Rgb) -> Glyph { Glyph { text, style: style_of(ink, paper) } }
+
+// On a terminal with 16 or 256 colors, the style's two colors give way to these.
+fn fitted(style: Style, ink: Swatch, paper: Swatch, palette: ColorSupport) -> Style {
+  Style {
+    ..style,
+    color: ink.color(palette) else style.color,
+    background: paper.color(palette) else style.background,
+  }
+}
 
 pub fn draw(game: Game, palette: ColorSupport) -> Frame {
   var frame = Frame.new((columns, rows))
@@ -144,8 +162,9 @@ fn light_on(cell: Cell, game: Game) -> Rgb {
 // The ground round a tag glows red for a moment.
 fn flash(game: Game, cell: Cell) -> Rgb {
   tag = game.last_tag else return shading.black
-  fading = 1 - F32(game.clock - tag.clock) / flash_ticks
-  nearness = 1 - F32((cell.x - tag.at.x).pow(2) + (cell.y - tag.at.y).pow(2)).sqrt() / flash_radius
+  fading = 1 - F32(game.clock - tag.clock) / F32(flash_ticks)
+  distance = F32((cell.x - tag.at.x).pow(2) + (cell.y - tag.at.y).pow(2)).sqrt()
+  nearness = 1 - distance / F32(flash_radius)
   rgb(1.5, 0.1, 0.3) * shading.saturate(fading) * shading.saturate(nearness)
 }
 
@@ -181,6 +200,24 @@ fn tile(game: Game, cell: Cell, lit: Rgb, palette: ColorSupport) -> [Glyph; 2] {
     (result[0].text == " ") == every source in game.lights { source.shadow(cell, false).is_empty() }
   }
 
+  // With 16 or 256 colors, the ground and the marks on it can be told apart, and from any child.
+  claim if palette is :ansi16 | :ansi256 and shows_ground(game, cell) {
+    every shown in result {
+      is_ground_color(shown.style.background, palette)
+        and is_ground_color(shown.style.color, palette)
+        and (shown.text == " " or shown.style.color != shown.style.background)
+    }
+  }
+
+  // With 16, it's only red in the glow of a tag.
+  claim if palette is :ansi16 and shows_ground(game, cell) {
+    every shown in result {
+      if shown.style.background is :numbered(1 | 9) {
+        game.last_tag is some(tag) and game.clock - tag.clock < 16 and tag.at.steps_apart(cell) < 4
+      }
+    }
+  }
+
   // Only a child who matters more can take another's place. Nobody takes that of the child who has
   // just made a tag, and no runner takes the chaser's or the player's.
   claim every name: Name {
@@ -188,7 +225,7 @@ fn tile(game: Game, cell: Cell, lit: Rgb, palette: ColorSupport) -> [Glyph; 2] {
       any shown: Name {
         tagger = game.new_tag()?.chaser
         game.child(shown).at == cell
-          and result[0] == figure(game, shown)[0]
+          and result[0] == figure(game, shown, palette)[0]
           and (shown == name
             or shown == tagger
             or name != tagger and (shown == game.chaser or name != game.chaser and name != :player))
@@ -198,22 +235,37 @@ fn tile(game: Game, cell: Cell, lit: Rgb, palette: ColorSupport) -> [Glyph; 2] {
 
   owner = game.shadows.at(cell)?.owner
   if foremost(game, cell) is some(first) {
-    [left, right] = figure(game, first)
+    [left, right] = figure(game, first, palette)
     second = Name.all.first_where(name => name != first and game.child(name).at == cell)
     if owner is some(name) and (name != first or second is not none) {
       return [left, shadow_glyph(name, palette)]
     }
 
-    return [left, if second is some(name) { figure(game, name)[0] } else { right }]
+    return [left, if second is some(name) { figure(game, name, palette)[0] } else { right }]
   }
 
-  name = owner else return scenery(game, cell, lit)
+  name = owner else return scenery(game, cell, lit, palette)
 
   // What can't be walked on has to stay in sight.
   match cell.ground() {
     :paving => [shadow_glyph(name, palette); 2]
-    :water | :hedge => scenery(game, cell, night + coat(name) * 0.12)
-    :lamp | :kiosk => scenery(game, cell, lit)
+    :water | :hedge => scenery(game, cell, night + coat(name) * 0.12, palette)
+    :lamp | :kiosk => scenery(game, cell, lit, palette)
+  }
+}
+
+// Whether the cell is drawn as paving, a hedge or water.
+spec fn shows_ground(game: Game, cell: Cell) -> Bool {
+  cell.ground() is :hedge | :water
+    or cell.is_open()
+      and game.shadows.at(cell) is none
+      and every body in game.children { body.at != cell }
+}
+
+// The terminal has this very color, so it won't show another instead, and nobody wears it.
+spec fn is_ground_color(shown: Color, palette: ColorSupport) -> Bool {
+  shown is :numbered(number) and (number < 16) == (palette is :ansi16) and every name: Name {
+    shown != badge(name, false, palette).background and shown != badge(name, true, palette).color
   }
 }
 
@@ -234,45 +286,86 @@ pub fn a_tag_is_seen(before: Game, moves: game.Moves, lit: Rgb, palette: ColorSu
   after.tick(moves)
   after.chaser == before.chaser
     or tile(after, after.child(before.chaser).at, lit, palette)
-      == [figure(after, before.chaser)[0], shadow_glyph(after.chaser, palette)]
+      == [figure(after, before.chaser, palette)[0], shadow_glyph(after.chaser, palette)]
 }
 
-pub fn shadow_style(owner: Name) -> Style { style_of(coat(owner) * 0.8, coat(owner) * 0.08) }
+pub fn shadow_style(owner: Name, palette: ColorSupport) -> Style {
+  // With 16 or 256 colors, a shadow has the color that its owner wears, and that nobody else does.
+  claim if palette is :ansi16 | :ansi256 {
+    result.color != result.background and every name: Name {
+      (result.color == badge(name, false, palette).background) == (name == owner)
+    }
+  }
+
+  fitted(style_of(coat(owner) * 0.8, coat(owner) * 0.08), coat_swatch(owner), :black, palette)
+}
 
 fn shadow_glyph(owner: Name, palette: ColorSupport) -> Glyph {
   text = if palette is :plain | :no_color { hatching(owner) } else { "░" }
-  Glyph { text, style: shadow_style(owner) }
+  Glyph { text, style: shadow_style(owner, palette) }
 }
 
 // The chaser's is reversed, so that it stands out even on a terminal that has no colors.
-pub fn badge(name: Name, is_chaser: Bool) -> Style {
+pub fn badge(name: Name, is_chaser: Bool, palette: ColorSupport) -> Style {
   if is_chaser {
-    Style { color: color(alarm), background: color(shading.white), bold: true, reverse: true }
+    fitted(
+      Style { ..style_of(alarm, shading.white), bold: true, reverse: true },
+      :chaser,
+      :player,
+      palette,
+    )
   } else {
-    Style { color: color(iron), background: color(coat(name)), bold: true }
+    fitted(Style { ..style_of(iron, coat(name)), bold: true }, :black, coat_swatch(name), palette)
   }
 }
 
 // A chaser who's still counting blinks.
-fn figure(game: Game, name: Name) -> [Glyph; 2] {
+fn figure(game: Game, name: Name, palette: ColorSupport) -> [Glyph; 2] {
   letters = if game.child(name).is_ducking { name.ducked } else { name.upright }
-  style = badge(name, name == game.chaser and game.count_left % 10 < 5)
+  style = badge(name, name == game.chaser and game.count_left % 10 < 5, palette)
   [Glyph { text: letters[..1], style }, Glyph { text: letters[1..], style }]
 }
 
-fn scenery(game: Game, cell: Cell, lit: Rgb) -> [Glyph; 2] {
+fn scenery(game: Game, cell: Cell, lit: Rgb, palette: ColorSupport) -> [Glyph; 2] {
+  is_shadowed = game.shadows.at(cell) is not none
   match cell.ground() {
     :paving => {
       slab = stone * lit
       is_lit = game.lights.any(source => source.shines_on(cell))
+      paper = paving_swatch(game, cell, lit, is_lit)
 
       // Both halves have one style, since changes of style are most of what the terminal is sent.
-      style = style_of(slab * 0.8, slab)
+      style = fitted(style_of(slab * 0.8, slab), :black, paper, palette)
       [Glyph { text: if is_lit { "." } else { " " }, style }, Glyph { text: " ", style }]
     }
-    :water => [glyph("~", water * lit * 1.8, water * lit); 2]
-    :hedge => [glyph("%", leaves + leaves * lit, leaves * lit); 2]
+    :water => {
+      paper: Swatch = if is_shadowed { :shadowed_water } else { :water }
+      style = fitted(style_of(water * lit * 1.8, water * lit), :ripples, paper, palette)
+      [Glyph { text: "~", style }; 2]
+    }
+    :hedge => {
+      paper: Swatch = if is_shadowed { :shadowed_hedge } else { :hedge }
+      style = fitted(style_of(leaves + leaves * lit, leaves * lit), :leaves, paper, palette)
+      [Glyph { text: "%", style }; 2]
+    }
     :kiosk => [glyph("#", awning * 0.8, awning), glyph("#", canvas * 0.8, canvas)]
     :lamp => [glyph("(", shading.white, lamp_glass), glyph(")", shading.white, lamp_glass)]
   }
+}
+
+fn paving_swatch(game: Game, cell: Cell, lit: Rgb, is_lit: Bool) -> Swatch {
+  if is_in_flash(game, cell) { return :flash }
+  if not is_lit { return :shade }
+  if game.lights.any(source => source.kind is :headlights and source.shines_on(cell)) {
+    return :beam
+  }
+
+  if lit.g < 0.42 { :dim_paving } else if lit.g < 0.65 { :paving } else { :bright_paving }
+}
+
+// With only one red, the glow round a tag shrinks instead of fading.
+fn is_in_flash(game: Game, cell: Cell) -> Bool {
+  tag = game.last_tag else return false
+  ticks_left = flash_ticks - (game.clock - tag.clock)
+  tag.at.steps_apart(cell) * flash_ticks < flash_radius * ticks_left
 }

@@ -43,7 +43,7 @@ fn screen(app: App, palette: ColorSupport) -> Frame {
   }
 
   // The results are this round's, and are shown when it's over.
-  claim before hud.results_card(_, ended) { ended == app.game and ended.is_over() }
+  claim before hud.results_card(_, ended, _) { ended == app.game and ended.is_over() }
   claim if app.phase is :announcing(_) | :results { hud.results_card called }
 
   // No card covers the square, and so perhaps a tag, during a round or a replay.
@@ -54,7 +54,7 @@ fn screen(app: App, palette: ColorSupport) -> Frame {
   var frame = hud.scene(state, palette)
   match app.phase {
     :title => {
-      hud.title_card(edit frame)
+      hud.title_card(edit frame, palette)
       hud.status_line(edit frame, "Press Enter to play.", "Q quit")
     }
     :playing => {
@@ -64,7 +64,7 @@ fn screen(app: App, palette: ColorSupport) -> Frame {
     }
     :paused => hud.status_line(edit frame, "Paused.", "P go on  Q quit")
     :announcing(_) => {
-      hud.results_card(edit frame, app.game)
+      hud.results_card(edit frame, app.game, palette)
       hud.status_line(edit frame, "Time's up!", "Enter go on  Q quit")
     }
     :replaying(position) => {
@@ -76,7 +76,7 @@ fn screen(app: App, palette: ColorSupport) -> Frame {
       )
     }
     :results => {
-      hud.results_card(edit frame, app.game)
+      hud.results_card(edit frame, app.game, palette)
       replays = if clips.is_empty() { "" } else { "R replays  " }
       hud.status_line(edit frame, "Time to go home.", "Enter play again  {replays}Q quit")
     }

@@ -225,7 +225,7 @@ test "a tag on the last tick is drawn too, before the results cover the middle o
   var sitting = Sitting.at(staged)
   _ = sitting.play("", 1)
   expect sitting.app.game.is_over() and sitting.app.game.new_tag()?.at == bo_at
-  expect right_half(sitting.frame(), bo_at) == ('░', picture.shadow_style(:player))
+  expect right_half(sitting.frame(), bo_at) == ('░', picture.shadow_style(:player, :true_color))
   expect sitting.play("", 1).count("s as it") == 5
 }
 
@@ -260,7 +260,8 @@ test "through a whole round, every tag is on a cell that's drawn as that child's
     expect ui.highlighted_text(frame).lines()[0].trim() == played.chaser.upright
     if played.chaser == was_it { continue }
     tags += 1
-    expect right_half(frame, played.child(was_it).at) == ('░', picture.shadow_style(played.chaser))
+    expect right_half(frame, played.child(was_it).at)
+      == ('░', picture.shadow_style(played.chaser, :true_color))
   }
 
   expect tags >= 5
