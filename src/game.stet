@@ -15,12 +15,13 @@ pub const count_ticks = 2 * child.ticks_per_second
 // Lists of children and of their moves are in the order of their names.
 pub type Moves = [Move; child.count]
 
-// `to_tip` is how much of the shadow lay beyond the chaser's foot, and `chase_ticks` is how long
-// the chaser had been it.
+// `is_at_feet` says that it was made on the caught child's own cell. `to_tip` is how much of the
+// shadow lay beyond the chaser's foot, and `chase_ticks` is how long the chaser had been it.
 pub data Tag {
   chaser: Name,
   caught: Name,
   at: Cell,
+  is_at_feet: Bool,
   to_tip: Size,
   clock: Ticks,
   chase_ticks: Ticks,
@@ -152,6 +153,7 @@ pub fn Game.tick(edit self, moves: Moves) {
       and @new_tag() is some(tag)
       and tag.chaser == old @chaser
       and tag.at == @child(old @chaser).at
+      and tag.is_at_feet == (tag.at == @child(tag.caught).at)
       and @shadows.at(tag.at) == shadows.Shadow { owner: tag.caught, to_tip: tag.to_tip }
       and tag.chase_ticks == @clock - (old @last_tag?.clock else 0)
   } else {
@@ -189,6 +191,7 @@ fn Game.tag_underfoot(edit self) {
     chaser: @chaser,
     caught: shadow.owner,
     at,
+    is_at_feet: at == @child(shadow.owner).at,
     to_tip: shadow.to_tip,
     clock: @clock,
     chase_ticks: @clock - (@last_tag?.clock else 0),

@@ -15,6 +15,7 @@ test "stepping on a shadow makes its owner it" {
     chaser: :player,
     caught: :bo,
     at: Cell { x: 25, y: 5 },
+    is_at_feet: false,
     to_tip: 0,
     clock: 46,
     chase_ticks: 46,

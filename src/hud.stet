@@ -63,13 +63,16 @@ pub fn news(game: Game) -> Text {
   }
 }
 
-fn describe(tag: game.Tag) -> Text {
-  whose = if tag.caught == :player { "your" } else { "{tag.caught.title}'s" }
-  "{tag.chaser.title} stepped on {whose} shadow"
+fn whose(name: Name) -> Text {
+  if name == :player { "your" } else { "{name.title}'s" }
 }
 
+fn describe(tag: game.Tag) -> Text { "{tag.chaser.title} stepped on {whose(tag.caught)} shadow" }
+
 pub fn caption(tag: game.Tag) -> Text {
-  place = if tag.to_tip == 0 {
+  place = if tag.is_at_feet {
+    "at {whose(tag.caught)} feet"
+  } else if tag.to_tip == 0 {
     "on the very tip"
   } else {
     "{tag.to_tip.with_noun("cell", "cells")} from the tip"

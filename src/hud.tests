@@ -36,12 +36,39 @@ test "a player who's sheltering is warned of the kiosk's light" {
 
 test "a replay's caption says who caught whom, and how near to a miss it was" {
   at = Cell { x: 0, y: 0 }
-  tag = game.Tag { chaser: :bo, caught: :player, at, to_tip: 0, clock: 50, chase_ticks: 50 }
+  tag = game.Tag {
+    chaser: :bo,
+    caught: :player,
+    at,
+    is_at_feet: false,
+    to_tip: 0,
+    clock: 50,
+    chase_ticks: 50,
+  }
+
   expect caption(tag) == "Bo stepped on your shadow, on the very tip"
   expect caption(game.Tag { ..tag, chaser: :player, caught: :vi, to_tip: 1 })
     == "You stepped on Vi's shadow, 1 cell from the tip"
   expect caption(game.Tag { ..tag, caught: :al, to_tip: 7 })
     == "Bo stepped on Al's shadow, 7 cells from the tip"
+}
+
+test "a tag on my own cell is at my feet, even if my shadow is just that one cell" {
+  corner = Cell { x: 39, y: 0 }
+  var staged = staging.scene(:bo, corner, Cell { x: 38, y: 0 })
+  play(edit staged, 1, child.Move { is_ducking: true }, child.Move { direction: :right })
+  tag = staged.new_tag() else panic("no tag")
+  expect tag.at == corner and tag.to_tip == 0
+  expect caption(tag) == "Bo stepped on your shadow, at your feet"
+}
+
+test "a caption tells where along Vi's shadow I stepped" {
+  (x, place) = each((16, "on the very tip"), (15, "1 cell from the tip"), (14, "at Vi's feet"))
+  far = staging.in_shade
+  var staged = Game.new(:player, places: [Cell { x, y: 6 }, far, far, far, Cell { x: 14, y: 5 }])
+  play(edit staged, game.count_ticks + 1, child.Move { direction: :up })
+  tag = staged.new_tag() else panic("no tag")
+  expect tag.at == Cell { x, y: 5 } and caption(tag) == "You stepped on Vi's shadow, {place}"
 }
 
 test "a player who's it is told to wait until the count is over" {
