@@ -26,23 +26,24 @@ pub spec fn really_happened(clip: Clip, history: [Game]) -> Bool {
   }
 }
 
-spec fn is_as_close(tag: Tag, other: Tag) -> Bool {
-  tag.to_tip < other.to_tip or tag.to_tip == other.to_tip and tag.chase_ticks >= other.chase_ticks
+spec fn ranks_before(tag: Tag, other: Tag) -> Bool {
+  if tag.is_at_feet != other.is_at_feet { return other.is_at_feet }
+  if tag.to_tip != other.to_tip { return tag.to_tip < other.to_tip }
+  if tag.chase_ticks != other.chase_ticks { return tag.chase_ticks > other.chase_ticks }
+  tag.clock < other.clock
 }
 
 // The closest comes first, and no tag comes twice.
 spec fn are_ranked(clips: [Clip]) -> Bool {
   every j in 0..clips.size {
-    every i in 0..j {
-      is_as_close(clips[i].tag, clips[j].tag) and clips[i].tag != clips[j].tag
-    }
+    every i in 0..j { ranks_before(clips[i].tag, clips[j].tag) }
   }
 }
 
-// A tag is only left out if three others are as close.
+// A tag is only left out if three others rank before it.
 spec fn is_kept_or_beaten(tag: Tag, clips: [Clip]) -> Bool {
   (any clip in clips { clip.tag == tag })
-    or clips.size == 3 and every clip in clips { is_as_close(clip.tag, tag) }
+    or clips.size == 3 and every clip in clips { ranks_before(clip.tag, tag) }
 }
 
 // The closest tag is first in `clips`. `history` is every state that has been recorded.
@@ -60,6 +61,15 @@ pub type Recorder {
   claim are_ranked(@clips)
   claim every state in @history {
     if state.new_tag() is some(tag) { is_kept_or_beaten(tag, @clips) }
+  }
+
+  // If a tag at a child's feet is replayed, every tag that wasn't at the feet has come before it.
+  claim every j, clip in @clips {
+    every state in @history {
+      if clip.tag.is_at_feet and state.new_tag() is some(tag) and not tag.is_at_feet {
+        any i in 0..j { @clips[i].tag == tag }
+      }
+    }
   }
 
 pub fn Recorder.new() -> Recorder {
@@ -84,7 +94,9 @@ pub fn Recorder.record(edit self, game: Game) {
 }
 
 fn keep_if_close(edit clips: List<Clip>, take latest: Clip) {
-  proved require clips.size <= 3, are_ranked(clips), every clip in clips { clip.tag != latest.tag }
+  proved require clips.size <= 3,
+    are_ranked(clips),
+    every clip in clips { clip.tag.clock < latest.tag.clock }
 
   claim clips.size == min(old clips.size + 1, 3) and are_ranked(clips)
   claim every clip in clips { clip == old latest or (old clips).has(clip) }
@@ -93,7 +105,9 @@ fn keep_if_close(edit clips: List<Clip>, take latest: Clip) {
   }
 
   clips.push(latest)
-  clips.sort_by(clip => (clip.tag.to_tip, -clip.tag.chase_ticks))
+  clips.sort_by(
+    clip => (clip.tag.is_at_feet, clip.tag.to_tip, -clip.tag.chase_ticks, clip.tag.clock)
+  )
   clips.truncate(clips_kept)
 }
 
