@@ -51,3 +51,85 @@ test "crouching in the farthest corner all evening doesn't keep the player from 
     played.tick(moves)
   }
 }
+
+// For each computer runner, how many ticks in a row it has been on one cell with another child.
+type Stays = [Int; child.count]
+
+fn tick_and_expect_no_long_stay(edit played: Game, moves: Moves, edit stays: Stays) {
+  before = played
+  played.tick(moves)
+  for i, name in Name.all {
+    at = played.child(name).at
+    is_computer_runner = name != :player and name != played.chaser
+    is_sharing = is_computer_runner and played.children.count(body => body.at == at) > 1
+    if not is_sharing or at != before.child(name).at { stays[i] = 0 }
+    if is_sharing { stays[i] += 1 }
+    expect stays[i] <= 10
+  }
+}
+
+test "if I walk onto Jo while she's resting, she's on another cell within ten ticks" {
+  (far, middle) = (Cell { x: 39, y: 0 }, Cell { x: 14, y: 13 })
+  var played = Game.new(:bo, places: [middle, far, middle, staging.in_shade, staging.in_shade])
+  var computer = Computer.new(each(1, 2, 3)), rested = 0
+
+  // I follow her until she has stood for longer than a step could take, and then I step onto her.
+  while rested <= 6 or played.child(:player).at != played.child(:jo).at {
+    (me, jo) = (played.child(:player).at, played.child(:jo).at)
+    is_waiting = me.steps_apart(jo) == 1 and rested <= 6
+    direction = if is_waiting { none } else { walking.best_step(me, [jo], _ => 0) }
+    played.tick([Move { direction }, Move {}, computer.next_moves(played)[2], Move {}, Move {}])
+    rested = if played.child(:jo).at == jo { rested + 1 } else { 0 }
+  }
+
+  for _ in 0..10 {
+    played.tick([Move {}, Move {}, computer.next_moves(played)[2], Move {}, Move {}])
+  }
+
+  expect played.chaser == :bo and played.child(:jo).at != played.child(:player).at
+}
+
+test "while I stand still and win, runners bring the chaser my way, but don't rest on me" {
+  set_time_limit(120s)
+  mine = Cell { x: 20, y: 13 }
+  var played = staging.player_winning(mine), computer = Computer.new(each(1, 2, 3))
+  var stays = [0; child.count], has_had_visitor = false
+  while played.chaser != :player {
+    expect not played.is_over()
+    var moves = computer.next_moves(played)
+    moves[0] = Move {}
+    tick_and_expect_no_long_stay(edit played, moves, edit stays)
+    if chaser.runners(played).any(at => 1 <= at.steps_apart(mine) <= 2) { has_had_visitor = true }
+  }
+
+  expect has_had_visitor
+}
+
+test "no runner rests on another child all round, whether I stand, shelter or pester them" {
+  set_time_limit(120s)
+  (seed, goal) = each((1, some(Cell { x: 20, y: 13 })), (2, some(staging.in_shade)), (3, none))
+  var rng = random.new(u64(seed)), computer = Computer.new(rng.next()), stays = [0; child.count]
+  var played = Game.new(:bo, traffic.timetable(game.round_ticks, edit rng))
+  while not played.is_over() {
+    pestered = played.children[1 + played.clock / 300 % 4].at
+    direction = walking.best_step(played.child(:player).at, [goal else pestered], _ => 0)
+    var moves = computer.next_moves(played)
+    moves[0] = Move { direction }
+    tick_and_expect_no_long_stay(edit played, moves, edit stays)
+  }
+}
+
+test "runners leave a heap of all five children, wherever it is" (
+  at: Cell,
+  first: Name,
+  seed: u64,
+) {
+  if not at.is_open() { return }
+  var played = Game.new(first, places: [at; child.count])
+  var computer = Computer.new(seed), stays = [1; child.count]
+  for _ in 0..60 {
+    var moves = computer.next_moves(played)
+    moves[0] = Move {}
+    tick_and_expect_no_long_stay(edit played, moves, edit stays)
+  }
+}

@@ -23,6 +23,9 @@ const shade_bonus = 8
 const crowd_penalty = 6
 const lure_bonus = 16
 
+// A runner who leads the chaser to a child stops within this many steps of them.
+const lure_steps = 2
+
 // How soon a child who's being chased thinks again, in ticks.
 const reaction_time = 9
 
@@ -32,6 +35,11 @@ const paving: List<Cell> = square.cells_where(cell => cell.is_open())
 pub type Runner { spot: Cell? = none, chose_at: game.Ticks = 0, thinks_at: Int = 0 }
 
 pub fn Runner.new() -> Runner { Runner {} }
+
+// Whether a child other than this one is on the cell.
+fn is_taken(cell: Cell, game: Game, name: Name) -> Bool {
+  Name.all.any(other => other != name and game.child(other).at == cell)
+}
 
 // `danger` is how many steps each cell is from the chaser.
 pub fn Runner.next_move(
@@ -49,7 +57,10 @@ pub fn Runner.next_move(
   ducked = margin(at, true, game.lights, danger)
 
   is_startled = upright <= too_close and game.clock >= @chose_at + reaction_time
-  if is_startled or game.clock >= @thinks_at { @choose_spot(game, name, danger, edit rng) }
+  has_lost_spot = @spot is some(wanted) and is_taken(wanted, game, name)
+  if is_startled or has_lost_spot or game.clock >= @thinks_at {
+    @choose_spot(game, name, danger, edit rng)
+  }
 
   spot = @spot else return Move {}
   if at == spot { return Move { is_ducking: upright <= worrying } }
@@ -75,12 +86,13 @@ fn Runner.choose_spot(edit self, game: Game, name: Name, danger: Distances, edit
   walk = walking.distances_to([game.child(name).at])
   var spots = rng.sample(paving, spots_considered)
   if @spot is some(current) and current != game.child(name).at { spots.push(current) }
-  lure = lure_spot(game, name)
+  lure = lure_spot(game, name, edit rng)
   if lure is some(beside_leader) { spots.push(beside_leader) }
+  spots.retain(spot => not is_taken(spot, game, name))
 
   spot = spots.max_by(spot => {
     appeal(spot, game, name, walk, danger) + if spot == lure { lure_bonus } else { 0 }
-  }) else panic("there's paving")
+  }) else panic("there's more paving than children")
 
   travel_time = 3 * steps_to(spot, walk)
   self = Runner {
@@ -92,9 +104,15 @@ fn Runner.choose_spot(edit self, game: Game, name: Name, danger: Distances, edit
 
 // A chaser only goes for the nearest shadow, so a child in a far corner would be left in peace. The
 // others spoil that, by leading the chaser to whoever is winning.
-fn lure_spot(game: Game, name: Name) -> Cell? {
+fn lure_spot(game: Game, name: Name, edit rng: Rng) -> Cell? {
   [leader] = game.winners() else return none
-  if leader == name or leader == game.chaser { none } else { game.child(leader).at }
+  if leader == name or leader == game.chaser { return none }
+
+  // It's left to chance, or two runners on one cell would keep choosing alike, and never part.
+  walk = walking.distances_to([game.child(leader).at])
+  rng.choice(
+    paving.filter(spot => steps_to(spot, walk) <= lure_steps and not is_taken(spot, game, name))
+  )
 }
 
 fn appeal(spot: Cell, game: Game, name: Name, walk: Distances, danger: Distances) -> Int {

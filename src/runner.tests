@@ -1,18 +1,15 @@
 import ./staging
 
-test "a runner heads for a winner who is nearby, to lead the chaser there" {
-  // The others take turns at being it, while the player keeps out of it.
-  (aside, huddle) = (Cell { x: 38, y: 1 }, Cell { x: 27, y: 3 })
-  var staged = Game.new(:bo, places: [aside, huddle, huddle, huddle, huddle])
-  staging.play(edit staged, 170)
-  expect staged.winners() == [:player] and staged.chaser == :bo
-
-  danger = walking.distances_to([huddle])
+test "a runner heads for a cell beside a winner who is nearby, to lead the chaser there" {
+  aside = Cell { x: 38, y: 1 }
+  staged = staging.player_winning(aside)
+  danger = walking.distances_to([staged.child(:bo).at])
   var rng = random.new(1), lured = 0
   for _ in 0..100 {
     var runner = Runner.new()
     _ = runner.next_move(staged, :jo, danger, edit rng)
-    if runner.spot == aside { lured += 1 }
+    expect runner.spot != aside
+    if runner.spot is some(spot) and spot.steps_apart(aside) <= 2 { lured += 1 }
   }
 
   expect lured >= 50

@@ -13,6 +13,15 @@ pub fn scene(chaser: Name, player: Cell, bo: Cell) -> Game {
   staged
 }
 
+// The others have stood in a huddle and taken turns at being it, while the player kept out of it.
+pub fn player_winning(player: Cell) -> Game {
+  huddle = Cell { x: 27, y: 3 }
+  var staged = Game.new(:bo, places: [player, huddle, huddle, huddle, huddle])
+  play(edit staged, 170)
+  expect staged.winners() == [:player] and staged.chaser == :bo
+  staged
+}
+
 pub fn play(edit staged: Game, ticks: Int, player: Move = Move {}, bo: Move = Move {}) {
   for _ in 0..ticks { staged.tick([player, bo, Move {}, Move {}, Move {}]) }
 }
