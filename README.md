@@ -29,9 +29,10 @@ Run away from a lamp, and your shadow goes safely ahead of you. Behind a kiosk, 
 - **The winner.** The results only come once the round is over, and the card's headline is made from exactly the children with the least time as it. Its wording, and the list of times, are only tested.
 - **Speed.** Every child has the same speed limit, of one step in three ticks, and only ever stands on open paving. Each makes just the move that it asked for, as soon as the limit allows, except a chaser who's counting. The last turn that the player typed is never lost, unless they stop, and waits for one step at most. Which key does what is only tested.
 - **Chasing.** If another child's shadow can be walked to, a computer chaser's next step is on a shortest walk to the nearest one. If none can, it's on a shortest walk to the nearest child. It doesn't duck.
+- **Making room.** In a round, whatever the player does, no computer runner stays on one cell with another child for more than ten ticks in a row. That runners still lead the chaser to the winner, and stop near them, is only tested.
 - **Replays.** The clips are of the round's three closest tags, or of all if there were fewer, with the closest first and none twice. A tag on the caught child's own cell is never replayed ahead of any other tag, or in its place. Each holds the very ticks that led up to its tag, with none left out. A replay draws them in order at half speed, and then holds the tag. If there was a tag, the replays follow the announcement of the winner by themselves. How long that lasts, the captions, and getting the picture to the screen are only tested.
 
-These proofs are about calls that return. No index, sum or contract in the game's own code can fail. That it never reaches one of its five explicit `panic` calls, or a panic in a library, is only tested, as is that the search for a walk ends.
+These proofs are about calls that return. No index, sum or contract in the game's own code can fail. That it never reaches one of its six explicit `panic` calls, or a panic in a library, is only tested, as is that the search for a walk ends.
 
 ## What's only tested
 Besides what's named above: the layout of the square, when cars come and keepers wake, who's it first, how the other children flee, pausing, and the rest of the screen.

@@ -139,6 +139,27 @@ fn App.play(edit self) {
   @recorder.record(@game)
 }
 
+// Whatever the player does, no computer runner stays on a cell with another child for ten ticks.
+pub fn no_runner_rests_on_another(take app: App, name: Name, inputs: [Controls; 10]) -> Bool {
+  require app.phase is :playing, app.game.ticks_left() >= 10, name != :player
+
+  claim result
+
+  cell = app.game.child(name).at
+  for ticks, controls in inputs {
+    invariant app.phase is :playing and app.game.ticks_left() >= 10 - ticks
+    invariant app.game.child(name).at != cell or app.game.child(name).stride >= ticks
+    invariant ticks <= child.full_stride + 1
+
+    is_sharing = Name.all.any(other => other != name and app.game.child(other).at == cell)
+    if app.game.chaser == name or app.game.child(name).at != cell or not is_sharing { return true }
+    app.controls = controls
+    app.tick()
+  }
+
+  false
+}
+
 spec fn App.begins_replays(self) -> Bool {
   has_tag = @recorder.history.count(state => state.new_tag() is not none) > 0
   if has_tag { @phase == :replaying(Position {}) } else { @phase is :results }

@@ -15,6 +15,9 @@ pub fn Computer.new(seed: u64) -> Computer {
 // There's a move for the player's child too, for when nobody is playing it.
 pub fn Computer.next_moves(edit self, game: Game) -> Moves {
   claim chaser.goes_for_nearest_shadow(game, result[Int(game.chaser)])
+  claim every name: Name {
+    name == game.chaser or runner.makes_room(game, name, result[Int(name)])
+  }
 
   danger = walking.distances_to([game.child(game.chaser).at])
   var moves = [Move {}; child.count]

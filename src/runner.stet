@@ -33,12 +33,21 @@ const paving: List<Cell> = square.cells_where(cell => cell.is_open())
 
 // The times are by the game's clock. At `thinks_at` it will pick another spot.
 pub type Runner { spot: Cell? = none, chose_at: game.Ticks = 0, thinks_at: Int = 0 }
+  // A runner who has nowhere to go picks a spot at once.
+  claim @spot is not none or @thinks_at == 0
 
 pub fn Runner.new() -> Runner { Runner {} }
 
 // Whether a child other than this one is on the cell.
 fn is_taken(cell: Cell, game: Game, name: Name) -> Bool {
   Name.all.any(other => other != name and game.child(other).at == cell)
+}
+
+// A runner who shares a cell asks for a step off it, as soon as it could take one upright.
+pub spec fn makes_room(game: Game, name: Name, move: Move) -> Bool {
+  body = game.child(name)
+  not (is_taken(body.at, game, name) and body.is_ready(false))
+    or move.direction is some(direction) and body.at.step(direction) is not none
 }
 
 // `danger` is how many steps each cell is from the chaser.
@@ -49,6 +58,8 @@ pub fn Runner.next_move(
   danger: Distances,
   edit rng: Rng,
 ) -> Move {
+  claim makes_room(game, name, result)
+
   body = game.child(name)
   if not body.is_ready(false) { return Move { is_ducking: body.is_ducking } }
 
@@ -65,6 +76,7 @@ pub fn Runner.next_move(
   spot = @spot else return Move {}
   if at == spot { return Move { is_ducking: upright <= worrying } }
   direction = walking.best_step(at, [spot], next => -margin(next, false, game.lights, danger))
+    else panic("all of the paving is connected")
 
   // Ducking is slow, so on the run it's only worth it to snatch a shadow from under a foot.
   Move { direction, is_ducking: upright <= 1 and ducked >= 3 }
