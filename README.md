@@ -24,7 +24,7 @@ Run away from a lamp, and your shadow goes safely ahead of you. Behind a kiosk, 
 - **Tags.** Someone else becomes it exactly when the chaser, having finished counting, is on a cell that holds their shadow. If any other child throws a shadow there, someone who does is caught. Each tag starts the count, which then runs down.
 - **Shadows.** The shadows on the ground are just those that the children throw on that tick, from the streetlamps, every passing car and every lit kiosk. None is missing, unless another child's lies over it. The nearer child's shows, and the chaser's never hides another. A lit child's shadow begins at their feet, a child whom no light reaches has none, and ducking never adds a cell to it. Where each light reaches, and the shape of what it throws, are only tested.
 - **The picture.** A cell of paving is drawn with the shadow that it holds, unless that shadow's owner is the only one standing there, and never with a shadow that it doesn't hold. On the tick of a tag, its cell shows the chaser and the caught child's shadow. The player is only ever hidden by the chaser, or by a child who has just made a tag. Bare paving is blank just where a child would have no shadow. Neither the title nor the results card is drawn during a round or a replay. Putting the cells on the screen, that every tick gets there, and that each child's shadow looks different are only tested.
-- **Fewer colors.** With 16 or 256 colors, every dot differs in color from its paving, under any light and at any time. No paving, hedge or water has the chaser's color or any child's, and each shadow has its owner's color and nobody else's. In 16 colors, the ground is only red within three steps of a tag, for less than a second. That the colors are far enough apart to be easy to tell is only tested, with xterm's usual ones.
+- **Fewer colors.** With 16 or 256 colors, every dot differs in color from its paving, under any light and at any time. No paving, hedge or water has the chaser's color or any child's, and each shadow on the paving has its owner's color and nobody else's. In 16 colors, paving is only red within three steps of a tag, for less than a second. That the colors are far enough apart to be easy to tell is only tested, with xterm's usual ones.
 - **Time.** One child is it, since the game has room for just one name there. Each tick adds to that child's time and nobody else's. A round starts from zero and ends after three minutes' worth of ticks, and its result then stays as it is until the next round. That a tick comes every 50 ms is only tested.
 - **The winner.** The results only come once the round is over, and the card's headline is made from exactly the children with the least time as it. Its wording, and the list of times, are only tested.
 - **Speed.** Every child has the same speed limit, of one step in three ticks, and only ever stands on open paving. Each makes just the move that it asked for, as soon as the limit allows, except a chaser who's counting. The last turn that the player typed is never lost, unless they stop, and waits for one step at most. Which key does what is only tested.
