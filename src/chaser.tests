@@ -31,7 +31,7 @@ test "a shadow on the water is passed over" {
 
 test "when everyone is in the shade, the chaser goes to wait by them" {
   var staged = scene(:bo, in_shade, Cell { x: 10, y: 2 })
-  while staged.lights == light.streetlamps {
+  while staged.lights == light.streetlamps(:fountain) {
     expect staged.chaser == :bo
     play(edit staged, 1, bo: next_move(staged))
   }
@@ -45,7 +45,8 @@ fn plain_steps_to_shadow(staged: Game) -> Int {
   while not reached.any(cell => staged.shadows.at(cell) is some(shadow) and shadow.owner != :bo) {
     for cell in reached.keys() {
       for (x, y) in [(0, 1), (1, 0), (0, -1), (-1, 0)] {
-        if square.cell_at(cell.x + x, cell.y + y) is some(next) and next.ground() is :paving {
+        if square.cell_at(cell.x + x, cell.y + y) is some(next)
+            and next.ground(staged.square) is :paving {
           reached.add(next)
         }
       }
@@ -61,7 +62,11 @@ test "a child who stands still in the light is caught in the fewest steps" (
   player: Cell,
   bo: Cell,
 ) {
-  if not player.is_open() or not bo.is_open() or light.is_shade(player) { return }
+  if not player.is_open(:fountain)
+      or not bo.is_open(:fountain)
+      or light.is_shade(player, :fountain) {
+    return
+  }
 
   // The others stand with the player, since in the shade they'd bring a kiosk's light on.
   var staged = Game.new(:bo, places: [player, bo, player, player, player])

@@ -1,6 +1,6 @@
 // A child's body. The player and the computer both move one by `Child.act`, which is the only way
 // to change it, so they have the same speed limit.
-import ./square { Cell, Direction }
+import ./square { Cell, Direction, Square }
 
 pub const tick_length = 50ms
 pub const ticks_per_second = 20
@@ -31,13 +31,8 @@ pub type Child {
   pub readonly is_ducking: Bool = false,
   pub readonly stride: Stride = full_stride,
 }
-  claim @at.is_open()
 
-pub fn Child.new(at: Cell) -> Child {
-  require at.is_open()
-
-  Child { at }
-}
+pub fn Child.new(at: Cell) -> Child { Child { at } }
 
 // Whether the child could take a step on the next tick.
 pub fn Child.is_ready(self, is_ducking: Bool) -> Bool { @stride + pace(is_ducking) >= full_stride }
@@ -51,26 +46,26 @@ pub spec fn keeps_to_speed_limit(before: Child, after: Child) -> Bool {
 
 // The child does all that it was asked to and nothing else, and is held up by nothing but the speed
 // limit and what's in the way.
-pub spec fn obeys(before: Child, move: Move, after: Child) -> Bool {
+pub spec fn obeys(before: Child, move: Move, after: Child, square: Square) -> Bool {
   stride = before.stride + if move.is_ducking { 1 } else { 2 }
   after.is_ducking == move.is_ducking
     and if stride >= 6
         and move.direction is some(direction)
-        and before.at.step(direction) is some(next) {
+        and before.at.step(direction, square) is some(next) {
           after.at == next and after.stride == 0
         } else {
           after.at == before.at and after.stride == min(stride, 6)
         }
 }
 
-pub fn Child.act(edit self, move: Move) {
+pub fn Child.act(edit self, move: Move, square: Square) {
   claim keeps_to_speed_limit(old self, self)
-  claim obeys(old self, move, self)
+  claim obeys(old self, move, self, square)
 
   @is_ducking = move.is_ducking
   if @is_ready(move.is_ducking)
       and move.direction is some(direction)
-      and @at.step(direction) is some(next) {
+      and @at.step(direction, square) is some(next) {
     @at = next
     @stride = 0
   } else {

@@ -1,6 +1,6 @@
 fn after_ticks(start: Cell, move: Move, ticks: Int) -> Cell {
   var child = Child.new(start)
-  for _ in 0..ticks { child.act(move) }
+  for _ in 0..ticks { child.act(move, :fountain) }
   child.at
 }
 
@@ -25,7 +25,7 @@ test "whatever a child tries, its steps are three ticks apart" (moves: List<Move
   var child = Child.new(Cell { x: 14, y: 9 }), last_step = -3
   for tick, move in moves {
     before = child.at
-    child.act(move)
+    child.act(move, :fountain)
     if child.at == before { continue }
     expect child.at.steps_apart(before) == 1 and tick - last_step >= 3
     last_step = tick

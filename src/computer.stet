@@ -19,7 +19,7 @@ pub fn Computer.next_moves(edit self, game: Game) -> Moves {
     name == game.chaser or runner.makes_room(game, name, result[Int(name)])
   }
 
-  danger = walking.distances_to([game.child(game.chaser).at])
+  danger = walking.distances_to([game.child(game.chaser).at], game.square)
   var moves = [Move {}; child.count]
   for name in Name.all {
     if name == game.chaser { continue }

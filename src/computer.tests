@@ -28,7 +28,7 @@ test "left to themselves, the children run, duck, shelter and tag, and keep to t
     for i, name in Name.all {
       body = played.child(name)
       if body.is_ducking { ducked.add(name) }
-      if light.is_shade(body.at) { sheltered.add(name) }
+      if light.is_shade(body.at, played.square) { sheltered.add(name) }
       if body.at == before.child(name).at { continue }
       expect body.at.steps_apart(before.child(name).at) == 1 and played.clock - last_steps[i] >= 3
       last_steps[i] = played.clock
@@ -46,7 +46,8 @@ test "crouching in the farthest corner all evening doesn't keep the player from 
   while played.chaser != :player {
     expect not played.is_over()
     var moves = computer.next_moves(played)
-    direction = walking.best_step(played.child(:player).at, [staging.in_shade], _ => 0)
+    direction =
+      walking.best_step(played.child(:player).at, [staging.in_shade], played.square, _ => 0)
     moves[0] = Move { direction, is_ducking: direction is none }
     played.tick(moves)
   }
@@ -77,7 +78,7 @@ test "if I walk onto Jo while she's resting, she's on another cell within ten ti
   while rested <= 6 or played.child(:player).at != played.child(:jo).at {
     (me, jo) = (played.child(:player).at, played.child(:jo).at)
     is_waiting = me.steps_apart(jo) == 1 and rested <= 6
-    direction = if is_waiting { none } else { walking.best_step(me, [jo], _ => 0) }
+    direction = if is_waiting { none } else { walking.best_step(me, [jo], played.square, _ => 0) }
     played.tick([Move { direction }, Move {}, computer.next_moves(played)[2], Move {}, Move {}])
     rested = if played.child(:jo).at == jo { rested + 1 } else { 0 }
   }
@@ -112,7 +113,8 @@ test "no runner rests on another child all round, whether I stand, shelter or pe
   var played = Game.new(:bo, traffic.timetable(game.round_ticks, edit rng))
   while not played.is_over() {
     pestered = played.children[1 + played.clock / 300 % 4].at
-    direction = walking.best_step(played.child(:player).at, [goal else pestered], _ => 0)
+    direction =
+      walking.best_step(played.child(:player).at, [goal else pestered], played.square, _ => 0)
     var moves = computer.next_moves(played)
     moves[0] = Move { direction }
     tick_and_expect_no_long_stay(edit played, moves, edit stays)
@@ -124,7 +126,7 @@ test "runners leave a heap of all five children, wherever it is" (
   first: Name,
   seed: u64,
 ) {
-  if not at.is_open() { return }
+  if not at.is_open(:fountain) { return }
   var played = Game.new(first, places: [at; child.count])
   var computer = Computer.new(seed), stays = [1; child.count]
   for _ in 0..60 {

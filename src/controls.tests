@@ -4,7 +4,7 @@ const start = Cell { x: 14, y: 9 }
 
 fn run(edit controls: Controls, ticks: Int) -> Cell {
   var player = Child.new(start)
-  for _ in 0..ticks { player.act(controls.next_move(player)) }
+  for _ in 0..ticks { player.act(controls.next_move(player), :fountain) }
   player.at
 }
 

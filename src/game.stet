@@ -3,7 +3,7 @@ import ./child { Child, Move, Name }
 import ./keeper { Keeper }
 import ./light { Light }
 import ./shadows { Shadows }
-import ./square { Cell }
+import ./square { Cell, Square }
 import ./traffic { Car }
 
 pub const round_ticks = 180 * child.ticks_per_second
@@ -28,6 +28,7 @@ pub data Tag {
 }
 
 pub type Game {
+  pub readonly square: Square,
   pub readonly children: [Child; child.count],
   cars: List<Car>,
   pub readonly keepers: List<Keeper>,
@@ -40,14 +41,16 @@ pub type Game {
   pub readonly clock: Ticks = 0,
   ticks_as_it: [Ticks; child.count] = [0; child.count],
 }
+  claim every body in @children { body.at.is_open(@square) }
+
   // Each tick of the round so far has been charged to one child.
   claim @ticks_as_it.sum() == @clock
   claim if @last_tag is some(tag) { tag.clock <= @clock and tag.caught == @chaser }
 
   // The lights and the shadows are always this tick's, and none is missing.
-  claim are_switched_on(@lights, @clock, @cars, @keepers)
-  claim shadows.are_real(@shadows, @children, @lights)
-  claim shadows.are_complete(@shadows, @children, @lights, @new_tag()?.chaser else @chaser)
+  claim are_switched_on(@lights, @square, @clock, @cars, @keepers)
+  claim shadows.are_real(@shadows, @children, @lights, @square)
+  claim shadows.are_complete(@shadows, @children, @lights, @square, @new_tag()?.chaser else @chaser)
 
 const starts = [
   Cell { x: 19, y: 13 },
@@ -57,34 +60,53 @@ const starts = [
   Cell { x: 31, y: 10 },
 ]
 
-pub fn Game.new(chaser: Name, cars: List<Car> = [], places: [Cell; child.count] = starts) -> Game {
-  require places.all(place => place.is_open())
+pub fn Game.new(
+  chaser: Name,
+  cars: List<Car> = [],
+  places: [Cell; child.count] = starts,
+  square: Square = :fountain,
+) -> Game {
+  require places.all(place => place.is_open(square))
 
   // Everyone starts level, and the first chaser has to count like any other.
   claim result.clock == 0 and result.last_tag is none and result.cars == cars
-  claim result.chaser == chaser and result.count_left == count_ticks
+  claim result.chaser == chaser and result.count_left == count_ticks and result.square == square
   claim every name: Name { result.child(name) == Child.new(places[Int(name)]) }
 
   var children = [Child.new(places[0]); child.count]
   for i in 1..child.count { children[i] = Child.new(places[i]) }
-  keepers = square.kiosks.map(kiosk => Keeper.new(kiosk))
-  lights = lights_at(0, cars, keepers)
-  Game { children, cars, keepers, lights, shadows: shadows.cast(children, lights, chaser), chaser }
+  keepers = square.kiosks().map(kiosk => Keeper.new(kiosk))
+  lights = lights_at(square, 0, cars, keepers)
+  Game {
+    square,
+    children,
+    cars,
+    keepers,
+    lights,
+    shadows: shadows.cast(children, lights, square, chaser),
+    chaser,
+  }
 }
 
-spec fn are_switched_on(lights: [Light], clock: Ticks, cars: [Car], keepers: [Keeper]) -> Bool {
+spec fn are_switched_on(
+  lights: [Light],
+  square: Square,
+  clock: Ticks,
+  cars: [Car],
+  keepers: [Keeper],
+) -> Bool {
   every source: Light {
     lights.has(source)
-      == (light.streetlamps.has(source)
+      == (light.streetlamps(square).has(source)
         or (any car in cars { car.headlights(clock) == source })
         or any keeper in keepers { keeper.light() == source })
   }
 }
 
-fn lights_at(clock: Ticks, cars: [Car], keepers: [Keeper]) -> List<Light> {
-  claim are_switched_on(result, clock, cars, keepers)
+fn lights_at(square: Square, clock: Ticks, cars: [Car], keepers: [Keeper]) -> List<Light> {
+  claim are_switched_on(result, square, clock, cars, keepers)
 
-  light.streetlamps
+  light.streetlamps(square)
     + cars.filter_map(car => car.headlights(clock))
     + keepers.filter_map(keeper => keeper.light())
 }
@@ -123,7 +145,7 @@ pub fn Game.tick(edit self, moves: Moves) {
   // Every child makes its own move, except that a chaser who's counting stands still.
   claim every name: Name {
     move = if name == old @chaser and old @count_left > 0 { Move {} } else { moves[Int(name)] }
-    child.obeys((old self).child(name), move, @child(name))
+    child.obeys((old self).child(name), move, @child(name), @square)
   }
 
   // Someone else becomes it exactly when the chaser, having counted, is on that child's shadow.
@@ -137,14 +159,14 @@ pub fn Game.tick(edit self, moves: Moves) {
   claim every name: Name {
     if old @count_left == 0
         and name != old @chaser
-        and shadows.is_thrown_on(@child(old @chaser).at, @child(name), @lights) {
+        and shadows.is_thrown_on(@child(old @chaser).at, @child(name), @lights, @square) {
       @chaser != old @chaser
     }
   }
 
   // Nobody is caught on a cell that their own shadow doesn't fall on.
   claim if @chaser != old @chaser {
-    shadows.is_thrown_on(@child(old @chaser).at, @child(@chaser), @lights)
+    shadows.is_thrown_on(@child(old @chaser).at, @child(@chaser), @lights, @square)
   }
 
   // Each tag is noted as it happened, and starts the count. Otherwise the count runs down.
@@ -164,16 +186,19 @@ pub fn Game.tick(edit self, moves: Moves) {
   var children = @children
   for name in Name.all {
     children[Int(name)].act(
-      if is_counting and name == @chaser { Move {} } else { moves[Int(name)] }
+      if is_counting and name == @chaser { Move {} } else { moves[Int(name)] },
+      @square,
     )
   }
 
   for edit keeper in @keepers {
-    keeper.tick(Name.all.any(name => name != @chaser and keeper.minds(children[Int(name)].at)))
+    keeper.tick(
+      Name.all.any(name => name != @chaser and keeper.minds(children[Int(name)].at, @square))
+    )
   }
 
-  @lights = lights_at(@clock + 1, @cars, @keepers)
-  @shadows = shadows.cast(children, @lights, @chaser)
+  @lights = lights_at(@square, @clock + 1, @cars, @keepers)
+  @shadows = shadows.cast(children, @lights, @square, @chaser)
   @children = children
   @ticks_as_it[Int(@chaser)] += 1
   @clock += 1

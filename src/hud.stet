@@ -51,7 +51,7 @@ pub fn news(game: Game) -> Text {
   }
 
   if game.keepers.any(
-    keeper => keeper.mood is :warning(_) and keeper.minds(game.child(:player).at)
+    keeper => keeper.mood is :warning(_) and keeper.minds(game.child(:player).at, game.square)
   ) {
     return "Kiosk light coming on!"
   }

@@ -2,7 +2,7 @@
 // there all evening would always win.
 import ./child { ticks_per_second }
 import ./light { Light }
-import ./square { Area, Cell }
+import ./square { Area, Cell, Square }
 
 const patience = 3 * ticks_per_second
 const warning_ticks = 3 * ticks_per_second / 2
@@ -25,7 +25,9 @@ pub fn Keeper.light(self) -> Light? {
   if @mood is :lit(_) { @bulb() } else { none }
 }
 
-pub fn Keeper.minds(self, cell: Cell) -> Bool { @bulb().shines_on(cell) and light.is_shade(cell) }
+pub fn Keeper.minds(self, cell: Cell, square: Square) -> Bool {
+  @bulb().shines_on(cell, square) and light.is_shade(cell, square)
+}
 
 // Patience only comes back as slowly as it was lost, so stepping out and in again doesn't help.
 pub fn Keeper.tick(edit self, has_loiterer: Bool) {

@@ -3,7 +3,7 @@ fn wait(edit keeper: Keeper, ticks: Int, has_loiterer: Bool) {
 }
 
 test "three seconds of loitering bring a warning, and then light until the children have gone" {
-  var keeper = Keeper.new(square.kiosks[0])
+  var keeper = Keeper.new(Square.fountain.kiosks()[0])
   wait(edit keeper, 500, false)
   wait(edit keeper, 59, true)
   expect keeper.mood is :watching(_)
@@ -17,7 +17,7 @@ test "three seconds of loitering bring a warning, and then light until the child
 }
 
 test "stepping out for a moment doesn't start the wait again" {
-  var keeper = Keeper.new(square.kiosks[0])
+  var keeper = Keeper.new(Square.fountain.kiosks()[0])
   wait(edit keeper, 50, true)
   wait(edit keeper, 6, false)
   wait(edit keeper, 16, true)
@@ -25,7 +25,9 @@ test "stepping out for a moment doesn't start the wait again" {
 }
 
 test "there's no shade that a keeper can't light" {
-  for cell in square.cells_where(cell => cell.is_open() and light.is_shade(cell)) {
-    expect square.kiosks.any(kiosk => Keeper.new(kiosk).minds(cell))
+  for cell in square.cells_where(
+    cell => cell.is_open(:fountain) and light.is_shade(cell, :fountain)
+  ) {
+    expect Square.fountain.kiosks().any(kiosk => Keeper.new(kiosk).minds(cell, :fountain))
   }
 }

@@ -72,7 +72,7 @@ fn expect_legible(played: Game, palette: ColorSupport, worn: [Color]) {
   screen = shown(played, palette)
   var pavings = List<Color>(), shadows = List<(Name, Style)>()
   for cell in square.cells {
-    ground = cell.ground()
+    ground = cell.ground(played.square)
     if ground is :lamp | :kiosk or played.children.any(body => body.at == cell) { continue }
     for (char, style) in screen[cell.y + 2][2 * cell.x..2 * cell.x + 2] {
       if ground is :paving and played.shadows.at(cell) is some(shadow) {

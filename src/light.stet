@@ -1,5 +1,5 @@
 // Where light falls, and the shadow that it throws. It's all worked out in whole numbers.
-import ./square { Area, Cell, Direction }
+import ./square { Area, Cell, Direction, Square, cell_at }
 
 pub table Kind | reach: Int {
   streetlamp   | 13
@@ -13,17 +13,18 @@ pub type Coordinate = Int where -100 <= it <= 100
 // A light that faces nowhere shines all round.
 pub data Light { x: Coordinate, y: Coordinate, kind: Kind, facing: Direction? = none }
 
-pub const streetlamps: List<Light> =
-  square.lamps.map(lamp => Light { x: lamp.x, y: lamp.y, kind: :streetlamp })
+pub fn streetlamps(square: Square) -> List<Light> { square.lamps().map(lamp => streetlamp(lamp)) }
+
+fn streetlamp(at: Cell) -> Light { Light { x: at.x, y: at.y, kind: :streetlamp } }
 
 pub fn Light.distance_squared(self, cell: Cell) -> Int {
   (cell.x - @x) * (cell.x - @x) + (cell.y - @y) * (cell.y - @y)
 }
 
-pub fn Light.shines_on(self, cell: Cell) -> Bool {
+pub fn Light.shines_on(self, cell: Cell, square: Square) -> Bool {
   @distance_squared(cell) <= @kind.reach * @kind.reach
     and @faces(cell)
-    and not @is_hidden_from(cell)
+    and not @is_hidden_from(cell, square)
 }
 
 // A beam spreads 45 degrees to each side.
@@ -34,8 +35,8 @@ fn Light.faces(self, cell: Cell) -> Bool {
 }
 
 // Only a kiosk is tall enough to block the light, and it has windows for its own.
-fn Light.is_hidden_from(self, cell: Cell) -> Bool {
-  square.kiosks.any(kiosk => not @is_inside(kiosk) and @ray_crosses(cell, kiosk))
+fn Light.is_hidden_from(self, cell: Cell, square: Square) -> Bool {
+  square.kiosks().any(kiosk => not @is_inside(kiosk) and @ray_crosses(cell, kiosk))
 }
 
 fn Light.is_inside(self, area: Area) -> Bool {
@@ -66,12 +67,12 @@ fn Kind.shadow_length(self, distance: Size, is_ducking: Bool) -> Size {
 }
 
 // The cells of a child's shadow, from the feet to the tip.
-pub fn Light.shadow(self, feet: Cell, is_ducking: Bool) -> List<Cell> {
-  claim result.is_empty() == not @shines_on(feet)
-  claim if @shines_on(feet) { result[0] == feet }
+pub fn Light.shadow(self, feet: Cell, is_ducking: Bool, square: Square) -> List<Cell> {
+  claim result.is_empty() == not @shines_on(feet, square)
+  claim if @shines_on(feet, square) { result[0] == feet }
 
-  if not @shines_on(feet) { return [] }
-  var covered = @standing_shadow(feet)
+  if not @shines_on(feet, square) { return [] }
+  var covered = @standing_shadow(feet, square)
   covered.truncate(1 + @kind.shadow_length(@distance_along_axis(feet), is_ducking))
   covered
 }
@@ -81,14 +82,14 @@ fn Light.distance_along_axis(self, cell: Cell) -> Size {
 }
 
 // Follows the light's ray on from the feet, as far as a kiosk, its shade or the square's edge.
-fn Light.standing_shadow(self, feet: Cell) -> List<Cell> {
+fn Light.standing_shadow(self, feet: Cell, square: Square) -> List<Cell> {
   distance = @distance_along_axis(feet)
   var covered: List<Cell> = [feet]
   for step in 1..=@kind.shadow_length(distance, false) {
     x = feet.x + divide_rounding((feet.x - @x) * step, distance)
     y = feet.y + divide_rounding((feet.y - @y) * step, distance)
-    cell = square.cell_at(x, y) else break
-    if @is_hidden_from(cell) { break }
+    cell = cell_at(x, y) else break
+    if @is_hidden_from(cell, square) { break }
     covered.push(cell)
   }
 
@@ -102,10 +103,14 @@ fn divide_rounding(amount: Int, divisor: Size) -> Int {
   amount.sign() * ((2 * amount.abs() + divisor) / (2 * divisor))
 }
 
-pub proof fn ducking_only_shortens(light: Light, feet: Cell) {
-  claim light.shadow(feet, true).size <= light.shadow(feet, false).size
-  claim every i, cell in light.shadow(feet, true) { cell == light.shadow(feet, false)[i] }
+pub proof fn ducking_only_shortens(light: Light, feet: Cell, square: Square) {
+  claim light.shadow(feet, true, square).size <= light.shadow(feet, false, square).size
+  claim every i, cell in light.shadow(feet, true, square) {
+    cell == light.shadow(feet, false, square)[i]
+  }
 }
 
 // Whether no streetlamp reaches the cell.
-pub fn is_shade(cell: Cell) -> Bool { not streetlamps.any(lamp => lamp.shines_on(cell)) }
+pub fn is_shade(cell: Cell, square: Square) -> Bool {
+  not square.lamps().any(lamp => streetlamp(lamp).shines_on(cell, square))
+}

@@ -1,7 +1,7 @@
 const lamp = Light { x: 11, y: 5, kind: :streetlamp }
 
 fn shadow_of(x: square.Column, y: square.Row, is_ducking: Bool = false) -> List<(Int, Int)> {
-  lamp.shadow(Cell { x, y }, is_ducking).map(cell => (Int(cell.x), Int(cell.y)))
+  lamp.shadow(Cell { x, y }, is_ducking, :fountain).map(cell => (Int(cell.x), Int(cell.y)))
 }
 
 test "a shadow swings round as a child passes a lamp" {
@@ -25,13 +25,13 @@ test "a shadow stops at a kiosk and at the edge" {
 }
 
 test "a kiosk hides just the cells whose ray, followed in small steps, goes through it" {
-  for light in streetlamps {
+  for light in streetlamps(:fountain) {
     for cell in square.cells {
       var is_blocked = false
       for step in 0..=400 {
         x = F64(light.x) + F64((cell.x - light.x) * step) / 400
         y = F64(light.y) + F64((cell.y - light.y) * step) / 400
-        for kiosk in square.kiosks {
+        for kiosk in Square.fountain.kiosks() {
           if F64(kiosk.left) - 0.5 < x < F64(kiosk.right) + 0.5
               and F64(kiosk.top) - 0.5 < y < F64(kiosk.bottom) + 0.5 {
             is_blocked = true
@@ -39,33 +39,35 @@ test "a kiosk hides just the cells whose ray, followed in small steps, goes thro
         }
       }
 
-      if light.distance_squared(cell) <= 13 * 13 { expect light.shines_on(cell) == not is_blocked }
+      if light.distance_squared(cell) <= 13 * 13 {
+        expect light.shines_on(cell, :fountain) == not is_blocked
+      }
     }
   }
 }
 
 test "all of the shade is behind a kiosk, and there's room in it for every child" {
-  shade = square.cells.filter(cell => cell.is_open() and is_shade(cell))
+  shade = square.cells.filter(cell => cell.is_open(:fountain) and is_shade(cell, :fountain))
   expect shade.size >= 20
   for cell in shade {
-    expect streetlamps.any(
-      light => light.distance_squared(cell) <= 13 * 13 and light.is_hidden_from(cell)
+    expect streetlamps(:fountain).any(
+      light => light.distance_squared(cell) <= 13 * 13 and light.is_hidden_from(cell, :fountain)
     )
   }
 }
 
 test "headlights only shine ahead, and throw a longer shadow than a lamp does" {
   beam = Light { x: 10, y: 20, kind: :headlights, facing: :right }
-  expect not beam.shines_on(each(Cell { x: 5, y: 19 }, Cell { x: 14, y: 15 }))
-  expect beam.shines_on(Cell { x: 15, y: 15 })
-  expect beam.shadow(Cell { x: 20, y: 18 }, false).last() == Cell { x: 30, y: 16 }
-  expect beam.shadow(Cell { x: 20, y: 18 }, true).size == 4
+  expect not beam.shines_on(each(Cell { x: 5, y: 19 }, Cell { x: 14, y: 15 }), :fountain)
+  expect beam.shines_on(Cell { x: 15, y: 15 }, :fountain)
+  expect beam.shadow(Cell { x: 20, y: 18 }, false, :fountain).last() == Cell { x: 30, y: 16 }
+  expect beam.shadow(Cell { x: 20, y: 18 }, true, :fountain).size == 4
 }
 
 // Every lamp and kiosk bulb, and headlights all along both roads.
 fn lights_of_a_round() -> List<Light> {
   bulbs: List<Light> = [Light { x: 5, y: 4, kind: :kiosk }, Light { x: 34, y: 14, kind: :kiosk }]
-  var all_lights = streetlamps + bulbs
+  var all_lights = streetlamps(:fountain) + bulbs
   for x in -24..=42 {
     all_lights.push(Light { x, y: 20, kind: :headlights, facing: :right })
     all_lights.push(Light { x: 39 - x, y: -1, kind: :headlights, facing: :left })
@@ -87,7 +89,7 @@ fn part_within(from: Int, to: Int, first: Int, last: Int) -> (F64, F64) {
 }
 
 fn plain_is_blocked(source: Light, cell: Cell) -> Bool {
-  square.kiosks.any(kiosk => {
+  Square.fountain.kiosks().any(kiosk => {
     across = part_within(source.x, cell.x, kiosk.left, kiosk.right)
     down = part_within(source.y, cell.y, kiosk.top, kiosk.bottom)
 
@@ -142,24 +144,24 @@ test "every light of a round reaches the cells, and throws the shadows, that a p
   set_time_limit(120s)
   for source in lights_of_a_round() {
     for cell in square.cells {
-      expect source.shines_on(cell) == plain_is_lit(source, cell)
-      expect source.shadow(cell, false) == plain_shadow(source, cell, false)
-      expect source.shadow(cell, true) == plain_shadow(source, cell, true)
+      expect source.shines_on(cell, :fountain) == plain_is_lit(source, cell)
+      expect source.shadow(cell, false, :fountain) == plain_shadow(source, cell, false)
+      expect source.shadow(cell, true, :fountain) == plain_shadow(source, cell, true)
     }
   }
 }
 
 test "a shadow is unbroken, leads away from its light, and never lies on a kiosk" {
   set_time_limit(120s)
-  paving = square.cells_where(cell => cell.is_open())
+  paving = square.cells_where(cell => cell.is_open(:fountain))
   for source in lights_of_a_round() {
     for feet in paving {
-      covered = source.shadow(feet, false)
+      covered = source.shadow(feet, false, :fountain)
       for i in 1..covered.size {
         (near, far) = (covered[i - 1], covered[i])
         expect (far.x - near.x).abs() <= 1 and (far.y - near.y).abs() <= 1
         expect source.distance_squared(far) > source.distance_squared(near)
-        expect far.ground() is not :kiosk
+        expect far.ground(:fountain) is not :kiosk
       }
     }
   }

@@ -136,7 +136,7 @@ fn looks_of_shadows() -> List<(Char, tui.Style)> {
   starts = Name.all.map(chaser => Game.new(chaser))
   Name.all.map(owner => {
     cell = square.cells.first_where(cell => {
-      cell.is_open()
+      cell.is_open(:fountain)
         and starts.all(
           start => start.shadows.at(cell)?.owner == owner and start.child(owner).at != cell
         )

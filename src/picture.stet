@@ -151,7 +151,7 @@ fn sky(clock: game.Ticks) -> Rgb {
 fn light_on(cell: Cell, game: Game) -> Rgb {
   var total = sky(game.clock)
   for source in game.lights {
-    if not source.shines_on(cell) { continue }
+    if not source.shines_on(cell, game.square) { continue }
     nearness = 1 - F32(source.distance_squared(cell)).sqrt() / F32(source.kind.reach)
     total += glow(source.kind) * (0.17 + 0.9 * nearness * nearness)
   }
@@ -180,7 +180,7 @@ fn tile(game: Game, cell: Cell, lit: Rgb, palette: ColorSupport) -> [Glyph; 2] {
   }
 
   // Paving that holds a shadow shows it, unless its owner is standing there.
-  claim if cell.is_open()
+  claim if cell.is_open(game.square)
       and game.shadows.at(cell) is some(shadow)
       and game.child(shadow.owner).at != cell {
     result[1] == shadow_glyph(shadow.owner, palette)
@@ -194,10 +194,11 @@ fn tile(game: Game, cell: Cell, lit: Rgb, palette: ColorSupport) -> [Glyph; 2] {
   }
 
   // Bare paving is blank just where a child would have no shadow, so a runner can trust it.
-  claim if cell.is_open()
+  claim if cell.is_open(game.square)
       and game.shadows.at(cell) is none
       and every body in game.children { body.at != cell } {
-    (result[0].text == " ") == every source in game.lights { source.shadow(cell, false).is_empty() }
+    (result[0].text == " ")
+      == every source in game.lights { source.shadow(cell, false, game.square).is_empty() }
   }
 
   // With 16 or 256 colors, the ground and the marks on it can be told apart, and from any child.
@@ -247,7 +248,7 @@ fn tile(game: Game, cell: Cell, lit: Rgb, palette: ColorSupport) -> [Glyph; 2] {
   name = owner else return scenery(game, cell, lit, palette)
 
   // What can't be walked on has to stay in sight.
-  match cell.ground() {
+  match cell.ground(game.square) {
     :paving => [shadow_glyph(name, palette); 2]
     :water | :hedge => scenery(game, cell, night + coat(name) * 0.12, palette)
     :lamp | :kiosk => scenery(game, cell, lit, palette)
@@ -256,8 +257,8 @@ fn tile(game: Game, cell: Cell, lit: Rgb, palette: ColorSupport) -> [Glyph; 2] {
 
 // Whether the cell is drawn as paving, a hedge or water.
 spec fn shows_ground(game: Game, cell: Cell) -> Bool {
-  cell.ground() is :hedge | :water
-    or cell.is_open()
+  cell.ground(game.square) is :hedge | :water
+    or cell.is_open(game.square)
       and game.shadows.at(cell) is none
       and every body in game.children { body.at != cell }
 }
@@ -328,10 +329,10 @@ fn figure(game: Game, name: Name, palette: ColorSupport) -> [Glyph; 2] {
 
 fn scenery(game: Game, cell: Cell, lit: Rgb, palette: ColorSupport) -> [Glyph; 2] {
   is_shadowed = game.shadows.at(cell) is not none
-  match cell.ground() {
+  match cell.ground(game.square) {
     :paving => {
       slab = stone * lit
-      is_lit = game.lights.any(source => source.shines_on(cell))
+      is_lit = game.lights.any(source => source.shines_on(cell, game.square))
       paper = paving_swatch(game, cell, lit, is_lit)
 
       // Both halves have one style, since changes of style are most of what the terminal is sent.
@@ -356,7 +357,7 @@ fn scenery(game: Game, cell: Cell, lit: Rgb, palette: ColorSupport) -> [Glyph; 2
 fn paving_swatch(game: Game, cell: Cell, lit: Rgb, is_lit: Bool) -> Swatch {
   if is_in_flash(game, cell) { return :flash }
   if not is_lit { return :shade }
-  if game.lights.any(source => source.kind is :headlights and source.shines_on(cell)) {
+  if game.lights.any(source => source.kind is :headlights and source.shines_on(cell, game.square)) {
     return :beam
   }
 

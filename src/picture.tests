@@ -13,7 +13,7 @@ test "empty paving is drawn as a shadow just where there is one" {
   play(edit played, each(0, 20), Move { direction: each(:left, :right) })
   frame = draw(played, :true_color)
   for cell in square.cells {
-    if not cell.is_open() or played.children.any(body => body.at == cell) { continue }
+    if not cell.is_open(played.square) or played.children.any(body => body.at == cell) { continue }
     expect (text_at(frame, cell) == "░░") == (played.shadows.at(cell) is not none)
   }
 }
@@ -25,7 +25,7 @@ fn expect_true_picture(played: Game) {
   })
 
   for cell in square.cells {
-    if not cell.is_open() { continue }
+    if not cell.is_open(played.square) { continue }
     (left, right) = (lines[cell.y + 1][2 * cell.x], lines[cell.y + 1][2 * cell.x + 1])
     here = Name.all.filter(name => played.child(name).at == cell)
     owner = played.shadows.at(cell)?.owner

@@ -3,8 +3,7 @@
 import random { Rng }
 import ./child { Move, Name }
 import ./game { Game }
-import ./light
-import ./square { Cell }
+import ./square { Cell, Square, cells_where }
 import ./walking { Distances }
 
 // These are in steps between the chaser and the nearest part of the runner's shadow.
@@ -29,7 +28,8 @@ const lure_steps = 2
 // How soon a child who's being chased thinks again, in ticks.
 const reaction_time = 9
 
-const paving: List<Cell> = square.cells_where(cell => cell.is_open())
+// Each square's open cells.
+const paving: List<List<Cell>> = Square.all.map(square => cells_where(cell => cell.is_open(square)))
 
 // The times are by the game's clock. At `thinks_at` it will pick another spot.
 pub type Runner { spot: Cell? = none, chose_at: game.Ticks = 0, thinks_at: Int = 0 }
@@ -47,7 +47,7 @@ fn is_taken(cell: Cell, game: Game, name: Name) -> Bool {
 pub spec fn makes_room(game: Game, name: Name, move: Move) -> Bool {
   body = game.child(name)
   not (is_taken(body.at, game, name) and body.is_ready(false))
-    or move.direction is some(direction) and body.at.step(direction) is not none
+    or move.direction is some(direction) and body.at.step(direction, game.square) is not none
 }
 
 // `danger` is how many steps each cell is from the chaser.
@@ -64,8 +64,8 @@ pub fn Runner.next_move(
   if not body.is_ready(false) { return Move { is_ducking: body.is_ducking } }
 
   at = body.at
-  upright = margin(at, false, game.lights, danger)
-  ducked = margin(at, true, game.lights, danger)
+  upright = margin(at, false, game, danger)
+  ducked = margin(at, true, game, danger)
 
   is_startled = upright <= too_close and game.clock >= @chose_at + reaction_time
   has_lost_spot = @spot is some(wanted) and is_taken(wanted, game, name)
@@ -75,7 +75,7 @@ pub fn Runner.next_move(
 
   spot = @spot else return Move {}
   if at == spot { return Move { is_ducking: upright <= worrying } }
-  direction = walking.best_step(at, [spot], next => -margin(next, false, game.lights, danger))
+  direction = walking.best_step(at, [spot], game.square, next => -margin(next, false, game, danger))
     else panic("all of the paving is connected")
 
   // Ducking is slow, so on the run it's only worth it to snatch a shadow from under a foot.
@@ -83,10 +83,10 @@ pub fn Runner.next_move(
 }
 
 // How many steps the chaser would need to reach the shadow of a child who stood here.
-fn margin(at: Cell, is_ducking: Bool, lights: [light.Light], danger: Distances) -> Int {
+fn margin(at: Cell, is_ducking: Bool, game: Game, danger: Distances) -> Int {
   var fewest = out_of_danger
-  for source in lights {
-    for cell in source.shadow(at, is_ducking) {
+  for source in game.lights {
+    for cell in source.shadow(at, is_ducking, game.square) {
       if danger.at(cell) is some(steps) { fewest = min(fewest, steps) }
     }
   }
@@ -95,8 +95,8 @@ fn margin(at: Cell, is_ducking: Bool, lights: [light.Light], danger: Distances) 
 }
 
 fn Runner.choose_spot(edit self, game: Game, name: Name, danger: Distances, edit rng: Rng) {
-  walk = walking.distances_to([game.child(name).at])
-  var spots = rng.sample(paving, spots_considered)
+  walk = walking.distances_to([game.child(name).at], game.square)
+  var spots = rng.sample(paving[Int(game.square)], spots_considered)
   if @spot is some(current) and current != game.child(name).at { spots.push(current) }
   lure = lure_spot(game, name, edit rng)
   if lure is some(beside_leader) { spots.push(beside_leader) }
@@ -121,15 +121,17 @@ fn lure_spot(game: Game, name: Name, edit rng: Rng) -> Cell? {
   if leader == name or leader == game.chaser { return none }
 
   // It's left to chance, or two runners on one cell would keep choosing alike, and never part.
-  walk = walking.distances_to([game.child(leader).at])
+  walk = walking.distances_to([game.child(leader).at], game.square)
   rng.choice(
-    paving.filter(spot => steps_to(spot, walk) <= lure_steps and not is_taken(spot, game, name))
+    paving[Int(game.square)].filter(
+      spot => steps_to(spot, walk) <= lure_steps and not is_taken(spot, game, name)
+    )
   )
 }
 
 fn appeal(spot: Cell, game: Game, name: Name, walk: Distances, danger: Distances) -> Int {
   (own_steps, chaser_steps) = (steps_to(spot, walk), steps_to(spot, danger))
-  is_sheltered = not game.lights.any(source => source.shines_on(spot))
+  is_sheltered = not game.lights.any(source => source.shines_on(spot, game.square))
   is_crowded = Name.all.any(other => other != name and game.child(other).at.steps_apart(spot) <= 4)
 
   var score = 3 * min(chaser_steps - own_steps, safe_lead) - own_steps / 3

@@ -4,24 +4,29 @@ part proofs/shadows
 
 import ./child { Child, Name }
 import ./light { Light }
-import ./square { Cell, Grid }
+import ./square { Cell, Grid, Square }
 
 // `to_tip` is how many more cells the shadow covers beyond this one.
 pub data Shadow { owner: Name, to_tip: Size }
 
 pub type Shadows = Grid<Shadow?>
 
-pub spec fn is_thrown_on(cell: Cell, body: Child, lights: [Light]) -> Bool {
-  any source in lights { source.shadow(body.at, body.is_ducking).has(cell) }
+pub spec fn is_thrown_on(cell: Cell, body: Child, lights: [Light], square: Square) -> Bool {
+  any source in lights { source.shadow(body.at, body.is_ducking, square).has(cell) }
 }
 
 // Every shadow on the ground is one that its owner really casts, and its tip is where it says.
-pub spec fn are_real(shadows: Shadows, children: [Child; child.count], lights: [Light]) -> Bool {
+pub spec fn are_real(
+  shadows: Shadows,
+  children: [Child; child.count],
+  lights: [Light],
+  square: Square,
+) -> Bool {
   every cell: Cell {
     if shadows.at(cell) is some(shadow) {
       body = children[Int(shadow.owner)]
       any source in lights {
-        covered = source.shadow(body.at, body.is_ducking)
+        covered = source.shadow(body.at, body.is_ducking, square)
         shadow.to_tip < covered.size and covered[covered.size - 1 - shadow.to_tip] == cell
       }
     }
@@ -67,11 +72,12 @@ spec fn is_laid(
 spec fn is_all_laid(
   owner: Name,
   source: Light,
+  square: Square,
   shadows: Shadows,
   children: [Child; child.count],
   chaser: Name,
 ) -> Bool {
-  covered = source.shadow(children[Int(owner)].at, children[Int(owner)].is_ducking)
+  covered = source.shadow(children[Int(owner)].at, children[Int(owner)].is_ducking, square)
   every i, cell in covered {
     is_laid(Shadow { owner, to_tip: covered.size - 1 - i }, cell, shadows, children, chaser)
   }
@@ -82,25 +88,35 @@ pub spec fn are_complete(
   shadows: Shadows,
   children: [Child; child.count],
   lights: [Light],
+  square: Square,
   chaser: Name,
 ) -> Bool {
   every owner: Name {
-    every source in lights { is_all_laid(owner, source, shadows, children, chaser) }
+    every source in lights {
+      is_all_laid(owner, source, square, shadows, children, chaser)
+    }
   }
 }
 
-pub fn cast(children: [Child; child.count], lights: [Light], chaser: Name) -> Shadows {
-  claim are_real(result, children, lights)
-  claim are_complete(result, children, lights, chaser)
+pub fn cast(
+  children: [Child; child.count],
+  lights: [Light],
+  square: Square,
+  chaser: Name,
+) -> Shadows {
+  claim are_real(result, children, lights, square)
+  claim are_complete(result, children, lights, square, chaser)
 
   var shadows = Grid<Shadow?>.filled(none)
   for done, owner in Name.all {
     body = children[Int(owner)]
     for lit, source in lights {
-      invariant first_are_complete(done, shadows, children, lights, chaser)
-      invariant every j in 0..lit { is_all_laid(owner, lights[j], shadows, children, chaser) }
+      invariant first_are_complete(done, shadows, children, lights, square, chaser)
+      invariant every j in 0..lit {
+        is_all_laid(owner, lights[j], square, shadows, children, chaser)
+      }
 
-      covered = source.shadow(body.at, body.is_ducking)
+      covered = source.shadow(body.at, body.is_ducking, square)
       spec before = shadows
       for i, cell in covered {
         invariant loses_nothing(before, shadows, children, chaser)

@@ -5,7 +5,7 @@ fn shadows_of(player: Cell, bo: Cell = in_shade, chaser: Name = :vi) -> Shadows 
   var children = [Child.new(in_shade); child.count]
   children[0] = Child.new(player)
   children[1] = Child.new(bo)
-  cast(children, light.streetlamps, chaser)
+  cast(children, light.streetlamps(:fountain), :fountain, chaser)
 }
 
 fn owner_at(shadows: Shadows, x: square.Column, y: square.Row) -> Name? {
@@ -22,9 +22,9 @@ test "each lamp casts its own shadow" {
 }
 
 test "a child in the shade has no shadow, and any other has one underfoot" {
-  for feet in square.cells.filter(cell => cell.is_open()) {
+  for feet in square.cells.filter(cell => cell.is_open(:fountain)) {
     shadows = shadows_of(feet)
-    if light.is_shade(feet) {
+    if light.is_shade(feet, :fountain) {
       expect square.cells.all(cell => shadows.at(cell) is none)
     } else {
       expect shadows.at(feet)?.owner == :player
@@ -43,14 +43,16 @@ test "the chaser's shadow never hides another" {
 
 test "of two children on one cell, it isn't always the player whose shadow shows" {
   together = [Child.new(Cell { x: 20, y: 5 }); child.count]
-  owners = Name.all.filter_map(chaser => owner_at(cast(together, light.streetlamps, chaser), 25, 5))
+  owners = Name.all.filter_map(
+    chaser => owner_at(cast(together, light.streetlamps(:fountain), :fountain, chaser), 25, 5)
+  )
   expect owners == [:bo, :jo, :al, :vi, :player]
 }
 
 test "every kind of light throws every child's shadow, whoever is it" {
   (name, chaser) = (each(Name.all), each(Name.all))
   (source, feet, tip) = each(
-    (light.streetlamps[0], Cell { x: 20, y: 5 }, Cell { x: 25, y: 5 }),
+    (light.streetlamps(:fountain)[0], Cell { x: 20, y: 5 }, Cell { x: 25, y: 5 }),
     (
       Light { x: 10, y: 20, kind: :headlights, facing: :right },
       Cell { x: 20, y: 18 },
@@ -61,6 +63,6 @@ test "every kind of light throws every child's shadow, whoever is it" {
 
   var children = [Child.new(in_shade); child.count]
   children[Int(name)] = Child.new(feet)
-  shadows = cast(children, [source], chaser)
+  shadows = cast(children, [source], :fountain, chaser)
   expect shadows.at(feet)?.owner == name and shadows.at(tip) == Shadow { owner: name, to_tip: 0 }
 }

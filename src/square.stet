@@ -38,38 +38,50 @@ pub fn Area.has(self, cell: Cell) -> Bool {
   @left <= cell.x <= @right and @top <= cell.y <= @bottom
 }
 
-pub const lamps = [
-  Cell { x: 11, y: 5 },
-  Cell { x: 30, y: 5 },
-  Cell { x: 9, y: 14 },
-  Cell { x: 28, y: 14 },
-]
+pub table Square | title: Str {
+  fountain       | "Fountain Square"
+}
 
-pub const kiosks = [
-  Area { left: 4, top: 3, right: 6, bottom: 6 },
-  Area { left: 33, top: 13, right: 35, bottom: 16 },
-]
+// What stands in a square. The rest of it is paving.
+data Plan { lamps: List<Cell>, kiosks: List<Area>, hedges: List<Area>, water: List<Area> }
 
-pub const fountain = Area { left: 17, top: 8, right: 22, bottom: 11 }
+const fountain_plan = Plan {
+  lamps: [Cell { x: 11, y: 5 }, Cell { x: 30, y: 5 }, Cell { x: 9, y: 14 }, Cell { x: 28, y: 14 }],
+  kiosks: [
+    Area { left: 4, top: 3, right: 6, bottom: 6 },
+    Area { left: 33, top: 13, right: 35, bottom: 16 },
+  ],
+  hedges: [
+    Area { left: 17, top: 3, right: 23, bottom: 3 },
+    Area { left: 16, top: 16, right: 22, bottom: 16 },
+    Area { left: 35, top: 4, right: 35, bottom: 8 },
+    Area { left: 4, top: 11, right: 4, bottom: 15 },
+  ],
+  water: [Area { left: 17, top: 8, right: 22, bottom: 11 }],
+}
 
-const hedges = [
-  Area { left: 17, top: 3, right: 23, bottom: 3 },
-  Area { left: 16, top: 16, right: 22, bottom: 16 },
-  Area { left: 35, top: 4, right: 35, bottom: 8 },
-  Area { left: 4, top: 11, right: 4, bottom: 15 },
-]
+fn Square.plan(self) -> read Plan {
+  match self {
+    :fountain => fountain_plan
+  }
+}
+
+pub fn Square.lamps(self) -> [Cell] { @plan().lamps }
+
+pub fn Square.kiosks(self) -> [Area] { @plan().kiosks }
 
 pub type Ground = paving | lamp | kiosk | water | hedge
 
-pub fn Cell.ground(self) -> Ground {
-  if lamps.has(self) { return :lamp }
-  if kiosks.any(kiosk => kiosk.has(self)) { return :kiosk }
-  if hedges.any(hedge => hedge.has(self)) { return :hedge }
-  if fountain.has(self) { :water } else { :paving }
+pub fn Cell.ground(self, square: Square) -> Ground {
+  plan = square.plan()
+  if plan.lamps.has(self) { return :lamp }
+  if plan.kiosks.any(kiosk => kiosk.has(self)) { return :kiosk }
+  if plan.hedges.any(hedge => hedge.has(self)) { return :hedge }
+  if plan.water.any(pool => pool.has(self)) { :water } else { :paving }
 }
 
 // Whether a child can stand here.
-pub fn Cell.is_open(self) -> Bool { @ground() is :paving }
+pub fn Cell.is_open(self, square: Square) -> Bool { @ground(square) is :paving }
 
 pub table Direction | x: Int | y: Int {
   up                | 0      | -1
@@ -88,12 +100,12 @@ pub spec fn Direction.opposite(self) -> Direction {
 }
 
 // Returns the cell that one step leads to, or none if something's in the way.
-pub fn Cell.step(self, direction: Direction) -> Cell? {
+pub fn Cell.step(self, direction: Direction, square: Square) -> Cell? {
   // A walk is made of these steps, so one that's refused would be missing from every claim about
   // it.
   claim every next: Cell {
     (result == next)
-      == (next.is_open() and match direction {
+      == (next.is_open(square) and match direction {
         :up => next.x == @x and next.y == @y - 1
         :down => next.x == @x and next.y == @y + 1
         :left => next.x == @x - 1 and next.y == @y
@@ -102,7 +114,7 @@ pub fn Cell.step(self, direction: Direction) -> Cell? {
   }
 
   next = try cell_at(@x + direction.x, @y + direction.y)
-  if next.is_open() { next } else { none }
+  if next.is_open(square) { next } else { none }
 }
 
 // How many steps apart two cells would be if nothing were in the way.

@@ -7,7 +7,8 @@ test "only places inside the square are cells" {
 
 test "the square is the same when it's turned half way round, so neither side is better" {
   for cell in cells {
-    expect cell.ground() == Cell { x: width - 1 - cell.x, y: height - 1 - cell.y }.ground()
+    expect cell.ground(:fountain)
+      == Cell { x: width - 1 - cell.x, y: height - 1 - cell.y }.ground(:fountain)
   }
 }
 
@@ -45,7 +46,7 @@ table symbol(ground: Ground) -> Char {
 test "the square is laid out as planned, and only its paving can be stood on" {
   rows = plan.lines().map(line => line.char_list())
   for cell in cells {
-    expect symbol(cell.ground()) == rows[cell.y][cell.x]
-    expect cell.is_open() == (rows[cell.y][cell.x] == '.')
+    expect symbol(cell.ground(:fountain)) == rows[cell.y][cell.x]
+    expect cell.is_open(:fountain) == (rows[cell.y][cell.x] == '.')
   }
 }

@@ -3,7 +3,7 @@ test "a beam sweeps in and out again, and never appears from nowhere" {
   lit = List
     .filled_by(journey_ticks + 20, clock => clock)
     .filter_map(clock => car.headlights(clock))
-    .map(beam => { square.cells.count(cell => beam.shines_on(cell)) })
+    .map(beam => { square.cells.count(cell => beam.shines_on(cell, :fountain)) })
 
   expect lit.size == journey_ticks and lit.first() == 0 and lit.last() == 0
   expect lit.any(cells => cells > 150)

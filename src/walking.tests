@@ -1,26 +1,28 @@
-fn distance(from: Cell, goals: [Cell]) -> Size? { distances_to(goals).at(from) }
+fn distance(from: Cell, goals: [Cell]) -> Size? { distances_to(goals, :fountain).at(from) }
 
 const west_of_fountain = Cell { x: 16, y: 9 }
 const east_of_fountain = Cell { x: 23, y: 9 }
 
 test "a walk goes round the fountain" {
   expect distance(west_of_fountain, [east_of_fountain]) == 11
-  expect best_step(west_of_fountain, [east_of_fountain], _ => 0) == :up
+  expect best_step(west_of_fountain, [east_of_fountain], :fountain, _ => 0) == :up
 }
 
 test "there's no way to a goal in the water, or to no goal" {
   expect distance(west_of_fountain, [Cell { x: 17, y: 9 }]) is none
-  expect best_step(west_of_fountain, [], _ => 0) is none
+  expect best_step(west_of_fountain, [], :fountain, _ => 0) is none
 }
 
 test "all of the paving can be walked to" {
-  distances = distances_to([west_of_fountain])
-  for cell in square.cells { expect (distances.at(cell) is not none) == cell.is_open() }
+  distances = distances_to([west_of_fountain], :fountain)
+  for cell in square.cells {
+    expect (distances.at(cell) is not none) == cell.is_open(:fountain)
+  }
 }
 
 test "the cost only chooses between ways that are equally short" {
   goals = [Cell { x: 13, y: 12 }]
-  expect best_step(west_of_fountain, goals, cell => cell.x) == :left
-  expect best_step(west_of_fountain, goals, cell => -cell.y) == :down
-  expect best_step(west_of_fountain, goals, cell => cell.y) == :left
+  expect best_step(west_of_fountain, goals, :fountain, cell => cell.x) == :left
+  expect best_step(west_of_fountain, goals, :fountain, cell => -cell.y) == :down
+  expect best_step(west_of_fountain, goals, :fountain, cell => cell.y) == :left
 }

@@ -5,25 +5,29 @@ part of shadows
 pub proof fn no_shadow_is_lost(
   children: [Child; child.count],
   lights: [Light],
+  square: Square,
   chaser: Name,
   name: Name,
   cell: Cell,
 ) {
-  require is_thrown_on(cell, children[Int(name)], lights)
+  require is_thrown_on(cell, children[Int(name)], lights, square)
 
-  claim cast(children, lights, chaser).at(cell) is some(shadow)
+  claim cast(children, lights, square, chaser).at(cell) is some(shadow)
     and (shadow.owner != chaser or name == chaser)
 }
 
 pub proof fn an_unlit_child_has_no_shadow(
   children: [Child; child.count],
   lights: [Light],
+  square: Square,
   chaser: Name,
   name: Name,
 ) {
-  require every source in lights { not source.shines_on(children[Int(name)].at) }
+  require every source in lights { not source.shines_on(children[Int(name)].at, square) }
 
-  claim every cell: Cell { cast(children, lights, chaser).at(cell)?.owner != name }
+  claim every cell: Cell {
+    cast(children, lights, square, chaser).at(cell)?.owner != name
+  }
 }
 
 // This is about what shows on the ground, with every light and every other child's shadow there.
@@ -31,6 +35,7 @@ pub proof fn ducking_adds_no_cell(
   upright: [Child; child.count],
   ducked: [Child; child.count],
   lights: [Light],
+  square: Square,
   chaser: Name,
   name: Name,
   cell: Cell,
@@ -38,29 +43,29 @@ pub proof fn ducking_adds_no_cell(
   require every other: Name { other == name or ducked[Int(other)] == upright[Int(other)] }
   require ducked[Int(name)].at == upright[Int(name)].at, not upright[Int(name)].is_ducking
 
-  claim if cast(ducked, lights, chaser).at(cell)?.owner == name {
-    cast(upright, lights, chaser).at(cell)?.owner == name
+  claim if cast(ducked, lights, square, chaser).at(cell)?.owner == name {
+    cast(upright, lights, square, chaser).at(cell)?.owner == name
   }
 
-  (low, high) = (cast(ducked, lights, chaser), cast(upright, lights, chaser))
+  (low, high) = (cast(ducked, lights, square, chaser), cast(upright, lights, square, chaser))
   if low.at(cell)?.owner == name {
     // The child throws a shadow here when upright too, so whatever shows then is theirs or hides
     // it.
     prove every source in lights {
-      if source.shadow(ducked[Int(name)].at, true).has(cell) {
-        source.shadow(ducked[Int(name)].at, false).has(cell)
+      if source.shadow(ducked[Int(name)].at, true, square).has(cell) {
+        source.shadow(ducked[Int(name)].at, false, square).has(cell)
       }
     } by {
       // This is the same rule for one light, with nobody else about.
-      light.ducking_only_shortens(source, ducked[Int(name)].at)
+      light.ducking_only_shortens(source, ducked[Int(name)].at, square)
     }
 
-    thrown_shows_or_is_hidden(high, upright, lights, chaser, name, cell)
+    thrown_shows_or_is_hidden(high, upright, lights, square, chaser, name, cell)
 
     // A shadow that hid it would have hidden the ducked one as well.
     if high.at(cell) is some(top) and top.owner != name {
-      only_thrown_shows(high, upright, lights, cell)
-      thrown_shows_or_is_hidden(low, ducked, lights, chaser, top.owner, cell)
+      only_thrown_shows(high, upright, lights, square, cell)
+      thrown_shows_or_is_hidden(low, ducked, lights, square, chaser, top.owner, cell)
     }
   }
 }
@@ -69,23 +74,27 @@ proof fn only_thrown_shows(
   shadows: Shadows,
   children: [Child; child.count],
   lights: [Light],
+  square: Square,
   cell: Cell,
 ) {
-  require are_real(shadows, children, lights)
+  require are_real(shadows, children, lights, square)
 
-  claim if shadows.at(cell) is some(top) { is_thrown_on(cell, children[Int(top.owner)], lights) }
+  claim if shadows.at(cell) is some(top) {
+    is_thrown_on(cell, children[Int(top.owner)], lights, square)
+  }
 }
 
 proof fn thrown_shows_or_is_hidden(
   shadows: Shadows,
   children: [Child; child.count],
   lights: [Light],
+  square: Square,
   chaser: Name,
   name: Name,
   cell: Cell,
 ) {
-  require are_complete(shadows, children, lights, chaser)
-  require is_thrown_on(cell, children[Int(name)], lights)
+  require are_complete(shadows, children, lights, square, chaser)
+  require is_thrown_on(cell, children[Int(name)], lights, square)
 
   claim shadows.at(cell) is some(top)
     and (top.owner == name or may_hide(top.owner, name, cell, children, chaser))
@@ -96,11 +105,14 @@ spec fn first_are_complete(
   shadows: Shadows,
   children: [Child; child.count],
   lights: [Light],
+  square: Square,
   chaser: Name,
 ) -> Bool {
   every owner: Name {
     if Int(owner) < count {
-      every source in lights { is_all_laid(owner, source, shadows, children, chaser) }
+      every source in lights {
+        is_all_laid(owner, source, square, shadows, children, chaser)
+      }
     }
   }
 }
