@@ -62,14 +62,11 @@ test "a child who stands still in the light is caught in the fewest steps" (
   player: Cell,
   bo: Cell,
 ) {
-  if not player.is_open(:fountain)
-      or not bo.is_open(:fountain)
-      or light.is_shade(player, :fountain) {
-    return
-  }
+  place = each(Square.all)
+  if not player.is_open(place) or not bo.is_open(place) or light.is_shade(player, place) { return }
 
   // The others stand with the player, since in the shade they'd bring a kiosk's light on.
-  var staged = Game.new(:bo, places: [player, bo, player, player, player])
+  var staged = Game.new(:bo, places: [player, bo, player, player, player], square: place)
   play(edit staged, game.count_ticks)
   fewest = plain_steps_to_shadow(staged)
   expect steps_to_tag(edit staged) == fewest

@@ -1,5 +1,5 @@
 import ./light
-import ./square { Cell }
+import ./square { Cell, Square }
 import ./staging { scene }
 import ./traffic
 
@@ -18,8 +18,9 @@ test "a runner keeps well away from a chaser who stands still" {
 
 test "left to themselves, the children run, duck, shelter and tag, and keep to the rules" {
   set_time_limit(120s)
+  place = each(Square.all)
   var rng = random.new(each(1, 2)), computer = Computer.new(rng.next())
-  var played = Game.new(:bo, traffic.timetable(3600, edit rng))
+  var played = Game.new(:bo, traffic.timetable(3600, edit rng), square: place)
   var last_steps = [-3; child.count], tags = 0, ducked = Set<Name>(), sheltered = Set<Name>()
   while not played.is_over() {
     before = played
@@ -40,9 +41,10 @@ test "left to themselves, the children run, duck, shelter and tag, and keep to t
   expect Name.all.sum(name => Int(played.time_as_it(name))) == 3600
 }
 
-test "crouching in the farthest corner all evening doesn't keep the player from being tagged" {
+test "crouching in the farthest corner all round doesn't keep the player from being tagged" {
   set_time_limit(120s)
-  var played = Game.new(:bo), computer = Computer.new(each(1, 2, 3))
+  place = each(Square.all)
+  var played = Game.new(:bo, square: place), computer = Computer.new(each(1, 2, 3))
   while played.chaser != :player {
     expect not played.is_over()
     var moves = computer.next_moves(played)
@@ -108,9 +110,10 @@ test "while I stand still and win, runners bring the chaser my way, but don't re
 
 test "no runner rests on another child all round, whether I stand, shelter or pester them" {
   set_time_limit(120s)
+  place = each(Square.all)
   (seed, goal) = each((1, some(Cell { x: 20, y: 13 })), (2, some(staging.in_shade)), (3, none))
   var rng = random.new(u64(seed)), computer = Computer.new(rng.next()), stays = [0; child.count]
-  var played = Game.new(:bo, traffic.timetable(game.round_ticks, edit rng))
+  var played = Game.new(:bo, traffic.timetable(game.round_ticks, edit rng), square: place)
   while not played.is_over() {
     pestered = played.children[1 + played.clock / 300 % 4].at
     direction =
@@ -126,8 +129,10 @@ test "runners leave a heap of all five children, wherever it is" (
   first: Name,
   seed: u64,
 ) {
-  if not at.is_open(:fountain) { return }
-  var played = Game.new(first, places: [at; child.count])
+  set_time_limit(120s)
+  place = each(Square.all)
+  if not at.is_open(place) { return }
+  var played = Game.new(first, places: [at; child.count], square: place)
   var computer = Computer.new(seed), stays = [1; child.count]
   for _ in 0..60 {
     var moves = computer.next_moves(played)

@@ -1,4 +1,4 @@
-import ./staging { in_shade, play, scene }
+import ./staging { in_light, in_shade, play, scene }
 
 // Standing here, Bo has a shadow that runs along the row to column 25, or 21 while ducking.
 const bo_at = Cell { x: 20, y: 5 }
@@ -93,4 +93,34 @@ test "only a child other than the chaser wakes a keeper, whichever child it is" 
   play(edit staged, 40)
   expect staged.keepers[kiosk].mood == :watching(if name == chaser { 0 } else { 40 })
   expect staged.keepers[1 - kiosk].mood == :watching(0)
+}
+
+test "in every square, a child who stays anywhere in the shade has a shadow within 4.5 seconds" {
+  set_time_limit(120s)
+  place = each(Square.all)
+  for hideout in square.cells_where(cell => cell.is_open(place) and light.is_shade(cell, place)) {
+    var staged = Game.new(:bo, [], [hideout, in_light, in_light, in_light, in_light], place)
+    expect staged.shadows.at(hideout) is none
+    play(edit staged, 90, Move { is_ducking: true })
+    expect staged.shadows.at(hideout)?.owner == :player
+  }
+}
+
+test "in the Market, only the keeper whose shade I'm in wakes up" {
+  hideout = Cell { x: 9, y: 17 }
+  var staged = Game.new(:bo, [], [hideout, in_light, in_light, in_light, in_light], :market)
+  for tick in 1..=90 {
+    expect square.cells.all(cell => staged.shadows.at(cell)?.owner != :player)
+    play(edit staged, 1)
+    for keeper in staged.keepers {
+      if keeper.kiosk == square.Area { left: 8, top: 13, right: 10, bottom: 16 } {
+        expect (keeper.mood is :warning(_)) == (60 <= tick < 90)
+      } else {
+        expect keeper.mood == :watching(0)
+      }
+    }
+  }
+
+  expect square.cells_where(cell => staged.shadows.at(cell)?.owner == :player)
+    == [hideout, Cell { x: 9, y: 18 }, Cell { x: 9, y: 19 }]
 }

@@ -71,6 +71,18 @@ test "a caption tells where along Vi's shadow I stepped" {
   expect tag.at == Cell { x, y: 5 } and caption(tag) == "You stepped on Vi's shadow, {place}"
 }
 
+test "Vi's shadow can be caught across the canal, unless she's ducking" {
+  is_ducking = each(false, true)
+  var staged = staging.after_vi(Cell { x: 14, y: 12 }, Cell { x: 13, y: 8 })
+  still = child.Move {}
+  staged.tick([child.Move { direction: :up }, still, still, still, child.Move { is_ducking }])
+  expect staged.child(:player).at == Cell { x: 14, y: 11 }
+  expect (staged.new_tag() is none) == is_ducking
+  if staged.new_tag() is some(tag) {
+    expect caption(tag) == "You stepped on Vi's shadow, on the very tip"
+  }
+}
+
 test "a player who's it is told to wait until the count is over" {
   var staged = Game.new(:player)
   play(edit staged, 39)

@@ -25,9 +25,20 @@ test "stepping out for a moment doesn't start the wait again" {
 }
 
 test "there's no shade that a keeper can't light" {
-  for cell in square.cells_where(
-    cell => cell.is_open(:fountain) and light.is_shade(cell, :fountain)
-  ) {
-    expect Square.fountain.kiosks().any(kiosk => Keeper.new(kiosk).minds(cell, :fountain))
+  place = each(Square.all)
+  for cell in square.cells_where(cell => cell.is_open(place) and light.is_shade(cell, place)) {
+    expect place.kiosks().any(kiosk => Keeper.new(kiosk).minds(cell, place))
+  }
+}
+
+// Otherwise a child could step to and fro in the dark, and never use up either keeper's patience.
+test "no step leads from one keeper's shade into another's" {
+  place = each(Square.all)
+  for keeper in place.kiosks().map(kiosk => Keeper.new(kiosk)) {
+    for cell in square.cells_where(cell => cell.is_open(place) and keeper.minds(cell, place)) {
+      for next in square.Direction.all.filter_map(direction => cell.step(direction, place)) {
+        expect keeper.minds(next, place) == light.is_shade(next, place)
+      }
+    }
   }
 }

@@ -6,7 +6,7 @@ import ./child { Name }
 import ./computer { Computer }
 import ./game { Game }
 import ./hud
-import ./square { Cell }
+import ./square { Cell, Square }
 import ./staging
 import ./traffic
 
@@ -103,10 +103,11 @@ fn expect_legible(played: Game, palette: ColorSupport, worn: [Color]) {
 
 test "on every tick of a round, the dots, the children and each shadow stand out from the ground" {
   set_time_limit(120s)
+  place = each(Square.all)
   palette: ColorSupport = each(:ansi16, :ansi256)
   worn = worn_colors(palette)
   var rng = random.new(4), computer = Computer.new(rng.next())
-  var played = Game.new(:al, traffic.timetable(game.round_ticks, edit rng))
+  var played = Game.new(:al, traffic.timetable(game.round_ticks, edit rng), square: place)
   expect_legible(played, palette, worn)
   while not played.is_over() {
     played.tick(computer.next_moves(played))

@@ -25,13 +25,14 @@ test "a shadow stops at a kiosk and at the edge" {
 }
 
 test "a kiosk hides just the cells whose ray, followed in small steps, goes through it" {
-  for light in streetlamps(:fountain) {
+  place = each(Square.all)
+  for light in streetlamps(place) {
     for cell in square.cells {
       var is_blocked = false
       for step in 0..=400 {
         x = F64(light.x) + F64((cell.x - light.x) * step) / 400
         y = F64(light.y) + F64((cell.y - light.y) * step) / 400
-        for kiosk in Square.fountain.kiosks() {
+        for kiosk in place.kiosks() {
           if F64(kiosk.left) - 0.5 < x < F64(kiosk.right) + 0.5
               and F64(kiosk.top) - 0.5 < y < F64(kiosk.bottom) + 0.5 {
             is_blocked = true
@@ -40,19 +41,19 @@ test "a kiosk hides just the cells whose ray, followed in small steps, goes thro
       }
 
       if light.distance_squared(cell) <= 13 * 13 {
-        expect light.shines_on(cell, :fountain) == not is_blocked
+        expect light.shines_on(cell, place) == not is_blocked
       }
     }
   }
 }
 
 test "all of the shade is behind a kiosk, and there's room in it for every child" {
-  shade = square.cells.filter(cell => cell.is_open(:fountain) and is_shade(cell, :fountain))
+  place = each(Square.all)
+  shade = square.cells.filter(cell => cell.is_open(place) and is_shade(cell, place))
   expect shade.size >= 20
   for cell in shade {
-    expect streetlamps(:fountain).any(
-      light => light.distance_squared(cell) <= 13 * 13 and light.is_hidden_from(cell, :fountain)
-    )
+    expect streetlamps(place)
+      .any(light => light.distance_squared(cell) <= 13 * 13 and light.is_hidden_from(cell, place))
   }
 }
 
@@ -65,9 +66,14 @@ test "headlights only shine ahead, and throw a longer shadow than a lamp does" {
 }
 
 // Every lamp and kiosk bulb, and headlights all along both roads.
-fn lights_of_a_round() -> List<Light> {
-  bulbs: List<Light> = [Light { x: 5, y: 4, kind: :kiosk }, Light { x: 34, y: 14, kind: :kiosk }]
-  var all_lights = streetlamps(:fountain) + bulbs
+fn lights_of_a_round(place: Square) -> List<Light> {
+  bulbs: List<(Coordinate, Coordinate)> = match place {
+    :fountain => [(5, 4), (34, 14)]
+    :market => [(7, 3), (30, 4), (9, 14), (32, 15)]
+    :canal => [(4, 3), (35, 15)]
+  }
+
+  var all_lights = streetlamps(place) + bulbs.map(((x, y)) => Light { x, y, kind: :kiosk })
   for x in -24..=42 {
     all_lights.push(Light { x, y: 20, kind: :headlights, facing: :right })
     all_lights.push(Light { x: 39 - x, y: -1, kind: :headlights, facing: :left })
@@ -88,8 +94,8 @@ fn part_within(from: Int, to: Int, first: Int, last: Int) -> (F64, F64) {
   (max(min(a, b), 0), min(max(a, b), 1))
 }
 
-fn plain_is_blocked(source: Light, cell: Cell) -> Bool {
-  Square.fountain.kiosks().any(kiosk => {
+fn plain_is_blocked(source: Light, cell: Cell, place: Square) -> Bool {
+  place.kiosks().any(kiosk => {
     across = part_within(source.x, cell.x, kiosk.left, kiosk.right)
     down = part_within(source.y, cell.y, kiosk.top, kiosk.bottom)
 
@@ -98,7 +104,7 @@ fn plain_is_blocked(source: Light, cell: Cell) -> Bool {
   })
 }
 
-fn plain_is_lit(source: Light, cell: Cell) -> Bool {
+fn plain_is_lit(source: Light, cell: Cell, place: Square) -> Bool {
   (across, down) = (F64(cell.x - source.x), F64(cell.y - source.y))
   reach: F64 = match source.kind {
     :streetlamp => 13
@@ -114,11 +120,11 @@ fn plain_is_lit(source: Light, cell: Cell) -> Bool {
 
   (across * across + down * down).sqrt() <= reach
     and is_in_beam
-    and not plain_is_blocked(source, cell)
+    and not plain_is_blocked(source, cell, place)
 }
 
-fn plain_shadow(source: Light, feet: Cell, is_ducking: Bool) -> List<Cell> {
-  if not plain_is_lit(source, feet) { return [] }
+fn plain_shadow(source: Light, feet: Cell, is_ducking: Bool, place: Square) -> List<Cell> {
+  if not plain_is_lit(source, feet, place) { return [] }
   (across, down) = (F64(feet.x - source.x), F64(feet.y - source.y))
   distance = max(across.abs(), down.abs())
   length = match (source.kind, is_ducking) {
@@ -133,7 +139,7 @@ fn plain_shadow(source: Light, feet: Cell, is_ducking: Bool) -> List<Cell> {
     x = (across * F64(covered.size) / distance).round().to_int() else panic("it's small")
     y = (down * F64(covered.size) / distance).round().to_int() else panic("it's small")
     cell = square.cell_at(feet.x + x, feet.y + y) else break
-    if plain_is_blocked(source, cell) { break }
+    if plain_is_blocked(source, cell, place) { break }
     covered.push(cell)
   }
 
@@ -142,26 +148,28 @@ fn plain_shadow(source: Light, feet: Cell, is_ducking: Bool) -> List<Cell> {
 
 test "every light of a round reaches the cells, and throws the shadows, that a plain model says" {
   set_time_limit(120s)
-  for source in lights_of_a_round() {
+  place = each(Square.all)
+  for source in lights_of_a_round(place) {
     for cell in square.cells {
-      expect source.shines_on(cell, :fountain) == plain_is_lit(source, cell)
-      expect source.shadow(cell, false, :fountain) == plain_shadow(source, cell, false)
-      expect source.shadow(cell, true, :fountain) == plain_shadow(source, cell, true)
+      expect source.shines_on(cell, place) == plain_is_lit(source, cell, place)
+      expect source.shadow(cell, false, place) == plain_shadow(source, cell, false, place)
+      expect source.shadow(cell, true, place) == plain_shadow(source, cell, true, place)
     }
   }
 }
 
 test "a shadow is unbroken, leads away from its light, and never lies on a kiosk" {
   set_time_limit(120s)
-  paving = square.cells_where(cell => cell.is_open(:fountain))
-  for source in lights_of_a_round() {
+  place = each(Square.all)
+  paving = square.cells_where(cell => cell.is_open(place))
+  for source in lights_of_a_round(place) {
     for feet in paving {
-      covered = source.shadow(feet, false, :fountain)
+      covered = source.shadow(feet, false, place)
       for i in 1..covered.size {
         (near, far) = (covered[i - 1], covered[i])
         expect (far.x - near.x).abs() <= 1 and (far.y - near.y).abs() <= 1
         expect source.distance_squared(far) > source.distance_squared(near)
-        expect far.ground(:fountain) is not :kiosk
+        expect far.ground(place) is not :kiosk
       }
     }
   }

@@ -1,4 +1,4 @@
-// The ground that the game is played on: its cells, and what stands on each of them.
+// The squares that the game is played in: their cells, and what stands on each of them.
 
 pub const width = 40
 pub const height = 20
@@ -40,6 +40,8 @@ pub fn Area.has(self, cell: Cell) -> Bool {
 
 pub table Square | title: Str {
   fountain       | "Fountain Square"
+  market         | "The Market"
+  canal          | "The Canal"
 }
 
 // What stands in a square. The rest of it is paving.
@@ -60,9 +62,42 @@ const fountain_plan = Plan {
   water: [Area { left: 17, top: 8, right: 22, bottom: 11 }],
 }
 
+const market_plan = Plan {
+  lamps: [Cell { x: 8, y: 10 }, Cell { x: 20, y: 9 }, Cell { x: 31, y: 9 }],
+  kiosks: [
+    Area { left: 6, top: 2, right: 8, bottom: 5 },
+    Area { left: 29, top: 3, right: 31, bottom: 6 },
+    Area { left: 8, top: 13, right: 10, bottom: 16 },
+    Area { left: 31, top: 14, right: 33, bottom: 17 },
+  ],
+  hedges: [
+    Area { left: 17, top: 5, right: 22, bottom: 5 },
+    Area { left: 17, top: 14, right: 22, bottom: 14 },
+  ],
+  water: [],
+}
+
+const canal_plan = Plan {
+  lamps: [Cell { x: 11, y: 3 }, Cell { x: 28, y: 3 }, Cell { x: 28, y: 16 }, Cell { x: 11, y: 16 }],
+  kiosks: [
+    Area { left: 3, top: 2, right: 5, bottom: 5 },
+    Area { left: 34, top: 14, right: 36, bottom: 17 },
+  ],
+  hedges: [],
+  // The three gaps are the bridges.
+  water: [
+    Area { left: 0, top: 9, right: 6, bottom: 10 },
+    Area { left: 10, top: 9, right: 18, bottom: 10 },
+    Area { left: 21, top: 9, right: 29, bottom: 10 },
+    Area { left: 33, top: 9, right: 39, bottom: 10 },
+  ],
+}
+
 fn Square.plan(self) -> read Plan {
   match self {
     :fountain => fountain_plan
+    :market => market_plan
+    :canal => canal_plan
   }
 }
 

@@ -5,14 +5,14 @@ test "only places inside the square are cells" {
   expect cells.size == width * height
 }
 
-test "the square is the same when it's turned half way round, so neither side is better" {
+test "Fountain Square is the same when it's turned half way round, so neither side is better" {
   for cell in cells {
     expect cell.ground(:fountain)
       == Cell { x: width - 1 - cell.x, y: height - 1 - cell.y }.ground(:fountain)
   }
 }
 
-const plan = """
+const fountain_map = """
   ........................................
   ........................................
   ........................................
@@ -35,6 +35,52 @@ const plan = """
   ........................................
   """
 
+const market_map = """
+  ........................................
+  ........................................
+  ......###...............................
+  ......###....................###........
+  ......###....................###........
+  ......###........%%%%%%......###........
+  .............................###........
+  ........................................
+  ........................................
+  ....................O..........O........
+  ........O...............................
+  ........................................
+  ........................................
+  ........###.............................
+  ........###......%%%%%%........###......
+  ........###....................###......
+  ........###....................###......
+  ...............................###......
+  ........................................
+  ........................................
+  """
+
+const canal_map = """
+  ........................................
+  ........................................
+  ...###..................................
+  ...###.....O................O...........
+  ...###..................................
+  ...###..................................
+  ........................................
+  ........................................
+  ........................................
+  ~~~~~~~...~~~~~~~~~..~~~~~~~~~...~~~~~~~
+  ~~~~~~~...~~~~~~~~~..~~~~~~~~~...~~~~~~~
+  ........................................
+  ........................................
+  ........................................
+  ..................................###...
+  ..................................###...
+  ...........O................O.....###...
+  ..................................###...
+  ........................................
+  ........................................
+  """
+
 table symbol(ground: Ground) -> Char {
   :paving => '.'
   :lamp   => 'O'
@@ -43,10 +89,12 @@ table symbol(ground: Ground) -> Char {
   :hedge  => '%'
 }
 
-test "the square is laid out as planned, and only its paving can be stood on" {
-  rows = plan.lines().map(line => line.char_list())
+test "each square is laid out as planned, and only its paving can be stood on" {
+  (square, map) =
+    each((Square.fountain, fountain_map), (Square.market, market_map), (Square.canal, canal_map))
+  rows = map.lines().map(line => line.char_list())
   for cell in cells {
-    expect symbol(cell.ground(:fountain)) == rows[cell.y][cell.x]
-    expect cell.is_open(:fountain) == (rows[cell.y][cell.x] == '.')
+    expect symbol(cell.ground(square)) == rows[cell.y][cell.x]
+    expect cell.is_open(square) == (rows[cell.y][cell.x] == '.')
   }
 }

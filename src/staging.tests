@@ -1,10 +1,12 @@
-// Helpers for setting up a scene in which only the player and Bo matter, and for looking at it.
+// Helpers for setting up a scene in which only a child or two matter, and for looking at it.
 import extra/tui { Frame }
 import ./child { Move, Name }
 import ./game { Game }
 import ./square { Cell }
 
+// The first is shaded in Fountain Square, and the second is lit in every square.
 pub const in_shade = Cell { x: 0, y: 0 }
+pub const in_light = Cell { x: 36, y: 0 }
 
 // Nobody has moved yet, the chaser has finished counting, and the other children are in the shade.
 pub fn scene(chaser: Name, player: Cell, bo: Cell) -> Game {
@@ -19,6 +21,13 @@ pub fn player_winning(player: Cell) -> Game {
   var staged = Game.new(:bo, places: [player, huddle, huddle, huddle, huddle])
   play(edit staged, 170)
   expect staged.winners() == [:player] and staged.chaser == :bo
+  staged
+}
+
+// At the Canal, the player is it and has finished counting. All but Vi are far away, in the light.
+pub fn after_vi(player: Cell, vi: Cell) -> Game {
+  var staged = Game.new(:player, [], [player, in_light, in_light, in_light, vi], :canal)
+  play(edit staged, game.count_ticks)
   staged
 }
 
