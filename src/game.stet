@@ -1,6 +1,7 @@
 // The state of one round, and the rules that take it from one tick to the next.
 import ./child { Child, Move, Name }
 import ./keeper { Keeper }
+import ./lamps
 import ./light { Light }
 import ./shadows { Shadows }
 import ./square { Cell, Square }
@@ -97,7 +98,9 @@ spec fn are_switched_on(
 ) -> Bool {
   every source: Light {
     lights.has(source)
-      == (light.streetlamps(square).has(source)
+      == ((any lamp in square.lamps() {
+        light.streetlamp(lamp) == source and lamps.state(lamp, square, clock) is not :out
+      })
         or (any car in cars { car.headlights(clock) == source })
         or any keeper in keepers { keeper.light() == source })
   }
@@ -106,7 +109,8 @@ spec fn are_switched_on(
 fn lights_at(square: Square, clock: Ticks, cars: [Car], keepers: [Keeper]) -> List<Light> {
   claim are_switched_on(result, square, clock, cars, keepers)
 
-  light.streetlamps(square)
+  shining = square.lamps().filter(lamp => lamps.state(lamp, square, clock) is not :out)
+  shining.map(lamp => light.streetlamp(lamp))
     + cars.filter_map(car => car.headlights(clock))
     + keepers.filter_map(keeper => keeper.light())
 }

@@ -124,3 +124,15 @@ test "in the Market, only the keeper whose shade I'm in wakes up" {
   expect square.cells_where(cell => staged.shadows.at(cell)?.owner == :player)
     == [hideout, Cell { x: 9, y: 18 }, Cell { x: 9, y: 19 }]
 }
+
+test "a dead lamp still blocks the way, and no keeper minds the dark that it leaves" {
+  (player, bo) = (Cell { x: 10, y: 3 }, Cell { x: 7, y: 2 })
+  var staged = Game.new(:vi, [], [player, bo, in_light, in_light, Cell { x: 20, y: 19 }], :canal)
+  play(edit staged, 399)
+  for _ in 400..500 {
+    play(edit staged, 1, Move { direction: :right })
+    expect staged.child(:player).at == player
+    expect square.cells.all(cell => staged.shadows.at(cell)?.owner is not some(:player | :bo))
+    expect staged.keepers.all(keeper => keeper.mood == :watching(0))
+  }
+}

@@ -128,3 +128,24 @@ test "they stand out in the last second too, with a car passing and a kiosk lit"
     expect_legible(staged, palette, worn)
   }
 }
+
+test "on any terminal, the Canal's bridges and its lit, failing and dead lamps can be told apart" {
+  palette: ColorSupport = each(:true_color, :ansi256, :ansi16, :no_color)
+  var staged = Game.new(:bo, square: :canal)
+  for (tick, lamp) in [(369, "()"), (370, "!!"), (400, "xx")] {
+    staging.play(edit staged, tick - staged.clock)
+    screen = shown(staged, palette)
+    expect screen[5][22..24].map(half => half.0) == lamp.char_list()
+    if palette is not :no_color { expect screen[5][22].1.color != screen[5][22].1.background }
+
+    for row in screen[11..13] {
+      for column, (char, style) in row {
+        is_bridge = column / 2 is 7..=9 | 19..=20 | 30..=32
+        expect (char == '~') != is_bridge
+        if is_bridge and palette is not :no_color {
+          expect not row.any(other => other.0 == '~' and other.1 == style)
+        }
+      }
+    }
+  }
+}

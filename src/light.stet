@@ -15,7 +15,7 @@ pub data Light { x: Coordinate, y: Coordinate, kind: Kind, facing: Direction? = 
 
 pub fn streetlamps(square: Square) -> List<Light> { square.lamps().map(lamp => streetlamp(lamp)) }
 
-fn streetlamp(at: Cell) -> Light { Light { x: at.x, y: at.y, kind: :streetlamp } }
+pub fn streetlamp(at: Cell) -> Light { Light { x: at.x, y: at.y, kind: :streetlamp } }
 
 pub fn Light.distance_squared(self, cell: Cell) -> Int {
   (cell.x - @x) * (cell.x - @x) + (cell.y - @y) * (cell.y - @y)
@@ -110,7 +110,7 @@ pub proof fn ducking_only_shortens(light: Light, feet: Cell, square: Square) {
   }
 }
 
-// Whether no streetlamp reaches the cell.
+// Whether no streetlamp reaches the cell, even when they're all on.
 pub fn is_shade(cell: Cell, square: Square) -> Bool {
-  not square.lamps().any(lamp => streetlamp(lamp).shines_on(cell, square))
+  not streetlamps(square).any(lamp => lamp.shines_on(cell, square))
 }

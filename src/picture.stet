@@ -5,6 +5,7 @@ import extra/tui { Color, Frame, Style }
 import ./child { Name }
 import ./game { Game }
 import ./keeper { Keeper }
+import ./lamps
 import ./light { Light }
 import ./square { Cell }
 import ./swatch { Swatch }
@@ -201,6 +202,13 @@ fn tile(game: Game, cell: Cell, lit: Rgb, palette: ColorSupport) -> [Glyph; 2] {
       == every source in game.lights { source.shadow(cell, false, game.square).is_empty() }
   }
 
+  // A lamp is drawn as dead just when it isn't among the lights that the shadows are cast from.
+  claim if game.square.lamps().has(cell) {
+    every shown in result {
+      (shown.text == "x") == not game.lights.has(light.streetlamp(cell))
+    }
+  }
+
   // With 16 or 256 colors, the ground and the marks on it can be told apart, and from any child.
   claim if palette is :ansi16 | :ansi256 and shows_ground(game, cell) {
     every shown in result {
@@ -350,7 +358,11 @@ fn scenery(game: Game, cell: Cell, lit: Rgb, palette: ColorSupport) -> [Glyph; 2
       [Glyph { text: "%", style }; 2]
     }
     :kiosk => [glyph("#", awning * 0.8, awning), glyph("#", canvas * 0.8, canvas)]
-    :lamp => [glyph("(", shading.white, lamp_glass), glyph(")", shading.white, lamp_glass)]
+    :lamp => match lamps.state(cell, game.square, game.clock) {
+      :lit => [glyph("(", shading.white, lamp_glass), glyph(")", shading.white, lamp_glass)]
+      :failing => [glyph("!", iron, lamp_glass); 2]
+      :out => [glyph("x", stone, iron); 2]
+    }
   }
 }
 

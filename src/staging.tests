@@ -41,3 +41,9 @@ pub fn right_half(frame: Frame, cell: Cell) -> (Char, tui.Style) {
     .flat_map(run => run.text.char_list().map(char => (char, run.style)))
   row[2 * cell.x + 1]
 }
+
+// Both of a cell's characters on the screen.
+pub fn text_at(frame: Frame, cell: Cell) -> Text {
+  row = frame.text().lines()[cell.y + 2].pad_end(80).char_list()
+  "{row[2 * cell.x]}{row[2 * cell.x + 1]}"
+}

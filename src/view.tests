@@ -2,8 +2,9 @@
 import random
 import ./chaser
 import ./game
+import ./replay { Position, Recorder }
 import ./square { Cell }
-import ./staging { right_half }
+import ./staging { right_half, text_at }
 import ./traffic
 
 type Sitting { app: App, session: ui.Session }
@@ -274,7 +275,8 @@ test "a replay puts on the screen what was there before the tag, at half speed, 
   set_time_limit(120s)
 
   // Only the last 25 seconds of the round are played on the screen.
-  var staged = game.Game.new(:bo, [traffic.Car { sets_off_at: 3250, is_on_top_road: true }])
+  car = traffic.Car { sets_off_at: 3250, is_on_top_road: true }
+  var staged = game.Game.new(:bo, [car], square: each(:fountain, :canal))
   staging.play(edit staged, 3100)
 
   var sitting = Sitting.at(staged), seen = List<List<List<tui.Run>>>()
@@ -300,6 +302,30 @@ test "a replay puts on the screen what was there before the tag, at half speed, 
   }
 
   expect sitting.play("", 1).contains("Time to go home.")
+}
+
+test "Vi has no shadow while her lamp is out, is caught as it comes on, and the replay shows it" {
+  set_time_limit(120s)
+  (lamp, vi, tip) = (Cell { x: 11, y: 3 }, Cell { x: 13, y: 2 }, Cell { x: 14, y: 1 })
+  var staged = staging.after_vi(Cell { x: 15, y: 1 }, vi), recorder = Recorder.new()
+  staging.play(edit staged, 360 - staged.clock)
+  for tick in 361..=500 {
+    staging.play(edit staged, 1, child.Move { direction: if tick == 450 { :left } else { none } })
+    recorder.record(staged)
+    frame = hud.scene(staged, :true_color)
+    is_out = 400 <= tick < 500
+    expect text_at(frame, lamp)
+      == if is_out { "xx" } else if 370 <= tick < 400 { "!!" } else { "()" }
+    expect text_at(frame, Cell { x: 13, y: 3 }) == if is_out { "  " } else { ". " }
+    expect text_at(frame, tip).contains("░") != is_out
+    expect staged.chaser == if tick == 500 { :vi } else { :player }
+  }
+
+  replayed = List.filled_by(140, ticks => {
+    text_at(hud.scene(Position { ticks }.state(recorder.clips), :true_color), lamp)
+  })
+
+  expect replayed.join("") == "xx".repeat(98) + "()".repeat(42)
 }
 
 test "no keys, at any size of screen, upset the game" (keys: Text, width: u8, height: u8) {
