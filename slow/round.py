@@ -38,7 +38,7 @@ def wait_for(text, seconds, keys=b""):
 
 wait_for(b"Press Enter", 5)
 os.write(terminal, b"\r")
-start = time.monotonic()
+start = time.monotonic() + 3  # The countdown comes first.
 wait_for(b"s as it", 200, keys=b"wasdwasdx ")
 length = time.monotonic() - start
 assert 179.5 < length < 182, f"the round took {length:.1f} s"

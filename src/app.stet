@@ -6,7 +6,10 @@ import ./computer { Computer }
 import ./controls { Controls }
 import ./game { Game }
 import ./replay { Position, Recorder }
+import ./square { Square }
 import ./traffic
+
+pub const countdown_ticks = 3 * child.ticks_per_second
 
 // How long the winner is shown before the replays begin.
 const announcement_ticks = 4 * child.ticks_per_second
@@ -22,6 +25,8 @@ pub type Phase =
 
 pub type App {
   pub readonly phase: Phase,
+  // How many more ticks the round waits before its first.
+  pub readonly countdown: Size = 0,
   pub readonly game: Game,
   pub controls: Controls,
   computer: Computer,
@@ -34,6 +39,9 @@ pub type App {
   }
   claim if @recorder.history.last() is some(state) { state == @game }
 
+  // A countdown never interrupts a round.
+  claim if @countdown > 0 { @phase is :playing | :paused and @game.is_at_start() }
+
   // Nobody is named the winner before the round is over.
   claim match @phase {
     :title => @recorder.history.is_empty() and not @game.is_over()
@@ -42,14 +50,28 @@ pub type App {
     :replaying(position) => @game.is_over() and position.clip < @recorder.clips.size
   }
 
-pub fn App.new(take rng: Rng, phase: Phase) -> App {
-  require phase is :title | :playing
+pub fn App.new(take rng: Rng) -> App {
+  claim result.phase is :title and result.game.clock == 0 and result.recorder.history.is_empty()
 
-  claim result.phase == phase and result.game.clock == 0 and result.recorder.history.is_empty()
+  App { ..App.getting_ready(:fountain, rng), phase: :title, countdown: 0 }
+}
+
+fn App.getting_ready(square: Square, take rng: Rng) -> App {
+  claim result.is_getting_ready(square)
 
   first_chaser = Name.all[rng.below(child.count)]
   cars = traffic.timetable(game.round_ticks, edit rng)
-  App { ..App.playing(Game.new(first_chaser, cars), rng), phase }
+  round = Game.new(first_chaser, cars, square: square)
+  App { ..App.playing(round, rng), countdown: countdown_ticks }
+}
+
+// A new round has its whole countdown and three minutes, and nothing left from the one before.
+spec fn App.is_getting_ready(self, square: Square) -> Bool {
+  @phase is :playing
+    and @countdown == 60
+    and @game.square == square
+    and @game.clock == 0
+    and @recorder.history.is_empty()
 }
 
 // Plays on from this state of a round.
@@ -67,7 +89,7 @@ pub fn App.playing(take round: Game, take rng: Rng) -> App {
 
 pub fn App.tick(edit self) {
   // While a round is on, it goes forward by one tick, which is recorded. Then it stays as it ended.
-  claim if old @phase is :playing and not (old @game).is_over() {
+  claim if old @phase is :playing and old @countdown == 0 and not (old @game).is_over() {
     @phase is :playing
       and @game.clock == old @game.clock + 1
       and @recorder.history == old @recorder.history + [@game]
@@ -75,6 +97,8 @@ pub fn App.tick(edit self) {
     old @phase is :title or @game == old @game and @recorder == old @recorder
   }
 
+  claim @countdown
+    == if old @phase is :playing { max(old @countdown - 1, 0) } else { old @countdown }
   claim if old @phase is :playing and (old @game).is_over() { @phase is :announcing(_) }
 
   // The announcement runs down, and the replays follow by themselves. A pause waits for a key.
@@ -93,6 +117,7 @@ pub fn App.tick(edit self) {
 
   match @phase {
     :title => @demonstrate()
+    :playing if @countdown > 0 => @count_down()
     // The last tick is drawn like any other before the results cover it, as it may have a tag.
     :playing if @game.is_over() => @phase = :announcing(announcement_ticks)
     :playing => @play()
@@ -114,11 +139,19 @@ fn App.demonstrate(edit self) {
   }
 
   @game.tick(@computer.next_moves(@game))
-  if @game.is_over() { self = App.new(@rng, :title) }
+  if @game.is_over() { self = App.new(@rng) }
+}
+
+fn App.count_down(edit self) {
+  proved require @countdown > 0
+
+  // Turns don't queue up while nobody can move, so the round begins with the last that was typed.
+  _ = @controls.next_move(@game.child(:player))
+  @countdown -= 1
 }
 
 fn App.play(edit self) {
-  proved require @phase is :playing, not @game.is_over()
+  proved require @phase is :playing, @countdown == 0, not @game.is_over()
 
   claim before Game.tick(played, moves) {
     played.chaser == :player or chaser.goes_for_nearest_shadow(played, moves[Int(played.chaser)])
@@ -141,13 +174,13 @@ fn App.play(edit self) {
 
 // Whatever the player does, no computer runner stays on a cell with another child for ten ticks.
 pub fn no_runner_rests_on_another(take app: App, name: Name, inputs: [Controls; 10]) -> Bool {
-  require app.phase is :playing, app.game.ticks_left() >= 10, name != :player
+  require app.phase is :playing, app.countdown == 0, app.game.ticks_left() >= 10, name != :player
 
   claim result
 
   cell = app.game.child(name).at
   for ticks, controls in inputs {
-    invariant app.phase is :playing and app.game.ticks_left() >= 10 - ticks
+    invariant app.phase is :playing and app.countdown == 0 and app.game.ticks_left() >= 10 - ticks
     invariant app.game.child(name).at != cell or app.game.child(name).stride >= ticks
     invariant ticks <= child.full_stride + 1
 
@@ -178,18 +211,17 @@ pub fn App.replay_again(edit self) {
 }
 
 pub fn App.toggle_pause(edit self) {
-  claim @game == old @game and @recorder == old @recorder
+  claim @game == old @game and @recorder == old @recorder and @countdown == old @countdown
 
   if @phase is :playing { @phase = :paused } else if @phase is :paused { @phase = :playing }
 }
 
 // What Enter does.
 pub fn App.go_on(edit self) {
-  claim old @phase is :title | :results or @game == old @game and @recorder == old @recorder
-
-  // A new round has its whole three minutes, and nothing left over from the one before.
   claim if old @phase is :title | :results {
-    @phase is :playing and @game.clock == 0 and @recorder.history.is_empty()
+    @is_getting_ready(:fountain)
+  } else {
+    @game == old @game and @recorder == old @recorder and @countdown == old @countdown
   }
 
   match @phase {
@@ -197,6 +229,6 @@ pub fn App.go_on(edit self) {
     :paused => @phase = :playing
     :announcing(_) => @phase = @first_replay()
     :replaying(_) => @phase = :results
-    :title | :results => self = App.new(@rng, :playing)
+    :title | :results => self = App.getting_ready(:fountain, @rng)
   }
 }

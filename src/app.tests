@@ -1,12 +1,12 @@
 test "any child may be it first" {
-  rounds = List.filled_by(100, seed => App.new(random.new(u64(seed)), :playing))
+  rounds = List.filled_by(100, seed => App.getting_ready(:fountain, random.new(u64(seed))))
   for name in Name.all {
     expect rounds.count(started => started.game.chaser == name) >= 10
   }
 }
 
 test "a car's headlights come by in the first quarter of a minute" {
-  var started = App.new(random.new(each(1, 2)), :playing)
+  var started = App.getting_ready(:fountain, random.new(each(1, 2)))
   while not started.game.lights.any(source => source.kind is :headlights) {
     expect started.game.clock < 300
     started.tick()
@@ -14,15 +14,15 @@ test "a car's headlights come by in the first quarter of a minute" {
 }
 
 test "a round isn't the same as the one before it" {
-  var started = App.new(random.new(1), :title)
+  var started = App.new(random.new(1))
   before = started.game
   started.go_on()
   expect started.phase is :playing and started.game != before
 }
 
 test "Enter and R do nothing in the middle of a round" {
-  var started = App.new(random.new(1), :playing)
-  for _ in 0..10 { started.tick() }
+  var started = App.getting_ready(:fountain, random.new(1))
+  for _ in 0..countdown_ticks + 10 { started.tick() }
   started.go_on()
   started.replay_again()
   expect started.phase is :playing and started.game.clock == 10

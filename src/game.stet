@@ -121,6 +121,8 @@ pub fn Game.time_as_it(self, name: Name) -> Ticks { @ticks_as_it[Int(name)] }
 
 pub fn Game.ticks_left(self) -> Ticks { round_ticks - @clock }
 
+pub spec fn Game.is_at_start(self) -> Bool { @clock == 0 and @count_left == count_ticks }
+
 pub fn Game.is_over(self) -> Bool {
   claim result == (@clock * child.tick_length.ms() >= 3 * 60 * 1000)
 

@@ -44,6 +44,10 @@ pub fn status_line(edit frame: Frame, message: Str, keys: Str) {
   frame.put(columns - 1 - keys.char_count(), rows - 1, keys, bar)
 }
 
+pub fn countdown(game: Game, ticks_left: Size) -> Text {
+  "{game.square.title}. Ready in {ticks_left.ceil_div(child.ticks_per_second)}"
+}
+
 // What the player most needs to know now.
 pub fn news(game: Game) -> Text {
   if game.last_tag is some(tag) and game.clock - tag.clock < news_ticks {

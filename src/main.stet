@@ -41,7 +41,7 @@ fn run_on_screen(edit app: App) -> ui.Ending {
 
 fn main() -> u8 {
   _ = cli.read<Options>("shadow-tag") catch e { return cli.report(e) }
-  var app = App.new(random.new(Random.bytes(8).load_le64(0)), :title)
+  var app = App.new(random.new(Random.bytes(8).load_le64(0)))
   ending = run_on_screen(edit app) catch e {
     return io.report(1, "shadow-tag: can't use the terminal: {e}")
   }

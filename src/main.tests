@@ -92,6 +92,8 @@ fn ticks_drawn() -> List<Int> {
   ticks
 }
 
+const countdown = 3s
+
 type Milliseconds = Int where 0 <= it <= 1500
 
 test "however slow the terminal is, every tick is drawn, and the game goes on after a stall" (
@@ -102,12 +104,12 @@ test "however slow the terminal is, every tick is drawn, and the game goes on af
   set_time_limit(120s)
   run_as_written()
   Stdin.input = ['\r']
-  started_by = Clock.monotonic() + 50ms
+  started_by = Clock.monotonic() + countdown + 50ms
   stalls_at = started_by + Duration.from_ms(stall_start)
   recovers_at = stalls_at + Duration.from_ms(stall_length)
 
   // A fake's scheduled key, unlike a real one, doesn't arrive while a timer is always overdue.
-  Signals.after(4s, :term)
+  Signals.after(countdown + 4s, :term)
   with Stdout = SlowStdout { lag: Duration.from_ms(lag), stalls_at, recovers_at } {
     expect main() == 130
   }
@@ -117,6 +119,21 @@ test "however slow the terminal is, every tick is drawn, and the game goes on af
 
   // After the stall, a tick waits for one write and one beat at most.
   expect ticks.size >= stall_start / 50 + (3950 - stall_start - stall_length) / (lag + 50)
+}
+
+test "the countdown waits for a terminal that has stalled, so each of its numbers is seen" {
+  run_as_written()
+  Stdin.input = ['\r']
+  now = Clock.monotonic()
+  Signals.after(6500ms, :term)
+  with Stdout = SlowStdout { lag: 0ms, stalls_at: now + 500ms, recovers_at: now + 5s } {
+    expect main() == 130
+  }
+
+  expect ticks_drawn() == [0]
+  for number in 1..=3 {
+    expect frames_drawn().any(frame => frame.text().contains("Ready in {number}"))
+  }
 }
 
 // Starts a round, and returns what the terminal shows before its first tick is over.

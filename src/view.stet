@@ -59,8 +59,14 @@ fn screen(app: App, palette: ColorSupport) -> Frame {
     }
     :playing => {
       duck = if app.controls.is_ducking { "stand" } else { "duck" }
-      keys = "Arrows run  X stop  Space {duck}  P pause  Q quit"
-      hud.status_line(edit frame, hud.news(app.game), keys)
+      if app.countdown > 0 {
+        // There's no room for all of the keys beside this message.
+        keys = "Arrows run  Space {duck}  P pause"
+        hud.status_line(edit frame, hud.countdown(app.game, app.countdown), keys)
+      } else {
+        keys = "Arrows run  X stop  Space {duck}  P pause  Q quit"
+        hud.status_line(edit frame, hud.news(app.game), keys)
+      }
     }
     :paused => hud.status_line(edit frame, "Paused.", "P go on  Q quit")
     :announcing(_) => {

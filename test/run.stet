@@ -39,7 +39,8 @@ fn main() {
   var screen = tui.Pane.new(80, 24, 0)
   wait_for(terminal, edit screen, "Press Enter to play.")
   terminal.add("\r".bytes)
-  wait_for(terminal, edit screen, "P pause")
+  wait_for(terminal, edit screen, "Ready in 3")
+  wait_for(terminal, edit screen, "P pause  Q quit")
 
   // While the terminal takes no output the round waits, so the clock doesn't pass 2:58 unseen.
   _ = tasks.sleep(5s)
