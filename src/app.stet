@@ -232,3 +232,16 @@ pub fn App.go_on(edit self) {
     :title | :results => self = App.getting_ready(:fountain, @rng)
   }
 }
+
+// Whether there's nothing under way, so that the player may choose what to play.
+pub fn App.offers_choice(self) -> Bool { @phase is :title | :results }
+
+pub fn App.begin_single_round(edit self, square: Square) {
+  claim if (old self).offers_choice() {
+    @is_getting_ready(square)
+  } else {
+    identical(self, old self)
+  }
+
+  if @offers_choice() { self = App.getting_ready(square, @rng) }
+}

@@ -1,5 +1,6 @@
 test "any child may be it first" {
-  rounds = List.filled_by(100, seed => App.getting_ready(:fountain, random.new(u64(seed))))
+  square = each(Square.all)
+  rounds = List.filled_by(100, seed => App.getting_ready(square, random.new(u64(seed))))
   for name in Name.all {
     expect rounds.count(started => started.game.chaser == name) >= 10
   }

@@ -4,6 +4,7 @@ import extra/tui { Frame, Run, Style }
 import ./child { Name }
 import ./game { Game }
 import ./picture
+import ./square { Square }
 
 // The picture has a line of text above it, and one below.
 pub const columns = picture.columns
@@ -115,6 +116,9 @@ pub fn title_card(edit frame: Frame, palette: ColorSupport) {
     words("Arrows or WASD run, and X stops."),
     words("Space ducks: a short shadow, at half speed."),
     words("Hide behind a kiosk. Mind the headlights."),
+    [],
+    words("Play a single round:"),
+    words(Square.all.map(square => "{Int(square) + 1} {square.title}").join("   "), loud),
   ])
 }
 

@@ -55,7 +55,7 @@ fn screen(app: App, palette: ColorSupport) -> Frame {
   match app.phase {
     :title => {
       hud.title_card(edit frame, palette)
-      hud.status_line(edit frame, "Press Enter to play.", "Q quit")
+      hud.status_line(edit frame, "Press Enter to play.", "1/2/3 single round  Q quit")
     }
     :playing => {
       duck = if app.controls.is_ducking { "stand" } else { "duck" }
@@ -84,7 +84,11 @@ fn screen(app: App, palette: ColorSupport) -> Frame {
     :results => {
       hud.results_card(edit frame, app.game, palette)
       replays = if clips.is_empty() { "" } else { "R replays  " }
-      hud.status_line(edit frame, "Time to go home.", "Enter play again  {replays}Q quit")
+      hud.status_line(
+        edit frame,
+        "Time to go home.",
+        "Enter play again  1/2/3 single round  {replays}Q quit",
+      )
     }
   }
 
@@ -96,6 +100,9 @@ fn press(edit app: App, key: Key) {
     :char('q') => ui.quit()
     :char('p') => app.toggle_pause()
     :char('r') => app.replay_again()
+    :char('1') => app.begin_single_round(:fountain)
+    :char('2') => app.begin_single_round(:market)
+    :char('3') => app.begin_single_round(:canal)
     :enter => app.go_on()
     else => if app.phase is :playing { steer(edit app.controls, key) }
   }

@@ -173,8 +173,8 @@ test "a round with no tags has no replays" {
   staging.play(edit staged, staged.ticks_left())
   var sitting = Sitting.at(staged)
   expect sitting.play("", 80).contains("Time's up!")
-  expect sitting.play("", 1).contains("Enter play again  Q quit")
-  expect sitting.play("r", 1).contains("Enter play again  Q quit")
+  expect sitting.play("", 1).contains("Enter play again  1/2/3 single round  Q quit")
+  expect sitting.play("r", 1).contains("Enter play again  1/2/3 single round  Q quit")
 }
 
 test "the children play behind the title for as long as it's up, and Enter starts afresh" {
@@ -234,6 +234,30 @@ test "the countdown waits while it's paused, or the terminal is too small" {
   _ = sitting.play("", 70)
   sitting.session.resize((80, 24))
   expect sitting.play("").contains("Ready in 3") and sitting.play("", 1).contains("Ready in 2")
+}
+
+test "on the title, each digit begins a round in its own square" {
+  (key, title) = each(("1", "Fountain Square"), ("2", "The Market"), ("3", "The Canal"))
+  var sitting = Sitting.at_title()
+  expect sitting.play("04").contains("{key} {title}") and sitting.app.game.square is :fountain
+  expect sitting.play(key).lines()[23].starts_with(" {title}. Ready in 3  ")
+}
+
+test "a single round has no totals, and digits do nothing until its results" {
+  set_time_limit(120s)
+  var sitting = Sitting.at_title()
+  _ = sitting.play("3", 20)
+  expect sitting.play("123").contains("The Canal. Ready in 2")
+  _ = sitting.play("", 60)
+  expect sitting.play("123p123p").starts_with(" 2:59")
+
+  while sitting.app.phase is :playing { sitting.app.tick() }
+  expect sitting.play("123").contains("Time's up!")
+  expect sitting.play("\r123").contains("REPLAY 1/")
+  results = sitting.play("\r")
+  expect card_lines(results).size == 6 and results.count("s as it") == 5
+  expect results.contains("1/2/3 single round")
+  expect sitting.play("2").lines()[23].starts_with(" The Market. Ready in 3  ")
 }
 
 test "a player who's caught ducking stands up to chase" {
