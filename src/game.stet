@@ -13,8 +13,9 @@ pub type Ticks = Int where 0 <= it <= round_ticks
 // A child who has just become it stands still and counts, so there's no tagging straight back.
 pub const count_ticks = 2 * child.ticks_per_second
 
-// Lists of children and of their moves are in the order of their names.
+// Lists of children, of their moves and of their times are in the order of their names.
 pub type Moves = [Move; child.count]
+pub type Times = [Ticks; child.count]
 
 // `is_at_feet` says that it was made on the caught child's own cell. `to_tip` is how much of the
 // shadow lay beyond the chaser's foot, and `chase_ticks` is how long the chaser had been it.
@@ -40,7 +41,7 @@ pub type Game {
   pub readonly count_left: Size = count_ticks,
   pub readonly last_tag: Tag? = none,
   pub readonly clock: Ticks = 0,
-  ticks_as_it: [Ticks; child.count] = [0; child.count],
+  pub readonly ticks_as_it: Times = [0; child.count],
 }
   claim every body in @children { body.at.is_open(@square) }
 

@@ -1,8 +1,9 @@
 // Helpers for setting up a scene in which only a child or two matter, and for looking at it.
+import arrays
 import extra/tui { Frame }
 import ./child { Move, Name }
 import ./game { Game }
-import ./square { Cell }
+import ./square { Cell, Direction, Square }
 
 // The first is shaded in Fountain Square, and the second is lit in every square.
 pub const in_shade = Cell { x: 0, y: 0 }
@@ -28,6 +29,29 @@ pub fn player_winning(player: Cell) -> Game {
 pub fn after_vi(player: Cell, vi: Cell) -> Game {
   var staged = Game.new(:player, [], [player, in_light, in_light, in_light, vi], :canal)
   play(edit staged, game.count_ticks)
+  staged
+}
+
+// A whole round in which each child has one turn at being it, for this many seconds. They stand
+// along the top edge, and the chaser waits below the next one until it's time to step up.
+pub fn finished(square: Square, first: Name, seconds: [Int; child.count]) -> Game {
+  places = arrays.map([17, 18, 19, 20, 21], x => Cell { x, y: 0 })
+  var staged = Game.new(first, [], places, square)
+  while not staged.is_over() {
+    chaser = Int(staged.chaser)
+    (from, to) = (staged.children[chaser].at, staged.children[(chaser + 1) % child.count].at)
+    var moves = [Move {}; child.count]
+    moves[chaser].direction = if staged.ticks_as_it[chaser] + 1 == 20 * seconds[chaser] {
+      :up
+    } else if from.y == 0 {
+      :down
+    } else {
+      Direction.all.first_where(direction => direction.x * (to.x - from.x) > 0)
+    }
+
+    staged.tick(moves)
+  }
+
   staged
 }
 

@@ -1,0 +1,44 @@
+// The scores of an evening, which is one round in each square.
+import ./child { Name }
+import ./game { Game, Times }
+import ./square { Square }
+
+// `rounds` has those that are finished, in the order that they were played.
+pub type Evening { pub readonly rounds: List<Times> = [] }
+  claim @rounds.size <= 3
+  claim every times in @rounds { times.sum() == game.round_ticks }
+
+pub fn Evening.new() -> Evening { Evening {} }
+
+// Where the first unfinished round is played, or none once the evening is over.
+pub fn Evening.next_square(self) -> Square? { Square.all.get(@rounds.size) }
+
+pub fn Evening.is_over(self) -> Bool { @next_square() is none }
+
+pub fn Evening.add(edit self, round: Game) {
+  // So no round can be counted twice, or before it has ended.
+  proved require round.is_over(), @next_square() == round.square
+
+  @rounds.push(round.ticks_as_it)
+}
+
+pub fn Evening.total(self, name: Name) -> Size { @rounds.sum(times => Int(times[Int(name)])) }
+
+// The least total is first, and equals are in the order of the scoreboard.
+pub fn Evening.standings(self) -> List<Name> { Name.all.sorted_by(name => @total(name)) }
+
+// Everyone who has the least total, in the order of the scoreboard.
+pub fn Evening.leaders(self) -> List<Name> {
+  claim not result.is_empty()
+  claim every name: Name {
+    result.has(name) == every other: Name { @total(name) <= @total(other) }
+  }
+
+  least = Name.all.map(name => @total(name)).min()
+  Name.all.filter(name => @total(name) == least)
+}
+
+// Returns none before the first round, whose chaser is left to chance.
+pub fn Evening.next_chaser(self) -> Name? {
+  if @rounds.is_empty() { none } else { @leaders()[0] }
+}
