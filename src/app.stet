@@ -4,6 +4,7 @@ import ./chaser
 import ./child { Name }
 import ./computer { Computer }
 import ./controls { Controls }
+import ./evening { Evening }
 import ./game { Game }
 import ./replay { Position, Recorder }
 import ./square { Square }
@@ -28,6 +29,8 @@ pub type App {
   // How many more ticks the round waits before its first.
   pub readonly countdown: Size = 0,
   pub readonly game: Game,
+  // This is none on the title, and for a single round.
+  pub readonly evening: Evening?,
   pub controls: Controls,
   computer: Computer,
   pub readonly recorder: Recorder,
@@ -42,6 +45,17 @@ pub type App {
   // A countdown never interrupts a round.
   claim if @countdown > 0 { @phase is :playing | :paused and @game.is_at_start() }
 
+  // The evening has the rounds before this one, and this one too once its results have come up.
+  claim if @evening is some(so_far) {
+    if @phase is :playing | :paused {
+      so_far.rounds.size == Int(@game.square)
+    } else {
+      @phase is not :title
+        and so_far.rounds.size == Int(@game.square) + 1
+        and so_far.rounds.last() == @game.ticks_as_it
+    }
+  }
+
   // Nobody is named the winner before the round is over.
   claim match @phase {
     :title => @recorder.history.is_empty() and not @game.is_over()
@@ -53,16 +67,16 @@ pub type App {
 pub fn App.new(take rng: Rng) -> App {
   claim result.phase is :title and result.game.clock == 0 and result.recorder.history.is_empty()
 
-  App { ..App.getting_ready(:fountain, rng), phase: :title, countdown: 0 }
+  App { ..App.getting_ready(:fountain, none, rng), phase: :title, countdown: 0 }
 }
 
-fn App.getting_ready(square: Square, take rng: Rng) -> App {
-  claim result.is_getting_ready(square)
+fn App.getting_ready(square: Square, take evening: Evening?, take rng: Rng) -> App {
+  claim result.is_getting_ready(square) and result.evening == evening
 
-  first_chaser = Name.all[rng.below(child.count)]
+  first_chaser = evening?.next_chaser() else Name.all[rng.below(child.count)]
   cars = traffic.timetable(game.round_ticks, edit rng)
   round = Game.new(first_chaser, cars, square: square)
-  App { ..App.playing(round, rng), countdown: countdown_ticks }
+  App { ..App.playing(round, rng, evening), countdown: countdown_ticks }
 }
 
 // A new round has its whole countdown and three minutes, and nothing left from the one before.
@@ -75,11 +89,14 @@ spec fn App.is_getting_ready(self, square: Square) -> Bool {
 }
 
 // Plays on from this state of a round.
-pub fn App.playing(take round: Game, take rng: Rng) -> App {
+pub fn App.playing(take round: Game, take rng: Rng, take evening: Evening? = none) -> App {
+  require evening is none or evening?.next_square() == round.square
+
   computer = Computer.new(rng.next())
   App {
     phase: :playing,
     game: round,
+    evening,
     controls: Controls.new(),
     computer,
     recorder: Recorder.new(),
@@ -101,6 +118,13 @@ pub fn App.tick(edit self) {
     == if old @phase is :playing { max(old @countdown - 1, 0) } else { old @countdown }
   claim if old @phase is :playing and (old @game).is_over() { @phase is :announcing(_) }
 
+  // The evening only changes as a round's results come up, when it gains that round's times.
+  claim if old @phase is :playing and (old @game).is_over() and old @evening is some(before) {
+    @evening is some(after) and after.rounds == before.rounds + [@game.ticks_as_it]
+  } else {
+    @evening == old @evening
+  }
+
   // The announcement runs down, and the replays follow by themselves. A pause waits for a key.
   claim if old @phase is :announcing(left) {
     if left > 1 { @phase == :announcing(left - 1) } else { @begins_replays() }
@@ -119,7 +143,10 @@ pub fn App.tick(edit self) {
     :title => @demonstrate()
     :playing if @countdown > 0 => @count_down()
     // The last tick is drawn like any other before the results cover it, as it may have a tag.
-    :playing if @game.is_over() => @phase = :announcing(announcement_ticks)
+    :playing if @game.is_over() => {
+      if edit @evening is some(so_far) { so_far.add(@game) }
+      @phase = :announcing(announcement_ticks)
+    }
     :playing => @play()
     :announcing(left) => @phase = if left > 1 { :announcing(left - 1) } else { @first_replay() }
     :replaying(position) => @phase = if position.next(@recorder.clips) is some(next) {
@@ -203,25 +230,41 @@ fn App.first_replay(self) -> Phase {
   if @recorder.clips.is_empty() { :results } else { :replaying(Position {}) }
 }
 
+// The round, its countdown, its replays and the evening's scores are as they were.
+spec fn App.has_all_of(self, before: App) -> Bool {
+  @game == before.game
+    and @countdown == before.countdown
+    and @recorder == before.recorder
+    and @evening == before.evening
+}
+
 pub fn App.replay_again(edit self) {
-  claim @game == old @game and @recorder == old @recorder
+  claim @has_all_of(old self)
   claim if old @phase is :results { @begins_replays() } else { @phase == old @phase }
 
   if @phase is :results { @phase = @first_replay() }
 }
 
 pub fn App.toggle_pause(edit self) {
-  claim @game == old @game and @recorder == old @recorder and @countdown == old @countdown
+  claim @has_all_of(old self)
 
   if @phase is :playing { @phase = :paused } else if @phase is :paused { @phase = :playing }
 }
 
 // What Enter does.
 pub fn App.go_on(edit self) {
-  claim if old @phase is :title | :results {
-    @is_getting_ready(:fountain)
+  // After round 1 or 2, the evening goes on in the next square. Of those who have the least total,
+  // the leftmost on the scoreboard is it.
+  claim if old @phase is :results and old @evening is some(so_far) and old @game.square != :canal {
+    @is_getting_ready(if old @game.square == :fountain { :market } else { :canal })
+      and @evening == old @evening
+      and every other: Name {
+        (so_far.total(@game.chaser), Int(@game.chaser)) <= (so_far.total(other), Int(other))
+      }
+  } else if old @phase is :title | :results {
+    @is_getting_ready(:fountain) and @evening is some(fresh) and fresh.rounds.is_empty()
   } else {
-    @game == old @game and @recorder == old @recorder and @countdown == old @countdown
+    @has_all_of(old self)
   }
 
   match @phase {
@@ -229,19 +272,31 @@ pub fn App.go_on(edit self) {
     :paused => @phase = :playing
     :announcing(_) => @phase = @first_replay()
     :replaying(_) => @phase = :results
-    :title | :results => self = App.getting_ready(:fountain, @rng)
+    :title | :results => self = if @next_square() is some(square) {
+      App.getting_ready(square, @evening, @rng)
+    } else {
+      App.getting_ready(:fountain, Evening.new(), @rng)
+    }
   }
 }
 
+// Where the evening goes on, or none if there's no evening to go on with.
+pub fn App.next_square(self) -> Square? { @evening?.next_square() }
+
 // Whether there's nothing under way, so that the player may choose what to play.
-pub fn App.offers_choice(self) -> Bool { @phase is :title | :results }
+pub fn App.offers_choice(self) -> Bool {
+  claim result
+    == (@phase is :title or @phase is :results and (@evening is none or @game.square is :canal))
+
+  @phase is :title | :results and @next_square() is none
+}
 
 pub fn App.begin_single_round(edit self, square: Square) {
   claim if (old self).offers_choice() {
-    @is_getting_ready(square)
+    @is_getting_ready(square) and @evening is none
   } else {
     identical(self, old self)
   }
 
-  if @offers_choice() { self = App.getting_ready(square, @rng) }
+  if @offers_choice() { self = App.getting_ready(square, none, @rng) }
 }

@@ -1,13 +1,18 @@
-test "any child may be it first" {
-  square = each(Square.all)
-  rounds = List.filled_by(100, seed => App.getting_ready(square, random.new(u64(seed))))
+test "any child may be it first, in an evening or in a single round" {
+  single: Square? = each(none, :fountain, :market, :canal)
+  rounds = List.filled_by(100, seed => {
+    var started = App.new(random.new(u64(seed)))
+    if single is some(square) { started.begin_single_round(square) } else { started.go_on() }
+    started
+  })
+
   for name in Name.all {
     expect rounds.count(started => started.game.chaser == name) >= 10
   }
 }
 
 test "a car's headlights come by in the first quarter of a minute" {
-  var started = App.getting_ready(:fountain, random.new(each(1, 2)))
+  var started = App.getting_ready(:fountain, none, random.new(each(1, 2)))
   while not started.game.lights.any(source => source.kind is :headlights) {
     expect started.game.clock < 300
     started.tick()
@@ -22,7 +27,7 @@ test "a round isn't the same as the one before it" {
 }
 
 test "Enter and R do nothing in the middle of a round" {
-  var started = App.getting_ready(:fountain, random.new(1))
+  var started = App.getting_ready(:fountain, none, random.new(1))
   for _ in 0..countdown_ticks + 10 { started.tick() }
   started.go_on()
   started.replay_again()

@@ -45,8 +45,9 @@ pub fn status_line(edit frame: Frame, message: Str, keys: Str) {
   frame.put(columns - 1 - keys.char_count(), rows - 1, keys, bar)
 }
 
-pub fn countdown(game: Game, ticks_left: Size) -> Text {
-  "{game.square.title}. Ready in {ticks_left.ceil_div(child.ticks_per_second)}"
+pub fn countdown(game: Game, is_evening: Bool, ticks_left: Size) -> Text {
+  round = if is_evening { "Round {game.square.number()} of {Square.all.size}: " } else { "" }
+  "{round}{game.square.title}. Ready in {ticks_left.ceil_div(child.ticks_per_second)}"
 }
 
 // What the player most needs to know now.
@@ -117,8 +118,9 @@ pub fn title_card(edit frame: Frame, palette: ColorSupport) {
     words("Space ducks: a short shadow, at half speed."),
     words("Hide behind a kiosk. Mind the headlights."),
     [],
-    words("Play a single round:"),
-    words(Square.all.map(square => "{Int(square) + 1} {square.title}").join("   "), loud),
+    words("Enter begins an evening, with a round in each square."),
+    words("Or play a single round:"),
+    words(Square.all.map(square => "{square.number()} {square.title}").join("   "), loud),
   ])
 }
 

@@ -38,11 +38,14 @@ pub fn Area.has(self, cell: Cell) -> Bool {
   @left <= cell.x <= @right and @top <= cell.y <= @bottom
 }
 
+// An evening's rounds are played in this order.
 pub table Square | title: Str {
   fountain       | "Fountain Square"
   market         | "The Market"
   canal          | "The Canal"
 }
+
+pub fn Square.number(self) -> Int { Int(self) + 1 }
 
 // What stands in a square. The rest of it is paving.
 data Plan { lamps: List<Cell>, kiosks: List<Area>, hedges: List<Area>, water: List<Area> }

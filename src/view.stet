@@ -62,7 +62,9 @@ fn screen(app: App, palette: ColorSupport) -> Frame {
       if app.countdown > 0 {
         // There's no room for all of the keys beside this message.
         keys = "Arrows run  Space {duck}  P pause"
-        hud.status_line(edit frame, hud.countdown(app.game, app.countdown), keys)
+        message =
+          hud.countdown(app.game, is_evening: app.evening is not none, ticks_left: app.countdown)
+        hud.status_line(edit frame, message, keys)
       } else {
         keys = "Arrows run  X stop  Space {duck}  P pause  Q quit"
         hud.status_line(edit frame, hud.news(app.game), keys)
@@ -84,11 +86,12 @@ fn screen(app: App, palette: ColorSupport) -> Frame {
     :results => {
       hud.results_card(edit frame, app.game, palette)
       replays = if clips.is_empty() { "" } else { "R replays  " }
-      hud.status_line(
-        edit frame,
-        "Time to go home.",
-        "Enter play again  1/2/3 single round  {replays}Q quit",
-      )
+      if app.next_square() is some(next) {
+        hud.status_line(edit frame, "Next: {next.title}.", "Enter next round  {replays}Q quit")
+      } else {
+        keys = "Enter new evening  1/2/3 single round  {replays}Q quit"
+        hud.status_line(edit frame, "Time to go home.", keys)
+      }
     }
   }
 

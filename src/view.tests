@@ -112,7 +112,7 @@ test "when time runs out, the winner is shown, then the replays, and Enter start
   while sitting.app.phase is :replaying(_) { sitting.app.tick() }
   expect sitting.screen().count("s as it") == 5
   expect sitting.play("r").contains("REPLAY 1/")
-  expect sitting.play("\r").contains("play again")
+  expect sitting.play("\r").contains("new evening")
   expect sitting.play("\r").starts_with(" 3:00") and sitting.app.recorder.clips.is_empty()
 }
 
@@ -173,8 +173,8 @@ test "a round with no tags has no replays" {
   staging.play(edit staged, staged.ticks_left())
   var sitting = Sitting.at(staged)
   expect sitting.play("", 80).contains("Time's up!")
-  expect sitting.play("", 1).contains("Enter play again  1/2/3 single round  Q quit")
-  expect sitting.play("r", 1).contains("Enter play again  1/2/3 single round  Q quit")
+  expect sitting.play("", 1).contains("Enter new evening  1/2/3 single round  Q quit")
+  expect sitting.play("r", 1).contains("Enter new evening  1/2/3 single round  Q quit")
 }
 
 test "the children play behind the title for as long as it's up, and Enter starts afresh" {
@@ -202,7 +202,7 @@ test "nothing moves in the countdown, Enter doesn't skip it, and my key waits fo
   var frame = sitting.frame()
   for tick in 0..60 {
     lines = frame.text().lines()
-    expect lines[23].starts_with(" Fountain Square. Ready in {3 - tick / 20}  ")
+    expect lines[23].starts_with(" Round 1 of 3: Fountain Square. Ready in {3 - tick / 20}  ")
     expect lines[0].words().list().join(" ") == "3:00 ME 0.00 BO 0.00 JO 0.00 AL 0.00 VI 0.00"
     expect scene_of(frame) == scene_of(hud.scene(start, :true_color))
     expect right_half(frame, start.child(:bo).at).1.reverse
@@ -257,7 +257,49 @@ test "a single round has no totals, and digits do nothing until its results" {
   results = sitting.play("\r")
   expect card_lines(results).size == 6 and results.count("s as it") == 5
   expect results.contains("1/2/3 single round")
-  expect sitting.play("2").lines()[23].starts_with(" The Market. Ready in 3  ")
+  (key, next) = each(("2", "The Market"), ("\r", "Round 1 of 3: Fountain Square"))
+  expect sitting.play(key).lines()[23].starts_with(" {next}. Ready in 3  ")
+}
+
+// Plays to the end of a round and skips its replays. Returns how many ticks each child was it for.
+fn Sitting.finish_round(edit self) -> [Int; child.count] {
+  var ticks = [0; child.count]
+  while not @app.game.is_over() {
+    if @app.countdown == 0 { ticks[Int(@app.game.chaser)] += 1 }
+    if @app.game.chaser == :player and chaser.next_move(@app.game).direction is some(direction) {
+      @app.controls.turn(direction)
+    }
+
+    @app.tick()
+  }
+
+  expect @play("", 1).contains("Time's up!") and @play("\r").contains("REPLAY 1/3")
+  _ = @play("\r")
+  ticks
+}
+
+test "an evening goes through the squares, and counts each round once, however often it's replayed" {
+  set_time_limit(120s)
+  var sitting = Sitting.at_title(), totals = [0; child.count]
+  for i, title in ["Fountain Square", "The Market", "The Canal"] {
+    expect sitting.play("\r").contains(" Round {i + 1} of 3: {title}. Ready in 3  ")
+    for j, ticks in sitting.finish_round() { totals[j] += ticks }
+    expect sitting.app.recorder.clips.all(clip => clip.states[0].square.title == title)
+
+    results = sitting.screen()
+    for _ in 0..2 {
+      expect sitting.play("r").contains("REPLAY 1/3")
+      while sitting.app.phase is :replaying(_) { sitting.app.tick() }
+    }
+
+    expect sitting.play(if i < 2 { "123" } else { "" }, 2) == results
+    expect results.contains("1/2/3") == (i == 2) and results.contains("Enter next round") == (i < 2)
+    for j, name in child.Name.all { expect sitting.app.evening?.total(name) == totals[j] }
+  }
+
+  expect sitting.play("\r").contains(" Round 1 of 3: Fountain Square. Ready in 3  ")
+  ticks = sitting.finish_round()
+  for j, name in child.Name.all { expect sitting.app.evening?.total(name) == ticks[j] }
 }
 
 test "a player who's caught ducking stands up to chase" {
