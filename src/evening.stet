@@ -3,6 +3,8 @@ import ./child { Name }
 import ./game { Game, Times }
 import ./square { Square }
 
+pub type Total = Int where 0 <= it <= 3 * game.round_ticks
+
 // `rounds` has those that are finished, in the order that they were played.
 pub type Evening { pub readonly rounds: List<Times> = [] }
   claim @rounds.size <= 3
@@ -22,7 +24,7 @@ pub fn Evening.add(edit self, round: Game) {
   @rounds.push(round.ticks_as_it)
 }
 
-pub fn Evening.total(self, name: Name) -> Size { @rounds.sum(times => Int(times[Int(name)])) }
+pub fn Evening.total(self, name: Name) -> Total { @rounds.sum(times => Int(times[Int(name)])) }
 
 // The least total is first, and equals are in the order of the scoreboard.
 pub fn Evening.standings(self) -> List<Name> { Name.all.sorted_by(name => @total(name)) }

@@ -2,6 +2,7 @@
 import colors { ColorSupport }
 import extra/tui { Frame, Run, Style }
 import ./child { Name }
+import ./evening { Evening, Total }
 import ./game { Game }
 import ./picture
 import ./square { Square }
@@ -10,13 +11,14 @@ import ./square { Square }
 pub const columns = picture.columns
 pub const rows = picture.rows + 2
 
+const column_width = 9
 const news_ticks = 3 * child.ticks_per_second
 
 const bar = Style { color: :rgb(190, 180, 200), background: :rgb(16, 14, 28) }
 const loud = Style { ..bar, color: :rgb(255, 220, 110), bold: true }
 
 // Two places are enough to show every tick, so times that look equal are equal.
-fn seconds(ticks: game.Ticks) -> Text {
+fn seconds(ticks: Total) -> Text {
   hundredths = ticks * 100 / child.ticks_per_second
   "{hundredths / 100}.{(hundredths % 100).zero_pad(2)}"
 }
@@ -124,7 +126,7 @@ pub fn title_card(edit frame: Frame, palette: ColorSupport) {
   ])
 }
 
-pub fn results_card(edit frame: Frame, game: Game, palette: ColorSupport) {
+pub fn results_card(edit frame: Frame, game: Game, evening: Evening?, palette: ColorSupport) {
   // The card's headline is the verdict on just those who were it for the least time.
   claim card.calls.size == 1
   claim before card(_, lines) {
@@ -135,8 +137,37 @@ pub fn results_card(edit frame: Frame, game: Game, palette: ColorSupport) {
     }
   }
 
+  // After round 3, and no sooner, the next line is the verdict on just those with the least total.
+  claim if evening?.rounds.size != 3 { evening_verdict never called }
+  claim before card(_, lines) {
+    if evening is some(whole) and whole.rounds.size == 3 {
+      any evening_verdict(named) returned headline {
+        lines.get(2) == words(headline, loud) and every name: Name {
+          named.has(name) == every other: Name { whole.total(name) <= whole.total(other) }
+        }
+      }
+    }
+  }
+
+  var lines: List<List<Run>> = [[], words(verdict(game.winners()), loud)]
+  if evening is some(whole) and whole.is_over() {
+    lines.push(words(evening_verdict(whole.leaders()), loud))
+  }
+
+  lines.push([])
+  lines += if evening is some(so_far) {
+    evening_times(so_far, palette)
+  } else {
+    round_times(game, palette)
+  }
+
+  lines.push([])
+  card(edit frame, lines)
+}
+
+fn round_times(game: Game, palette: ColorSupport) -> List<List<Run>> {
   winners = game.winners()
-  var lines: List<List<Run>> = [[], words(verdict(winners), loud), []]
+  var lines = List<List<Run>>()
   for name in Name.all.sorted_by(name => game.time_as_it(name)) {
     style = if winners.has(name) { loud } else { bar }
     time = seconds(game.time_as_it(name)).pad_start(6)
@@ -146,8 +177,32 @@ pub fn results_card(edit frame: Frame, game: Game, palette: ColorSupport) {
     )
   }
 
-  lines.push([])
-  card(edit frame, lines)
+  lines
+}
+
+// A table with a column for each round and one for the totals. The least in each is highlighted.
+fn evening_times(evening: Evening, palette: ColorSupport) -> List<List<Run>> {
+  var headings = " ".repeat(4)
+  for i in 0..evening.rounds.size { headings += "Round {i + 1}".pad_start(column_width) }
+
+  var lines: List<List<Run>> = [
+    words("Seconds as it"),
+    words(headings + "Total".pad_start(column_width)),
+  ]
+  for name in evening.standings() {
+    var line = words(" {name.upright} ", picture.badge(name, false, palette))
+    for times in evening.rounds {
+      line += table_entry(times[Int(name)], is_least: times[Int(name)] == times.min())
+    }
+
+    lines.push(line + table_entry(evening.total(name), is_least: evening.leaders().has(name)))
+  }
+
+  lines
+}
+
+fn table_entry(ticks: Total, is_least: Bool) -> List<Run> {
+  words(seconds(ticks).pad_start(column_width), if is_least { loud } else { bar })
 }
 
 fn verdict(winners: [Name]) -> Text {
@@ -156,9 +211,23 @@ fn verdict(winners: [Name]) -> Text {
   match winners {
     [:player] => "You win!"
     [winner] => "{winner.title} wins!"
-    else => {
-      titles = winners.map(name => name.title)
-      "{titles[..titles.size - 1].join(", ")} and {titles[titles.size - 1]} share the win!"
-    }
+    else => "{listed(winners)} share the win!"
   }
+}
+
+fn evening_verdict(winners: [Name]) -> Text {
+  require not winners.is_empty()
+
+  match winners {
+    [:player] => "You win the evening!"
+    [winner] => "{winner.title} wins the evening!"
+    else => "{listed(winners)} share the evening!"
+  }
+}
+
+fn listed(names: [Name]) -> Text {
+  require names.size >= 2
+
+  titles = names.map(name => name.title)
+  "{titles[..titles.size - 1].join(", ")} and {titles[titles.size - 1]}"
 }

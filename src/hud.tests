@@ -10,6 +10,10 @@ expect verdict([:player]) == "You win!"
 expect verdict([:jo]) == "Jo wins!"
 expect verdict([:player, :bo, :vi]) == "You, Bo and Vi share the win!"
 
+expect evening_verdict([:player]) == "You win the evening!"
+expect evening_verdict([:bo]) == "Bo wins the evening!"
+expect evening_verdict(Name.all) == "You, Bo, Jo, Al and Vi share the evening!"
+
 test "a verdict names every winner once, and nobody else" {
   chosen = each(1..32)
   winners = Name.all.filter(name => ((chosen >> Int(name)) & 1) == 1)
@@ -93,7 +97,22 @@ test "a player who's it is told to wait until the count is over" {
 
 test "the results highlight the winners' times, and no others" {
   var frame = Frame.new((columns, rows))
-  results_card(edit frame, staging.scene(:bo, staging.in_shade, Cell { x: 20, y: 5 }), :true_color)
+  results_card(
+    edit frame,
+    staging.scene(:bo, staging.in_shade, Cell { x: 20, y: 5 }),
+    none,
+    :true_color,
+  )
   times = frame.runs().flat_map(runs => runs.filter(run => run.text.contains("s as it")))
   expect times.map(run => run.style) == [loud, loud, loud, loud, bar]
+}
+
+test "an evening's table highlights the least time in each column" {
+  set_time_limit(120s)
+  var evening = Evening.new()
+  evening.add(staging.finished(:fountain, :bo, [20, 30, 40, 70, 20]))
+  evening.add(staging.finished(:market, :player, [50, 10, 40, 30, 50]))
+  highlighted =
+    evening_times(evening, :true_color).flat_map(runs => runs.filter(run => run.style == loud))
+  expect highlighted.map(run => run.text.trim()).join(" ") == "10.00 40.00 20.00 20.00"
 }

@@ -42,8 +42,11 @@ fn screen(app: App, palette: ColorSupport) -> Frame {
     }
   }
 
-  // The results are this round's, and are shown when it's over.
-  claim before hud.results_card(_, ended, _) { ended == app.game and ended.is_over() }
+  // The results are this round's and this evening's, and are shown when the round is over.
+  claim before hud.results_card(_, ended, evening, _) {
+    ended == app.game and ended.is_over() and evening == app.evening
+  }
+
   claim if app.phase is :announcing(_) | :results { hud.results_card called }
 
   // No card covers the square, and so perhaps a tag, during a round or a replay.
@@ -72,7 +75,7 @@ fn screen(app: App, palette: ColorSupport) -> Frame {
     }
     :paused => hud.status_line(edit frame, "Paused.", "P go on  Q quit")
     :announcing(_) => {
-      hud.results_card(edit frame, app.game, palette)
+      hud.results_card(edit frame, app.game, app.evening, palette)
       hud.status_line(edit frame, "Time's up!", "Enter go on  Q quit")
     }
     :replaying(position) => {
@@ -84,7 +87,7 @@ fn screen(app: App, palette: ColorSupport) -> Frame {
       )
     }
     :results => {
-      hud.results_card(edit frame, app.game, palette)
+      hud.results_card(edit frame, app.game, app.evening, palette)
       replays = if clips.is_empty() { "" } else { "R replays  " }
       if app.next_square() is some(next) {
         hud.status_line(edit frame, "Next: {next.title}.", "Enter next round  {replays}Q quit")

@@ -1,9 +1,10 @@
 // A Session runs the view with no terminal.
 import random
 import ./chaser
+import ./evening { Evening }
 import ./game
 import ./replay { Position, Recorder }
-import ./square { Cell }
+import ./square { Cell, Square }
 import ./staging { right_half, text_at }
 import ./traffic
 
@@ -300,6 +301,86 @@ test "an evening goes through the squares, and counts each round once, however o
   expect sitting.play("\r").contains(" Round 1 of 3: Fountain Square. Ready in 3  ")
   ticks = sitting.finish_round()
   for j, name in child.Name.all { expect sitting.app.evening?.total(name) == ticks[j] }
+  expect card_lines(sitting.screen())[2] == "Round 1 Total"
+}
+
+// Skips to the results of a round that began as this one did, and ended with these times.
+fn Sitting.end_round_with(edit self, seconds: [Int; child.count]) -> List<Text> {
+  ended = staging.finished(@app.game.square, @app.game.chaser, seconds)
+  @app = App.playing(ended, random.new(1), @app.evening)
+  announced = card_lines(@play("", 1))
+  expect card_lines(@play("\r")) == announced
+  announced
+}
+
+test "each card of an evening has the totals so far, and the last one names its winners" {
+  set_time_limit(120s)
+  var sitting = Sitting.getting_ready()
+  expect not sitting.end_round_with([20, 30, 40, 70, 20]).any(line => line.contains("evening"))
+
+  expect sitting.play("\r").contains("The Market") and sitting.app.game.chaser == :player
+  expect sitting.end_round_with([50, 10, 40, 30, 50]) == [
+    "Bo wins!",
+    "Seconds as it",
+    "Round 1 Round 2 Total",
+    "BO 30.00 10.00 40.00",
+    "ME 20.00 50.00 70.00",
+    "VI 20.00 50.00 70.00",
+    "JO 40.00 40.00 80.00",
+    "AL 70.00 30.00 100.00",
+  ]
+
+  expect sitting.play("\r").contains("The Canal") and sitting.app.game.chaser == :bo
+  expect sitting.end_round_with([15, 45, 60, 10, 50]) == [
+    "Al wins!",
+    "You and Bo share the evening!",
+    "Seconds as it",
+    "Round 1 Round 2 Round 3 Total",
+    "ME 20.00 50.00 15.00 85.00",
+    "BO 30.00 10.00 45.00 85.00",
+    "AL 70.00 30.00 10.00 110.00",
+    "VI 20.00 50.00 50.00 120.00",
+    "JO 40.00 40.00 60.00 140.00",
+  ]
+
+  expect sitting.play("1").lines()[23].starts_with(" Fountain Square. Ready in 3  ")
+}
+
+test "on any terminal, the last card fits whole with a total of 540.00" {
+  set_time_limit(120s)
+  var app = App.new(random.new(1)), evening: Evening? = Evening.new()
+  for place in Square.all {
+    far = staging.in_light
+    var staged = game.Game.new(:player, [], [Cell { x: 19, y: 19 }, far, far, far, far], place)
+    staging.play(edit staged, staged.ticks_left())
+    app = App.playing(staged, random.new(1), evening)
+    app.tick()
+    evening = app.evening
+  }
+
+  for palette in [ColorSupport.true_color, :ansi256, :ansi16, :no_color] {
+    over_square = screen(app, palette).text().lines()[2..22].join("\n")
+    expect "╭╮╰╯".char_list().all(corner => over_square.contains("{corner}"))
+    expect card_lines(over_square)[1] == "Bo, Jo, Al and Vi share the evening!"
+    expect card_lines(over_square).last() == "ME 180.00 180.00 180.00 540.00"
+  }
+}
+
+test "the longest status lines don't run into their keys" {
+  set_time_limit(120s)
+  var sitting = Sitting.at_title()
+  expect sitting.screen().lines()[23].trim()
+    == "Press Enter to play.                                1/2/3 single round  Q quit"
+  expect sitting.play("\r ").lines()[23].trim()
+    == "Round 1 of 3: Fountain Square. Ready in 3     Arrows run  Space stand  P pause"
+
+  sitting = Sitting.at(game.Game.new(:player))
+  expect sitting.play(" ", 40).lines()[23].trim()
+    == "You're it! Step on a shadow.  Arrows run  X stop  Space stand  P pause  Q quit"
+  _ = sitting.play(" ")
+  _ = sitting.finish_round()
+  expect sitting.screen().lines()[23].trim()
+    == "Time to go home.      Enter new evening  1/2/3 single round  R replays  Q quit"
 }
 
 test "a player who's caught ducking stands up to chase" {
