@@ -71,6 +71,8 @@ pub fn App.new(take rng: Rng) -> App {
 }
 
 fn App.getting_ready(square: Square, take evening: Evening?, take rng: Rng) -> App {
+  require evening is none or evening?.next_square() == square
+
   claim result.is_getting_ready(square) and result.evening == evening
 
   first_chaser = evening?.next_chaser() else Name.all[rng.below(child.count)]

@@ -24,10 +24,26 @@ pub fn Evening.add(edit self, round: Game) {
   @rounds.push(round.ticks_as_it)
 }
 
-pub fn Evening.total(self, name: Name) -> Total { @rounds.sum(times => Int(times[Int(name)])) }
+pub fn Evening.total(self, name: Name) -> Total {
+  claim result == @time_in(0, name) + @time_in(1, name) + @time_in(2, name)
+
+  @rounds.sum(times => Int(times[Int(name)]))
+}
+
+// A round that isn't finished counts for nothing.
+spec fn Evening.time_in(self, round: Int, name: Name) -> Int {
+  if @rounds.get(round) is some(times) { times[Int(name)] } else { 0 }
+}
 
 // The least total is first, and equals are in the order of the scoreboard.
-pub fn Evening.standings(self) -> List<Name> { Name.all.sorted_by(name => @total(name)) }
+pub fn Evening.standings(self) -> List<Name> {
+  claim is_permutation(result, Name.all)
+  claim every i in 1..result.size {
+    (@total(result[i - 1]), Int(result[i - 1])) < (@total(result[i]), Int(result[i]))
+  }
+
+  Name.all.sorted_by(name => @total(name))
+}
 
 // Everyone who has the least total, in the order of the scoreboard.
 pub fn Evening.leaders(self) -> List<Name> {

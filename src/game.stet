@@ -140,7 +140,7 @@ pub fn Game.new_tag(self) -> Tag? {
 pub fn Game.tick(edit self, moves: Moves) {
   require not @is_over()
 
-  claim @clock == old @clock + 1 and @cars == old @cars
+  claim @clock == old @clock + 1 and @cars == old @cars and @square == old @square
   claim every name: Name {
     @time_as_it(name) == (old self).time_as_it(name) + if name == old @chaser { 1 } else { 0 }
   }

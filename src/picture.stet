@@ -330,6 +330,11 @@ pub fn badge(name: Name, is_chaser: Bool, palette: ColorSupport) -> Style {
 
 // A chaser who's still counting blinks.
 fn figure(game: Game, name: Name, palette: ColorSupport) -> [Glyph; 2] {
+  // The first chaser, and nobody else, is marked all through the countdown.
+  claim if game.is_at_start() {
+    every shown in result { shown.style.reverse == (name == game.chaser) }
+  }
+
   letters = if game.child(name).is_ducking { name.ducked } else { name.upright }
   style = badge(name, name == game.chaser and game.count_left % 10 < 5, palette)
   [Glyph { text: letters[..1], style }, Glyph { text: letters[1..], style }]

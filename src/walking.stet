@@ -182,7 +182,13 @@ pub fn best_step(from: Cell, goals: [Cell], square: Square, cost: fn(Cell) -> In
 
   distance = try distances.at(from)
   var best: Direction? = none, least_cost = 0
-  for direction in Direction.all {
+  for i, direction in Direction.all {
+    invariant best is not none or every j in 0..i {
+      if from.step(Direction.all[j], square) is some(tried) {
+        not is_within(distances, tried, distance - 1)
+      }
+    }
+
     next = from.step(direction, square) else continue
     if distances.at(next) is some(left)
         and left < distance
