@@ -1,7 +1,7 @@
 #!/usr/bin/env python3
-"""Plays a whole round of the built program in real time, which takes a little over three minutes.
+"""Plays a whole evening of the built program in real time, which takes about eleven minutes.
 
-    slow/round.py tmp/main
+    slow/evening.py tmp/main
 """
 import contextlib
 import fcntl
@@ -37,11 +37,15 @@ def wait_for(text, seconds, keys=b""):
 
 
 wait_for(b"Press Enter", 5)
-os.write(terminal, b"\r")
-start = time.monotonic() + 3  # The countdown comes first.
-wait_for(b"s as it", 200, keys=b"wasdwasdx ")
-length = time.monotonic() - start
-assert 179.5 < length < 182, f"the round took {length:.1f} s"
+for number, card in enumerate([b"Total", b"Total", b"the evening!"], 1):
+    os.write(terminal, b"\r")
+    start = time.monotonic() + 3  # The countdown comes first.
+    wait_for(card, 200, keys=b"wasdwasdx ")
+    length = time.monotonic() - start
+    print(f"round {number} took {length:.1f} s")
+    assert 179.5 < length < 182
+    wait_for(b"REPLAY", 10)
+    wait_for(card, 30)
 os.write(terminal, b"q")
 
 # Read to the end, since it can't exit while the terminal's buffer is full.
@@ -50,4 +54,4 @@ with contextlib.suppress(OSError):
         pass
 _, status, usage = os.wait4(pid, 0)
 assert status == 0
-print(f"{length:.1f} s, {usage.ru_utime:.1f} s of CPU, {usage.ru_maxrss // 1024} MB, {bytes_drawn >> 20} MB drawn")
+print(f"{usage.ru_utime:.1f} s of CPU, {usage.ru_maxrss // 1024} MB, {bytes_drawn >> 20} MB drawn")
