@@ -10,7 +10,7 @@ import ./replay { Position, Recorder }
 import ./square { Square }
 import ./traffic
 
-pub const countdown_ticks = 3 * child.ticks_per_second
+const countdown_ticks = 3 * child.ticks_per_second
 
 // How long the winner is shown before the replays begin.
 const announcement_ticks = 4 * child.ticks_per_second

@@ -1,5 +1,4 @@
 // Helpers for setting up a scene in which only a child or two matter, and for looking at it.
-import arrays
 import extra/tui { Frame }
 import ./child { Move, Name }
 import ./game { Game }
@@ -35,7 +34,8 @@ pub fn after_vi(player: Cell, vi: Cell) -> Game {
 // A whole round in which each child has one turn at being it, for this many seconds. They stand
 // along the top edge, and the chaser waits below the next one until it's time to step up.
 pub fn finished(square: Square, first: Name, seconds: [Int; child.count]) -> Game {
-  places = arrays.map([17, 18, 19, 20, 21], x => Cell { x, y: 0 })
+  var places = [Cell { x: 17, y: 0 }; child.count]
+  for i in 0..child.count { places[i].x += i }
   var staged = Game.new(first, [], places, square)
   while not staged.is_over() {
     chaser = Int(staged.chaser)
