@@ -1,5 +1,8 @@
 # Notes
 
+## Open question
+The arrow is meant to replace its cell's right-hand character, whatever that was. But on the tick of a tag, that character is all that shows the shadow under the chaser's foot, which rule 1 and SPEC.md require. So if a tag is made on the arrow's cell, there's no arrow for that one tick. Is that what the owner wants?
+
 ## What must always hold
 These hold in all three squares.
 
@@ -16,6 +19,8 @@ These hold in all three squares.
 11. Each total is exactly the sum of that child's times in this evening's finished rounds, each counted once, and the least total wins the evening.
 12. A lamp that's out casts no shadow.
 13. All paving can be walked to, and nobody can shelter for a whole round.
+14. The arrow never misleads me: if I step on the next tick, and have pressed no key since it was drawn, I step onto its cell.
+15. The arrow only changes the picture: the same keys on the same ticks give the same moves, tags and times as without it.
 
 ## Other rules
 - A tick is 50 ms. A cell is two characters wide, and steps go up, down, left or right.
@@ -23,9 +28,12 @@ These hold in all three squares.
 - In round 1 and in a single round, the first child to be it is chosen at random. In later rounds it's the child with the least total, and of equals, the leftmost on the scoreboard.
 - Every round follows a countdown of three seconds, which shows the whole square with the first chaser marked. Nobody moves, and no time is charged. P pauses it, Enter doesn't skip it, and it waits for the terminal as a round does. The first chaser's count comes after it.
 - Steering and ducking keys that are pressed in the countdown take effect when the round begins. Of several directions, the last one counts, as it does during a chaser's count.
+- An arrow marks the cell of the player's next step, in the countdown, the round and a pause, ducking or not. It follows a key at once. There's none without a direction or while the way is blocked, nor on the title, in a replay or behind a results card, and computer children never have one.
+- Of two quick turns, the arrow shows the one that will be taken first. That's the second if the first is blocked, or if they were typed in the countdown or the player's count.
+- The arrow replaces the right half of its cell, even a child's or a shadow's, and keeps that half's background. It's white on dark colors and black on pale ones, and on the chaser it has the color of the letters.
 - Whoever becomes it stands and counts for two seconds, which count as time being it.
 - Children can run through each other. Touching a child isn't a tag, but a lit child's shadow begins at their feet, so they can be caught there.
-- When a child stands on someone else's shadow, the right half of the cell shows that shadow. In a crowd, the left half shows the child who has just made a tag, or else the chaser, or else the player.
+- When a child stands on someone else's shadow, the right half of the cell shows that shadow, unless the arrow is there. In a crowd, the left half shows the child who has just made a tag, or else the chaser, or else the player.
 - With 16 or 256 colors, every dot differs in color from its paving, and no paving, hedge or water has the chaser's color or any child's. In 16, paving is only red in the brief glow round a tag.
 - Where shadows overlap, the cell belongs to the nearer child, and only that child can be tagged on it. If they're equally near, it goes to whoever comes sooner after the chaser on the scoreboard, going round. The chaser's own shadow never covers another.
 - Hedges and water stop feet but not light, so a shadow on them is out of reach. Only kiosks block light. A lit child's shadow may stretch past the end of the light's reach.
