@@ -7,7 +7,7 @@ import ./controls { Controls }
 import ./evening { Evening }
 import ./game { Game }
 import ./replay { Position, Recorder }
-import ./square { Square }
+import ./square { Direction, Square }
 import ./traffic
 
 const countdown_ticks = 3 * child.ticks_per_second
@@ -199,6 +199,17 @@ fn App.play(edit self) {
   // A player who was caught ducking wouldn't want to begin the chase at half speed.
   if @game.chaser == :player and not was_it { @controls.stand_up() }
   @recorder.record(@game)
+}
+
+// The way of the player's next step, or none if there's no round on or they're going nowhere.
+pub fn App.next_step(self) -> Direction? {
+  if @phase is not :playing | :paused { return none }
+  is_counting = @game.chaser == :player and @game.count_left > 0
+  @controls.next_step(
+    @game.child(:player).at,
+    @game.square,
+    must_wait: @countdown > 0 or is_counting,
+  )
 }
 
 // Whatever the player does, no computer runner stays on a cell with another child for ten ticks.

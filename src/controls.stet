@@ -1,7 +1,7 @@
 // Turns key presses into the player's moves. A terminal doesn't say when a key is released, so a
 // direction holds until it's changed.
 import ./child { Child, Move }
-import ./square { Direction }
+import ./square { Cell, Direction, Square }
 
 pub type Controls {
   heading: Direction? = none,
@@ -37,6 +37,17 @@ pub fn Controls.stop(edit self) { self = Controls { is_ducking: @is_ducking } }
 pub fn Controls.stand_up(edit self) { @is_ducking = false }
 
 pub fn Controls.toggle_duck(edit self) { @is_ducking = not @is_ducking }
+
+// The way that the player will step from this cell if no other key is pressed, or none if they'll
+// stay on it. The first of two turns is never made if it's blocked, or if they have to wait.
+pub fn Controls.next_step(self, from: Cell, square: Square, must_wait: Bool) -> Direction? {
+  if not must_wait and @heading is some(first) and from.step(first, square) is not none {
+    return first
+  }
+
+  last = try (@next_heading else @heading)
+  if from.step(last, square) is none { none } else { last }
+}
 
 // Returns the move for this tick.
 pub fn Controls.next_move(edit self, player: Child) -> Move {
