@@ -5,7 +5,7 @@ import ./child { Name }
 import ./evening { Evening, Total }
 import ./game { Game }
 import ./picture
-import ./square { Square }
+import ./square { Direction, Square }
 
 // The picture has a line of text above it, and one below.
 pub const columns = picture.columns
@@ -29,9 +29,9 @@ fn clock(ticks_left: Int) -> Text {
 }
 
 // The picture, under a line that has the time left and each child's seconds as it.
-pub fn scene(game: Game, palette: ColorSupport) -> Frame {
+pub fn scene(game: Game, palette: ColorSupport, next_step: Direction? = none) -> Frame {
   var frame = Frame.new((columns, rows))
-  frame.put_frame(0, 1, picture.draw(game, palette))
+  frame.put_frame(0, 1, picture.draw(game, palette, next_step))
   frame.put(0, 0, " {clock(game.ticks_left())}".pad_end(columns), loud)
   for i, name in Name.all {
     is_chaser = name == game.chaser

@@ -7,7 +7,7 @@ import ./game { Game }
 import ./keeper { Keeper }
 import ./lamps
 import ./light { Light }
-import ./square { Cell }
+import ./square { Cell, Direction }
 import ./swatch { Swatch }
 import ./traffic
 
@@ -18,6 +18,9 @@ pub const rows = square.height + 2
 
 const flash_ticks = 16
 const flash_radius = 4
+
+// Black and white stand out equally from a gray of this level.
+const middle_gray = 118
 
 // The light from the sky fades from one to the other over a round.
 const sunset = rgb(0.27, 0.19, 0.32)
@@ -60,6 +63,13 @@ table hatching(name: Name) -> Str {
   :vi     => "*"
 }
 
+table arrow(direction: Direction) -> Str {
+  :up    => "↑"
+  :down  => "↓"
+  :left  => "←"
+  :right => "→"
+}
+
 table glow(kind: light.Kind) -> Rgb {
   :streetlamp => rgb(0.8, 0.58, 0.2)
   :headlights => rgb(0.75, 0.9, 1.1)
@@ -86,7 +96,8 @@ fn fitted(style: Style, ink: Swatch, paper: Swatch, palette: ColorSupport) -> St
   }
 }
 
-pub fn draw(game: Game, palette: ColorSupport) -> Frame {
+// `next_step` is the way that the player is about to go, if that's to be shown.
+pub fn draw(game: Game, palette: ColorSupport, next_step: Direction? = none) -> Frame {
   var frame = Frame.new((columns, rows))
   draw_road(edit frame, 0)
   draw_road(edit frame, rows - 1)
@@ -97,7 +108,8 @@ pub fn draw(game: Game, palette: ColorSupport) -> Frame {
   }
 
   for cell in square.cells {
-    for half, shown in tile(game, cell, light_on(cell, game) + flash(game, cell), palette) {
+    lit = light_on(cell, game) + flash(game, cell)
+    for half, shown in tile_with_arrow(game, cell, lit, palette, next_step) {
       frame.put(2 * cell.x + half, cell.y + 1, shown.text, shown.style)
     }
   }
@@ -126,7 +138,7 @@ fn draw_road(edit frame: Frame, row: Int) {
 }
 
 // The car is behind its headlights, and its beam lies on the road ahead of them.
-fn draw_car(edit frame: Frame, headlights: Light, facing: square.Direction) {
+fn draw_car(edit frame: Frame, headlights: Light, facing: Direction) {
   row = headlights.y + 1
   reach = headlights.kind.reach
   for ahead in 1..=reach {
@@ -167,6 +179,45 @@ fn flash(game: Game, cell: Cell) -> Rgb {
   distance = F32((cell.x - tag.at.x).pow(2) + (cell.y - tag.at.y).pow(2)).sqrt()
   nearness = 1 - distance / F32(flash_radius)
   rgb(1.5, 0.1, 0.3) * shading.saturate(fading) * shading.saturate(nearness)
+}
+
+// The arrow has the right half of the cell that the player will step onto. It only gives way to a
+// tag, since that half is all that shows of the shadow under the chaser's foot.
+fn tile_with_arrow(
+  game: Game,
+  cell: Cell,
+  lit: Rgb,
+  palette: ColorSupport,
+  next_step: Direction?,
+) -> [Glyph; 2] {
+  [left, right] = tile(game, cell, lit, palette)
+  if next_step is some(direction)
+      and game.child(:player).at.step(direction, game.square) == cell
+      and game.new_tag()?.at != cell {
+    return [left, Glyph { text: arrow(direction), style: arrow_style(right.style, palette) }]
+  }
+
+  [left, right]
+}
+
+// No one color shows up both in the shade and in headlights, so the arrow is white or black.
+fn arrow_style(under: Style, palette: ColorSupport) -> Style {
+  // The chaser's colors are reversed, so a new ink would be a new background.
+  if under.reverse { return under }
+
+  is_dark = if under.background is :rgb(r, g, b) {
+    3 * Int(r) + 6 * Int(g) + Int(b) < 10 * middle_gray
+  } else {
+    swatch.is_dark(under.background, palette)
+  }
+
+  ink = if is_dark {
+    Swatch.player.color(palette) else color(shading.white)
+  } else {
+    Swatch.black.color(palette) else color(shading.black)
+  }
+
+  Style { ..under, color: ink }
 }
 
 // A child takes up the whole cell, unless someone else's shadow or a second child is there too.

@@ -120,3 +120,38 @@ test "shade stops looking like shade when the kiosk's light comes on" {
   play(edit staged, 50)
   expect text_at(draw(staged, :no_color), hideout) == ". "
 }
+
+test "the arrow changes one character and its ink, whatever was there" {
+  (player, ahead) = (Cell { x: 20, y: 5 }, Cell { x: 21, y: 5 })
+  (chaser, bo, jo, before, after) = each(
+    (Name.vi, in_shade, in_shade, "░░", "░→"),
+    (Name.vi, ahead, in_shade, "BO", "B→"),
+    (Name.bo, ahead, in_shade, "B░", "B→"),
+    (Name.vi, ahead, ahead, "B░", "B→"),
+  )
+
+  staged = Game.new(chaser, places: [player, bo, jo, in_shade, in_shade])
+  (plain, marked) = (draw(staged, :true_color), draw(staged, :true_color, :right))
+  expect text_at(plain, ahead) == before and text_at(marked, ahead) == after
+
+  (column, row) = (2 * ahead.x + 1, ahead.y + 1)
+  (under, over) = (style_at(plain, column, row), style_at(marked, column, row))
+  expect over == if under.reverse { under } else { Style { ..under, color: over.color } }
+  var expected = plain
+  expected.put(column, row, "→", over)
+  expect marked.runs() == expected.runs()
+}
+
+fn style_at(frame: Frame, column: Int, row: Int) -> Style {
+  frame.runs()[row].flat_map(run => run.text.char_list().map(_ => run.style))[column]
+}
+
+test "the arrow doesn't hide the shadow that a tag is made on, and is back a tick later" {
+  ahead = Cell { x: 21, y: 5 }
+  var staged = scene(:bo, Cell { x: 20, y: 5 }, ahead)
+  expect text_at(draw(staged, :true_color, :right), ahead) == "B→"
+  play(edit staged, 1)
+  expect staged.new_tag()?.at == ahead and text_at(draw(staged, :true_color, :right), ahead) == "B░"
+  play(edit staged, 1)
+  expect text_at(draw(staged, :true_color, :right), ahead) == "B→"
+}

@@ -34,3 +34,9 @@ pub fn Swatch.color(self, palette: ColorSupport) -> Color? {
     :true_color | :no_color | :plain => none
   }
 }
+
+// Whether white shows up better than black on this color. Of 16, all lamplit paving is one gray,
+// which many terminals make a dark one.
+pub fn is_dark(color: Color, palette: ColorSupport) -> Bool {
+  [Swatch.black, :shade, :dim_paving, :flash].any(dark => dark.color(palette) == color)
+}

@@ -34,7 +34,7 @@ pub fn show(edit app: App, palette: ColorSupport, is_behind: Bool) {
 fn screen(app: App, palette: ColorSupport) -> Frame {
   // The picture is of the game as it is now, or in a replay, of a state that it really was in.
   claim picture.draw.calls.size == 1
-  claim before picture.draw(shown, _) {
+  claim before picture.draw(shown, _, _) {
     if app.phase is :replaying(position) {
       position.is_at(shown, app.recorder.clips) and app.recorder.history.has(shown)
     } else {
@@ -54,7 +54,7 @@ fn screen(app: App, palette: ColorSupport) -> Frame {
 
   clips = app.recorder.clips
   state = if app.phase is :replaying(position) { position.state(clips) } else { app.game }
-  var frame = hud.scene(state, palette)
+  var frame = hud.scene(state, palette, app.next_step())
   match app.phase {
     :title => {
       hud.title_card(edit frame, palette)

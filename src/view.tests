@@ -205,7 +205,8 @@ test "nothing moves in the countdown, Enter doesn't skip it, and my key waits fo
     lines = frame.text().lines()
     expect lines[23].starts_with(" Round 1 of 3: Fountain Square. Ready in {3 - tick / 20}  ")
     expect lines[0].words().list().join(" ") == "3:00 ME 0.00 BO 0.00 JO 0.00 AL 0.00 VI 0.00"
-    expect scene_of(frame) == scene_of(hud.scene(start, :true_color))
+    expect scene_of(frame)
+      == scene_of(hud.scene(start, :true_color, if tick > 25 { :left } else { none }))
     expect right_half(frame, start.child(:bo).at).1.reverse
     if tick == 25 { sitting.session.send_keys("\x1b[D\r") }
     frame = sitting.next_frame()
@@ -486,7 +487,10 @@ test "a replay puts on the screen what was there before the tag, at half speed, 
       sitting.session.send_keys(key_to_chase(sitting.app.game))
     }
 
-    seen.push(scene_of(sitting.next_frame()))
+    // A replay has all that was on the screen but the arrow.
+    (frame, played) = (sitting.next_frame(), sitting.app.game)
+    expect scene_of(frame) == scene_of(hud.scene(played, :true_color, sitting.app.next_step()))
+    seen.push(scene_of(hud.scene(played, :true_color)))
   }
 
   clips = sitting.app.recorder.clips
