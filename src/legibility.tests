@@ -6,14 +6,18 @@ import ./child { Name }
 import ./computer { Computer }
 import ./game { Game }
 import ./hud
-import ./square { Cell, Square }
+import ./square { Cell, Direction, Square }
 import ./staging
 import ./traffic
 
 // Each row of the screen, as characters with their styles.
-fn shown(played: Game, palette: ColorSupport) -> List<List<(Char, Style)>> {
+fn shown(
+  played: Game,
+  palette: ColorSupport,
+  next_step: Direction? = none,
+) -> List<List<(Char, Style)>> {
   var display = tui.Display.new(tui.Modes { palette }), terminal = tui.Pane.new(80, 24, 0)
-  _ = terminal.push(display.draw(hud.scene(played, palette)).bytes)
+  _ = terminal.push(display.draw(hud.scene(played, palette, next_step)).bytes)
   terminal.frame(0).runs().map(runs => {
     var row = runs.flat_map(run => run.text.char_list().map(char => (char, run.style)))
     row.grow_to(80, (' ', Style {}))
@@ -41,6 +45,7 @@ const first_sixteen = [
 
 // The red, green and blue that xterm shows.
 fn levels(color: Color) -> List<Int> {
+  if color is :rgb(r, g, b) { return [Int(r), Int(g), Int(b)] }
   number = if color is :numbered(n) {
     Int(n)
   } else {
@@ -148,4 +153,74 @@ test "on any terminal, the Canal's bridges and its lit, failing and dead lamps c
       }
     }
   }
+}
+
+fn luminance(color: Color) -> F64 {
+  [r, g, b] = levels(color).map(level => (F64(level) / 255).pow(2.2)) else panic("it has three")
+  0.2126 * r + 0.7152 * g + 0.0722 * b
+}
+
+// The WCAG's ratio, which should be at least 3 for a symbol.
+fn contrast(style: Style) -> F64 {
+  (ink, paper) = (luminance(style.color), luminance(style.background))
+  (max(ink, paper) + 0.05) / (min(ink, paper) + 0.05)
+}
+
+const palettes = [ColorSupport.true_color, :ansi256, :ansi16, :no_color]
+
+// Returns the cell's left-hand character.
+fn expect_clear_arrow(played: Game, way: Direction, palette: ColorSupport) -> Char {
+  cell = played.child(:player).at.step(way, played.square) else panic("the way is blocked")
+  (row, column) = (cell.y + 2, 2 * cell.x)
+  (plain, marked) = (shown(played, palette)[row], shown(played, palette, way)[row])
+  (char, style) = marked[column + 1]
+  expect char == ['↑', '↓', '←', '→'][Int(way)] and marked[column] == plain[column]
+  expect style.background == plain[column + 1].1.background
+  if palette is :no_color { expect style.color is :usual } else { expect contrast(style) >= 3.5 }
+
+  marked[column].0
+}
+
+test "on any terminal, the arrow stands out in the shade, by a lamp and just ahead of headlights" {
+  (player, way, ticks, left) = each(
+    (Cell { x: 2, y: 4 }, Direction.up, 0, ' '),
+    (Cell { x: 13, y: 5 }, Direction.left, 0, '.'),
+    (Cell { x: 17, y: 1 }, Direction.up, 91, '.'),
+  )
+
+  // On tick 91, its headlights are at column 18, facing left.
+  car = traffic.Car { sets_off_at: 1, is_on_top_road: true }
+  far = Cell { x: 39, y: 19 }
+  var staged = Game.new(:bo, [car], [player, far, far, far, far])
+  staging.play(edit staged, ticks)
+
+  expect car.headlights(91)?.x == 18
+  expect expect_clear_arrow(staged, way, each(palettes)) == left
+}
+
+test "through a round, the arrow stands out on whatever is ahead of me" {
+  set_time_limit(120s)
+  place = each(Square.all)
+  var rng = random.new(4), computer = Computer.new(rng.next())
+  var played = Game.new(:al, traffic.timetable(game.round_ticks, edit rng), square: place)
+  while not played.is_over() {
+    played.tick(computer.next_moves(played))
+    if played.clock % 29 != 0 and not is_near_fresh_tag(played, played.child(:player).at) {
+      continue
+    }
+
+    way = Direction.all[rng.below(4)]
+    if played.child(:player).at.step(way, place) is some(cell) and played.new_tag()?.at != cell {
+      for palette in palettes { _ = expect_clear_arrow(played, way, palette) }
+    }
+  }
+}
+
+test "the arrow stands out on each child, whether or not they're it" {
+  (name, is_it) = (each(Name.bo, :jo, :al, :vi), each(true, false))
+  var places = [Cell { x: 39, y: 19 }; child.count]
+  places[Int(Name.player)] = staging.in_shade
+  places[Int(name)] = Cell { x: 1, y: 0 }
+  staged = Game.new(if is_it { name } else { :player }, places: places)
+  expect "{expect_clear_arrow(staged, :right, each(palettes))}" == name.upright[..1]
 }
