@@ -212,6 +212,18 @@ pub fn App.next_step(self) -> Direction? {
   )
 }
 
+// If the player steps on the next tick, it's the step that was foretold.
+pub fn a_step_is_foretold(take app: App) -> Bool {
+  require app.phase is not :title
+
+  claim result
+
+  (from, foretold) = (app.game.child(:player).at, app.next_step())
+  app.tick()
+  to = app.game.child(:player).at
+  to == from or foretold is some(direction) and from.step(direction, app.game.square) == to
+}
+
 // Whatever the player does, no computer runner stays on a cell with another child for ten ticks.
 pub fn no_runner_rests_on_another(take app: App, name: Name, inputs: [Controls; 10]) -> Bool {
   require app.phase is :playing, app.countdown == 0, app.game.ticks_left() >= 10, name != :player

@@ -190,6 +190,31 @@ fn tile_with_arrow(
   palette: ColorSupport,
   next_step: Direction?,
 ) -> [Glyph; 2] {
+  claim if next_step is some(direction)
+      and game.child(:player).at.step(direction, game.square) == cell
+      and game.new_tag()?.at != cell {
+    under = tile(game, cell, lit, palette)
+    result[0] == under[0]
+      and result[1].text == arrow(direction)
+      and result[1].style.background == under[1].style.background
+      and (not result[1].style.reverse and not under[1].style.reverse
+        or result[1].style == under[1].style)
+  } else {
+    result == tile(game, cell, lit, palette)
+  }
+
+  // Nothing else is drawn as an arrow, so the player can trust any that they see.
+  claim every shown in result {
+    player = game.child(:player).at
+    (shown.text != "↑" or next_step == :up and cell.x == player.x and cell.y == player.y - 1)
+      and (shown.text != "↓"
+        or next_step == :down and cell.x == player.x and cell.y == player.y + 1)
+      and (shown.text != "←"
+        or next_step == :left and cell.x == player.x - 1 and cell.y == player.y)
+      and (shown.text != "→"
+        or next_step == :right and cell.x == player.x + 1 and cell.y == player.y)
+  }
+
   [left, right] = tile(game, cell, lit, palette)
   if next_step is some(direction)
       and game.child(:player).at.step(direction, game.square) == cell
@@ -336,8 +361,15 @@ fn foremost(game: Game, cell: Cell) -> Name? {
   Name.all.first_where(name => game.child(name).at == cell)
 }
 
-// Whenever a tick makes someone else it, that tick's picture has their shadow under the old chaser.
-pub fn a_tag_is_seen(before: Game, moves: game.Moves, lit: Rgb, palette: ColorSupport) -> Bool {
+// Whenever a tick makes someone else it, that tick's picture has their shadow under the old chaser,
+// whichever way the player is heading.
+pub fn a_tag_is_seen(
+  before: Game,
+  moves: game.Moves,
+  lit: Rgb,
+  palette: ColorSupport,
+  next_step: Direction?,
+) -> Bool {
   require not before.is_over()
 
   claim result
@@ -345,7 +377,7 @@ pub fn a_tag_is_seen(before: Game, moves: game.Moves, lit: Rgb, palette: ColorSu
   var after = before
   after.tick(moves)
   after.chaser == before.chaser
-    or tile(after, after.child(before.chaser).at, lit, palette)
+    or tile_with_arrow(after, after.child(before.chaser).at, lit, palette, next_step)
       == [figure(after, before.chaser, palette)[0], shadow_glyph(after.chaser, palette)]
 }
 

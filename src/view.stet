@@ -42,6 +42,11 @@ fn screen(app: App, palette: ColorSupport) -> Frame {
     }
   }
 
+  // The arrow is for the player's next step, and is only drawn in a countdown, a round or a pause.
+  claim before picture.draw(_, _, next_step) {
+    if app.phase is :playing | :paused { next_step == app.next_step() } else { next_step is none }
+  }
+
   // The results are this round's and this evening's, and are shown when the round is over.
   claim before hud.results_card(_, ended, evening, _) {
     ended == app.game and ended.is_over() and evening == app.evening
