@@ -10,6 +10,8 @@ It needs a terminal of at least 80 by 24. It looks best in 24-bit color (`COLORT
 
 You are `ME`, and the child in red is it. Shadows are `░░`, in their owner's color. With no colors, yours is `░░`, Bo's is `//`, Jo's is `\\`, Al's is `++` and Vi's is `**`, and the child in reverse video is it.
 
+The small arrow beside you, `←`, `→`, `↑` or `↓`, is on the cell that your next step will take you to, even while you wait in the countdown or count as it. There's none when you've stopped or your way is blocked. If someone is tagged on that cell, the arrow gives way for that tick, so that you can see the shadow.
+
 | Key | What it does |
 |-|-|
 | Arrows or WASD | Run that way, until you turn or stop |
@@ -29,7 +31,8 @@ All of this holds in all three squares.
 - **Tags.** Someone else becomes it exactly when the chaser, having finished counting, is on a cell that holds their shadow. If any other child throws a shadow there, someone who does is caught. Each tag starts the count, which then runs down.
 - **Shadows.** The shadows on the ground are just those that the children throw on that tick, from every streetlamp that isn't out, every passing car and every lit kiosk. None is missing, unless another child's lies over it. The nearer child's shows, and the chaser's never hides another. A lit child's shadow begins at their feet, a child whom no light reaches has none, and ducking never adds a cell to it. Where each light reaches, and the shape of what it throws, are only tested.
 - **Failing lamps.** Only the Canal's lamps fail, one every 20 seconds up to 160, for five seconds each. A lamp is drawn as `xx` just when it gives no light and casts no shadow, in a round or a replay. Which lamp stands where, and drawing the `!!`, are only tested.
-- **The picture.** A cell of paving is drawn with the shadow that it holds, unless that shadow's owner is the only one standing there, and never with a shadow that it doesn't hold. On the tick of a tag, its cell shows the chaser and the caught child's shadow. The player is only ever hidden by the chaser, or by a child who has just made a tag. Bare paving is blank just where a child would have no shadow. Neither the title nor the results card is drawn during a countdown, a round or a replay. Putting the cells on the screen, that every tick gets there, and that each child's shadow looks different are only tested.
+- **The picture.** A cell of paving is drawn with the shadow that it holds, unless that shadow's owner is the only one standing there, or it's the arrow's cell. It's never drawn with a shadow that it doesn't hold. On the tick of a tag, its cell shows the chaser and the caught child's shadow, and no arrow. The player is only ever hidden by the chaser, or by a child who has just made a tag. Bare paving is blank just where a child would have no shadow. Neither the title nor the results card is drawn during a countdown, a round or a replay. Putting the cells on the screen, that every tick gets there, and that each child's shadow looks different are only tested.
+- **The arrow.** If you step on the next tick and have pressed no key, you step onto the arrow's cell. It's drawn there unless a tag has just been made on that cell, and on no other. It only replaces the cell's right-hand character, and keeps its background. There's none on the title, in a replay or behind the results. Drawing can't change the game, since it only reads it. That the arrow is also right about a step that's more than a tick away, that it follows a key at once, and that its color is easy to see are only tested.
 - **Fewer colors.** With 16 or 256 colors, every dot differs in color from its paving, under any light and at any time. No paving, hedge or water has the chaser's color or any child's, and each shadow on the paving has its owner's color and nobody else's. In 16 colors, paving is only red within three steps of a tag, for less than a second. That the colors are far enough apart to be easy to tell is only tested, with xterm's usual ones.
 - **Time.** One child is it, since the game has room for just one name there. Each tick adds to that child's time and nobody else's. A round starts from zero and ends after three minutes' worth of ticks, and its result then stays as it is until the next round. That a tick comes every 50 ms is only tested.
 - **Getting ready.** Every round follows a countdown of 60 ticks, in which nothing in the square changes and no time is charged. It stands still in a pause, and Enter doesn't shorten it. The first chaser alone is marked in the square, and still has the whole count to do afterward. The status line, steering meanwhile, and waiting for the terminal are only tested.
@@ -45,7 +48,7 @@ These proofs are about calls that return. No index, sum or contract in the game'
 ## What's only tested
 Besides what's named above: the layout of the squares, when cars come and keepers wake, who's it first in round 1 or a single round, how the other children flee, pausing, and the rest of the screen.
 
-In each square, every light is compared with a plain model on every cell, and all paving is checked to be within walking reach. So that nobody can shelter for a whole round, a child is left on each cell of shade until a keeper lights it, and no two keepers' shade may touch. Tests also add up a whole evening, play whole rounds and check each tag against the screen, compare each frame of the replays with what was on the screen at the time, and read the results off the card. Others run the whole program on terminals that lag, stall or lack colors, and read back what it drew. `slow/evening.py tmp/main` checks that each round of an evening takes three minutes of real time.
+In each square, every light is compared with a plain model on every cell, and all paving is checked to be within walking reach. So that nobody can shelter for a whole round, a child is left on each cell of shade until a keeper lights it, and no two keepers' shade may touch. Tests also add up a whole evening, play whole rounds and check each tag against the screen, compare each frame of the replays with what was on the screen at the time, less the arrow, and read the results off the card. Others run the whole program on terminals that lag, stall or lack colors, and read back what it drew. `slow/evening.py tmp/main` checks that each round of an evening takes three minutes of real time.
 
 ## The code
 | In src/ | What it has |
