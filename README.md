@@ -32,7 +32,7 @@ All of this holds in all three squares.
 - **Shadows.** The shadows on the ground are just those that the children throw on that tick, from every streetlamp that isn't out, every passing car and every lit kiosk. None is missing, unless another child's lies over it. The nearer child's shows, and the chaser's never hides another. A lit child's shadow begins at their feet, a child whom no light reaches has none, and ducking never adds a cell to it. Where each light reaches, and the shape of what it throws, are only tested.
 - **Failing lamps.** Only the Canal's lamps fail, one every 20 seconds up to 160, for five seconds each. A lamp is drawn as `xx` just when it gives no light and casts no shadow, in a round or a replay. Which lamp stands where, and drawing the `!!`, are only tested.
 - **The picture.** A cell of paving is drawn with the shadow that it holds, unless that shadow's owner is the only one standing there, or it's the arrow's cell. It's never drawn with a shadow that it doesn't hold. On the tick of a tag, its cell shows the chaser and the caught child's shadow, and no arrow. The player is only ever hidden by the chaser, or by a child who has just made a tag. Bare paving is blank just where a child would have no shadow. Neither the title nor the results card is drawn during a countdown, a round or a replay. Putting the cells on the screen, that every tick gets there, and that each child's shadow looks different are only tested.
-- **The arrow.** If you step on the next tick and have pressed no key, you step onto the arrow's cell. It's drawn there unless a tag has just been made on that cell, and on no other. It only replaces the cell's right-hand character, and keeps its background. There's none on the title, in a replay or behind the results. Drawing can't change the game, since it only reads it. That the arrow is also right about a step that's more than a tick away, that it follows a key at once, and that its color is easy to see are only tested.
+- **The arrow.** If you step on the next tick and have pressed no key, you step onto the arrow's cell. It's drawn there unless a tag has just been made on that cell, and on no other. It only replaces the cell's right-hand character, and keeps its background. There's none on the title, in a replay or behind the results. Drawing can't change the game, since it only reads it. That the arrow is also right about a step that's more than a tick away, that it follows a key at once, that its color is easy to see, and putting it on the screen are only tested.
 - **Fewer colors.** With 16 or 256 colors, every dot differs in color from its paving, under any light and at any time. No paving, hedge or water has the chaser's color or any child's, and each shadow on the paving has its owner's color and nobody else's. In 16 colors, paving is only red within three steps of a tag, for less than a second. That the colors are far enough apart to be easy to tell is only tested, with xterm's usual ones.
 - **Time.** One child is it, since the game has room for just one name there. Each tick adds to that child's time and nobody else's. A round starts from zero and ends after three minutes' worth of ticks, and its result then stays as it is until the next round. That a tick comes every 50 ms is only tested.
 - **Getting ready.** Every round follows a countdown of 60 ticks, in which nothing in the square changes and no time is charged. It stands still in a pause, and Enter doesn't shorten it. The first chaser alone is marked in the square, and still has the whole count to do afterward. The status line, steering meanwhile, and waiting for the terminal are only tested.
