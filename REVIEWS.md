@@ -27,3 +27,33 @@ In a scratch copy, `stet prove` still passed with all of these slips, so README.
 - Every child is drawn with Bo's letters.
 - The chaser isn't marked in the square once the countdown is over.
 - A replay holds only the tick of the tag, and nothing that led up to it.
+
+## 2027-01-08, at 4cfc4aa
+**Two bugs found, both on terminals with fewer than 16 colors.** I found none in the rules of the game.
+
+### Bugs
+Both break rule 8 of NOTES.md: "On any terminal, I can see who is it, whose shadow is whose, and where the light reaches." `NO_COLOR=1` avoids both, but README.md doesn't mention it.
+
+1. **On the Linux console, lit paving looks just like shade.**
+   - **Input:** `env -u COLORTERM -u NO_COLOR TERM=linux tmp/main`, then 1 and P.
+   - **Right answer:** the dots on lit paving can be seen. README.md says that paving with no dots is where I have no shadow.
+   - **What it did:** it sent all 648 dots as black on bright black (`ESC[0;30;100m`). That console has no bright backgrounds, and takes 100 as 40 (`man console_codes`). So the dots are black on black, and the whole square looks like shelter.
+   - **How I saw it:** I had no real console, so I read the bytes. I also ran the game with `TERM=screen` inside tmux, attached from `TERM=linux` and from `TERM=xterm`. Each time, tmux drew all 648 dots black on black.
+2. **On a monochrome terminal, all five children's shadows look the same.**
+   - **Input:** the same, with `TERM=vt100` or `TERM=xterm-mono`, neither of which has colors.
+   - **Right answer:** README.md says that with no colors, mine is `░░`, and the others are `//`, `\\`, `++` and `**`. They are with `TERM=dumb`.
+   - **What it did:** it sent every shadow as `░░`, with only color codes to tell them apart.
+
+### What I tried
+- **Every hiding place.** I simulated 2,169 rounds, one for each paving cell of each square. The player crouched there, and chased when it. The player was it at some time in every round, and won 46. No chase lasted over 41 s, and each child was it first about equally often.
+- **The arrow only changes the picture.** I gave the same random turns, ducks, pauses, Enters, Rs and digits to the game's code from before the arrow (264616a) and from now. Over 1.2 million ticks and 250 finished rounds, the moves, chasers and times were the same.
+- **A shell in tmux.** Ctrl-Z with `fg` and `bg`, Ctrl-S, function keys, arguments and pipes.
+- **Keys and stalls.** Held keys, 500 arrows a second, other forms of the arrow keys, and unfinished escapes. During a stall, I tried resizing, Ctrl-Z, Ctrl-L and P.
+- **Ten minutes on the title.** The demonstration restarted every three minutes, and memory stayed at 3 MB.
+
+### For the owner to decide
+1. **A slip from W or A onto Q ends the evening.** Q is next to both, and quits at once in mid-round, leaving no scores. Should it ask first?
+2. **A Left arrow that arrives in two pieces turns me right.** With 80 ms between its bytes, as a poor connection might give, its last byte is read as the key D. That happened on all 40 tries, and never with a gap of 40 ms.
+3. **Holding Space ducks and stands up by turns,** once for each repeat of the key, so I may end up either way. The title only says "Space ducks". Should repeats be ignored?
+4. **A pause during the count can leave nobody marked as it in the square.** The chaser blinks while counting, and five of eight pauses froze the blink while it was off. The scoreboard still marks them.
+5. **With no colors, the title still says "The child in red is it".** The word "red" is in reverse video, as the chaser is.
