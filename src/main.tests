@@ -6,8 +6,9 @@ import unix { FakeTerminal }
 import extra/tui
 import ./child { Name }
 import ./game { Game }
+import ./light
 import ./square
-import ./staging
+import ./staging { Brights }
 
 with Env = FakeEnv.new(),
   Log = FakeLog.new(),
@@ -196,4 +197,18 @@ test "in 16 colors, the lit paving isn't red at the start of a round" {
 test "in 16 or 256 colors, the dots can be seen at the start of a round" {
   Env.vars["TERM"] = each("xterm", "xterm-256color")
   for dot in dots_at_start() { expect dot.color != dot.background }
+}
+
+test "on a terminal that lacks bright colors, all 648 dots can be seen, and the shade has none" {
+  Env.vars["TERM"] = each("linux", "screen")
+  frame = start_of_round()
+  runs = frame.runs()[2..22].flat_map(row => row)
+  for brights in Brights.all {
+    seen = runs.filter(run => brights.show(run.style).color != brights.show(run.style).background)
+    expect seen.sum(run => run.text.count(".")) == 648
+  }
+
+  for cell in square.cells_where(cell => light.is_shade(cell, :fountain)) {
+    expect not staging.text_at(frame, cell).contains(".")
+  }
 }

@@ -1,5 +1,5 @@
 // Helpers for setting up a scene in which only a child or two matter, and for looking at it.
-import extra/tui { Frame }
+import extra/tui { Color, Frame }
 import ./child { Move, Name }
 import ./game { Game }
 import ./square { Cell, Direction, Square }
@@ -70,4 +70,25 @@ pub fn right_half(frame: Frame, cell: Cell) -> (Char, tui.Style) {
 pub fn text_at(frame: Frame, cell: Cell) -> Text {
   row = frame.text().lines()[cell.y + 2].pad_end(80).char_list()
   "{row[2 * cell.x]}{row[2 * cell.x + 1]}"
+}
+
+// Which of its eight bright colors a terminal really has. It shows the rest as their plain ones.
+pub type Brights = all_bright | bright_inks | none_bright
+
+pub const plain_colors = [Color.black, :red, :green, :yellow, :blue, :magenta, :cyan, :white]
+
+fn plain(color: Color) -> Color {
+  if color is :numbered(number) and number < 16 { plain_colors[number % 8] } else { color }
+}
+
+pub fn Brights.show(self, sent: tui.Style) -> tui.Style {
+  match self {
+    :all_bright => sent
+    :bright_inks => tui.Style { ..sent, background: plain(sent.background) }
+    :none_bright => tui.Style {
+      ..sent,
+      color: plain(sent.color),
+      background: plain(sent.background),
+    }
+  }
 }
