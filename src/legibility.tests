@@ -7,7 +7,7 @@ import ./computer { Computer }
 import ./game { Game }
 import ./hud
 import ./square { Cell, Direction, Square }
-import ./staging
+import ./staging { Brights, plain_colors }
 import ./traffic
 
 // Each row of the screen, as characters with their styles.
@@ -36,8 +36,6 @@ fn worn_colors(palette: ColorSupport) -> List<Color> {
   })
 }
 
-const basic_colors = [Color.black, :red, :green, :yellow, :blue, :magenta, :cyan, :white]
-
 const first_sixteen = [
   0x000000, 0xcd0000, 0x00cd00, 0xcdcd00, 0x0000ee, 0xcd00cd, 0x00cdcd, 0xe5e5e5,
   0x7f7f7f, 0xff0000, 0x00ff00, 0xffff00, 0x5c5cff, 0xff00ff, 0x00ffff, 0xffffff,
@@ -49,7 +47,7 @@ fn levels(color: Color) -> List<Int> {
   number = if color is :numbered(n) {
     Int(n)
   } else {
-    basic_colors.find(color) else panic("{color}")
+    plain_colors.find(color) else panic("{color}")
   }
 
   if number < 16 {
@@ -75,7 +73,7 @@ fn is_near_fresh_tag(played: Game, cell: Cell) -> Bool {
 
 fn expect_legible(played: Game, palette: ColorSupport, worn: [Color]) {
   screen = shown(played, palette)
-  var pavings = List<Color>(), shadows = List<(Name, Style)>()
+  var pavings = List<Color>(), dots = List<Style>(), shadows = List<(Name, Style)>()
   for cell in square.cells {
     ground = cell.ground(played.square)
     if ground is :lamp | :kiosk or played.children.any(body => body.at == cell) { continue }
@@ -92,8 +90,13 @@ fn expect_legible(played: Game, palette: ColorSupport, worn: [Color]) {
 
       if ground is not :paving { continue }
       pavings.push_unique(style.background)
+      if char == '.' { dots.push_unique(style) }
       if style.background is :red | :numbered(9) { expect is_near_fresh_tag(played, cell) }
     }
+  }
+
+  if palette is :ansi16 {
+    for dot in dots { expect_clear_without_brights(dot) }
   }
 
   for (owner, style) in shadows {
@@ -166,6 +169,10 @@ fn contrast(style: Style) -> F64 {
   (max(ink, paper) + 0.05) / (min(ink, paper) + 0.05)
 }
 
+fn expect_clear_without_brights(sent: Style) {
+  for brights in Brights.all { expect contrast(brights.show(sent)) >= 3 }
+}
+
 const palettes = [ColorSupport.true_color, :ansi256, :ansi16, :no_color]
 
 // Returns the cell's left-hand character.
@@ -177,6 +184,7 @@ fn expect_clear_arrow(played: Game, way: Direction, palette: ColorSupport) -> Ch
   expect char == ['↑', '↓', '←', '→'][Int(way)] and marked[column] == plain[column]
   expect style.background == plain[column + 1].1.background
   if palette is :no_color { expect style.color is :usual } else { expect contrast(style) >= 3.5 }
+  if palette is :ansi16 { expect_clear_without_brights(style) }
 
   marked[column].0
 }
@@ -223,4 +231,66 @@ test "the arrow stands out on each child, whether or not they're it" {
   places[Int(name)] = Cell { x: 1, y: 0 }
   staged = Game.new(if is_it { name } else { :player }, places: places)
   expect "{expect_clear_arrow(staged, :right, each(palettes))}" == name.upright[..1]
+}
+
+test "the arrow stands out on each child's shadow" {
+  var places = [staging.in_shade; child.count]
+  places[Int(Name.player)] = Cell { x: 21, y: 6 }
+  owner = each(Name.all)
+  places[Int(owner)] = Cell { x: 20, y: 5 }
+  staged = Game.new(:bo, places: places)
+  expect staged.shadows.at(Cell { x: 21, y: 5 })?.owner == owner
+  _ = expect_clear_arrow(staged, if owner == :player { :right } else { :up }, each(palettes))
+}
+
+test "in 16 colors, the dots and the arrow stand out in a car's beam and in the glow round a tag" {
+  far = Cell { x: 39, y: 19 }
+  car = traffic.Car { sets_off_at: 1, is_on_top_road: true }
+  var in_beam = Game.new(:bo, [car], [Cell { x: 17, y: 1 }, far, far, far, far])
+  staging.play(edit in_beam, 91)
+  var in_glow = staging.scene(:player, Cell { x: 26, y: 5 }, Cell { x: 20, y: 5 })
+  staging.play(edit in_glow, 1, child.Move { direction: :left })
+
+  (staged, way, paving) =
+    each((in_beam, Direction.up, Color.yellow), (in_glow, Direction.down, Color.red))
+  player = staged.child(:player).at
+  (char, style) = shown(staged, :ansi16)[player.y + way.y + 2][2 * player.x]
+  expect char == '.' and style.background == paving
+  expect_clear_without_brights(style)
+  expect expect_clear_arrow(staged, way, :ansi16) == '.'
+}
+
+test "without bright colors, each child's letters can be read, and only the chaser is red" {
+  staged = Game.new(each(Name.all))
+  screen = shown(staged, :ansi16)
+  for name in Name.all {
+    at = staged.child(name).at
+    for (letter, sent) in [screen[at.y + 2][2 * at.x], screen[0][10 + 14 * Int(name)]] {
+      expect "{letter}" == name.upright[..1]
+      expect_clear_without_brights(sent)
+      style = Brights.none_bright.show(sent)
+      coat = if style.reverse { style.color } else { style.background }
+      expect (coat is :red) == (name == staged.chaser)
+    }
+  }
+}
+
+test "without bright colors, each shadow has its owner's color, which is far from the others'" {
+  brights = each(Brights.all)
+  var seen: List<Color> = [:black]
+  for name in Name.all {
+    staged = Game.new(if name == :bo { :jo } else { :bo })
+    screen = shown(staged, :ansi16)
+    at = staged.child(name).at
+    cell = square.cells.first_where(cell => {
+      cell != at and cell.is_open(:fountain) and staged.shadows.at(cell)?.owner == name
+    }) else panic("everyone starts in the light")
+
+    (shadow, coat) = (screen[cell.y + 2][2 * cell.x].1, screen[at.y + 2][2 * at.x].1)
+    expect Brights.none_bright.show(shadow).color == Brights.none_bright.show(coat).background
+    style = brights.show(shadow)
+    expect style.background is :black
+    for other in seen { expect distance(levels(style.color), levels(other)) >= 80 }
+    seen.push(style.color)
+  }
 }

@@ -215,6 +215,13 @@ fn tile_with_arrow(
         or next_step == :right and cell.x == player.x + 1 and cell.y == player.y)
   }
 
+  // In 16 colors, whatever is drawn on paving shows, even if the terminal lacks the bright ones.
+  claim if palette is :ansi16 and cell.is_open(game.square) {
+    every shown in result {
+      shown.text == " " or differ_without_brights(shown.style.color, shown.style.background)
+    }
+  }
+
   [left, right] = tile(game, cell, lit, palette)
   if next_step is some(direction)
       and game.child(:player).at.step(direction, game.square) == cell
@@ -223,6 +230,11 @@ fn tile_with_arrow(
   }
 
   [left, right]
+}
+
+// Colors 8 to 15 are the bright forms of 0 to 7, and some terminals show the plain ones instead.
+spec fn differ_without_brights(a: Color, b: Color) -> Bool {
+  a is :numbered(m) and b is :numbered(n) and m < 16 and n < 16 and m % 8 != n % 8
 }
 
 // No one color shows up both in the shade and in headlights, so the arrow is white or black.
@@ -386,6 +398,15 @@ pub fn shadow_style(owner: Name, palette: ColorSupport) -> Style {
   claim if palette is :ansi16 | :ansi256 {
     result.color != result.background and every name: Name {
       (result.color == badge(name, false, palette).background) == (name == owner)
+    }
+  }
+
+  // Without the bright ones, it still can't be taken for another child's color, or the chaser's.
+  claim if palette is :ansi16 {
+    every name: Name {
+      differ_without_brights(result.color, badge(name, true, palette).color)
+        and (name == owner
+          or differ_without_brights(result.color, badge(name, false, palette).background))
     }
   }
 

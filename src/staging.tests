@@ -72,8 +72,9 @@ pub fn text_at(frame: Frame, cell: Cell) -> Text {
   "{row[2 * cell.x]}{row[2 * cell.x + 1]}"
 }
 
-// Which of its eight bright colors a terminal really has. It shows the rest as their plain ones.
-pub type Brights = all_bright | bright_inks | none_bright
+// What a terminal does with the eight bright colors. It shows those that it lacks as their plain
+// ones. The Linux console has no bright backgrounds, and makes an ink bright in place of bold.
+pub type Brights = all_bright | bright_inks | bright_for_bold | none_bright
 
 pub const plain_colors = [Color.black, :red, :green, :yellow, :blue, :magenta, :cyan, :white]
 
@@ -81,14 +82,17 @@ fn plain(color: Color) -> Color {
   if color is :numbered(number) and number < 16 { plain_colors[number % 8] } else { color }
 }
 
+fn bright(color: Color) -> Color {
+  if plain_colors.find(color) is some(number) { :numbered(u8(number + 8)) } else { color }
+}
+
 pub fn Brights.show(self, sent: tui.Style) -> tui.Style {
-  match self {
-    :all_bright => sent
-    :bright_inks => tui.Style { ..sent, background: plain(sent.background) }
-    :none_bright => tui.Style {
-      ..sent,
-      color: plain(sent.color),
-      background: plain(sent.background),
-    }
+  color = match self {
+    :all_bright => return sent
+    :bright_inks => sent.color
+    :bright_for_bold => if sent.bold { bright(sent.color) } else { sent.color }
+    :none_bright => plain(sent.color)
   }
+
+  tui.Style { ..sent, color, background: plain(sent.background) }
 }
