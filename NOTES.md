@@ -35,6 +35,7 @@ These hold in all three squares.
 - Children can run through each other. Touching a child isn't a tag, but a lit child's shadow begins at their feet, so they can be caught there.
 - When a child stands on someone else's shadow, the right half of the cell shows that shadow, unless the arrow is there. In a crowd, the left half shows the child who has just made a tag, or else the chaser, or else the player.
 - With 16 or 256 colors, every dot differs in color from its paving, and no paving, hedge or water has the chaser's color or any child's. In 16, paving is only red in the brief glow round a tag.
+- There's one 16-color picture, whatever the terminal is called. It shows every dot, the arrow, each child's letters, who is it and whose shadow is whose, even where bright backgrounds, or all bright colors, appear as their plain ones. There, a child may share a color with scenery.
 - Where shadows overlap, the cell belongs to the nearer child, and only that child can be tagged on it. If they're equally near, it goes to whoever comes sooner after the chaser on the scoreboard, going round. The chaser's own shadow never covers another.
 - Hedges and water stop feet but not light, so a shadow on them is out of reach. Only kiosks block light. A lit child's shadow may stretch past the end of the light's reach.
 - A computer chaser goes by the shadows of the last tick that was drawn. With none in reach, it walks toward the nearest child.

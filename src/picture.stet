@@ -428,7 +428,12 @@ pub fn badge(name: Name, is_chaser: Bool, palette: ColorSupport) -> Style {
       palette,
     )
   } else {
-    fitted(Style { ..style_of(iron, coat(name)), bold: true }, :black, coat_swatch(name), palette)
+    paper = coat_swatch(name)
+    is_dark = paper.color(palette) is some(shown) and swatch.is_dark(shown, palette)
+
+    // Of 16 colors, bold black is often shown as gray.
+    style = Style { ..style_of(iron, coat(name)), bold: palette is not :ansi16 }
+    fitted(style, if is_dark { :player } else { :black }, paper, palette)
   }
 }
 
@@ -451,9 +456,10 @@ fn scenery(game: Game, cell: Cell, lit: Rgb, palette: ColorSupport) -> [Glyph; 2
       slab = stone * lit
       is_lit = game.lights.any(source => source.shines_on(cell, game.square))
       paper = paving_swatch(game, cell, lit, is_lit)
+      ink: Swatch = if paper is :beam | :flash { :black } else { :dot }
 
       // Both halves have one style, since changes of style are most of what the terminal is sent.
-      style = fitted(style_of(slab * 0.8, slab), :black, paper, palette)
+      style = fitted(style_of(slab * 0.8, slab), ink, paper, palette)
       [Glyph { text: if is_lit { "." } else { " " }, style }, Glyph { text: " ", style }]
     }
     :water => {

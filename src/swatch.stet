@@ -3,7 +3,8 @@
 import colors { ColorSupport }
 import extra/tui { Color }
 
-// `of_16` and `of_256` are the terminal's own numbers for its colors.
+// `of_16` and `of_256` are the terminal's own numbers for its colors. Some terminals show 8 to 15
+// as 0 to 7, so the gray of lamplit paving may be black.
 pub table Swatch | of_16: u8 | of_256: u8 {
   black          | 0         | 16
   chaser         | 9         | 196
@@ -16,6 +17,7 @@ pub table Swatch | of_16: u8 | of_256: u8 {
   dim_paving     | 8         | 95
   paving         | 8         | 137
   bright_paving  | 8         | 173
+  dot            | 7         | 16
   beam           | 3         | 144
   flash          | 1         | 167
   leaves         | 10        | 71
@@ -36,7 +38,8 @@ pub fn Swatch.color(self, palette: ColorSupport) -> Color? {
 }
 
 // Whether white shows up better than black on this color. Of 16, all lamplit paving is one gray,
-// which many terminals make a dark one.
+// which many terminals make a dark one, as they do Vi's blue.
 pub fn is_dark(color: Color, palette: ColorSupport) -> Bool {
   [Swatch.black, :shade, :dim_paving, :flash].any(dark => dark.color(palette) == color)
+    or palette is :ansi16 and Swatch.vi.color(palette) == color
 }
