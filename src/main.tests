@@ -212,3 +212,24 @@ test "on a terminal that lacks bright colors, all 648 dots can be seen, and the 
     expect not staging.text_at(frame, cell).contains(".")
   }
 }
+
+fn has_color(frame: tui.Frame) -> Bool {
+  frame.runs()
+    .any(row => row.any(run => run.style.color != :usual or run.style.background != :usual))
+}
+
+fn expect_monochrome_picture() {
+  expect looks_of_shadows().map(look => look.0) == ['░', '/', '\\', '+', '*']
+  frames = frames_drawn()
+  expect not frames.any(frame => has_color(frame))
+
+  // The chaser is in reverse video, once on the scoreboard and once in the square.
+  marked = ui.highlighted_text(frames[frames.size - 1])
+  expect Name.all.any(name => marked.words().list() == [name.upright, name.upright])
+}
+
+test "on a monochrome terminal, each shadow has its own hatching" {
+  Env.vars["TERM"] = each("vt100", "vt220", "linux-m", "xterm-mono")
+  if each(false, true) { Env.vars["COLORTERM"] = "truecolor" }
+  expect_monochrome_picture()
+}
