@@ -233,3 +233,31 @@ test "on a monochrome terminal, each shadow has its own hatching" {
   if each(false, true) { Env.vars["COLORTERM"] = "truecolor" }
   expect_monochrome_picture()
 }
+
+test "a terminal has no colors just if its name begins with vt and a digit, or ends in -m or -mono" {
+  set_time_limit(120s)
+  (start, is_old) = each(
+    ("vt0", true),
+    ("vt52", true),
+    ("vt9x", true),
+    ("vt", false),
+    ("vte", false),
+    ("xvt100", false),
+    ("xterm", false),
+  )
+
+  (end, is_mono) = each(
+    ("-m", true),
+    ("-mono", true),
+    ("-256color-m", true),
+    ("", false),
+    ("-256color", false),
+    ("-m-w", false),
+    ("-mono2", false),
+    ("mono", false),
+  )
+
+  Env.vars["TERM"] = start + end
+  if each(false, true) { Env.vars["COLORTERM"] = "truecolor" }
+  if is_old or is_mono { expect_monochrome_picture() } else { expect has_color(start_of_round()) }
+}
