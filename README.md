@@ -8,6 +8,8 @@ An evening is three such rounds: in Fountain Square, among the Market's four kio
 
 It needs a terminal of at least 80 by 24. It looks best in 24-bit color (`COLORTERM=truecolor`), and can be played with fewer colors or none. In 24-bit color it sends about 140 KB a second, and a terminal that can't keep up slows the game down.
 
+A terminal whose `TERM` begins with `vt` and a digit, or ends in `-m` or `-mono`, gets no colors, whatever `COLORTERM` says. On any other terminal that has none, set `NO_COLOR=1`.
+
 You are `ME`, and the child in red is it. Shadows are `░░`, in their owner's color. With no colors, yours is `░░`, Bo's is `//`, Jo's is `\\`, Al's is `++` and Vi's is `**`, and the child in reverse video is it.
 
 The small arrow beside you, `←`, `→`, `↑` or `↓`, is on the cell that your next step will take you to, even while you wait in the countdown or count as it. There's none when you've stopped or your way is blocked. If someone is tagged on that cell, the arrow gives way for that tick, so that you can see the shadow.

@@ -19,9 +19,19 @@ data Options is cli.Cli {}
 // How long the program has to finish after a signal such as SIGTERM.
 const time_to_stop = 5s
 
+// ScreenIo takes these terminals to have colors.
+fn is_monochrome(term: Str) -> Bool {
+  term.bytes is ['v', 't', '0'..='9', ..] or term.ends_with("-m") or term.ends_with("-mono")
+}
+
 fn run_view(edit app: App) -> ui.Ending {
-  options = ui.Options { uses_mouse: false, uses_alt: false }
-  palette = ScreenIo.palette()
+  palette = if Env.get("TERM") is some(term) and is_monochrome(term) {
+    :no_color
+  } else {
+    ScreenIo.palette()
+  }
+
+  options = ui.Options { uses_mouse: false, uses_alt: false, palette }
   with Backlog = pacing.Writes.new(), ScreenIo = pacing.WatchedScreen {} {
     ui.run_without_undo(options, (edit provider) => with ui.View = edit provider {
       view.show(edit app, palette, is_behind: not Backlog.is_empty())
