@@ -643,3 +643,20 @@ test "once time's up there's no arrow, until I press a direction in the next cou
   expect sitting.arrows_after("\r", 30).is_empty() and sitting.screen().contains("Ready in 2")
   expect sitting.arrows_after("a") == ["(18, 13) ░←"]  // My own shadow falls there.
 }
+
+test "a stray Q in round 2 only asks, and I go on with nothing lost" {
+  set_time_limit(120s)
+  var sitting = Sitting.getting_ready()
+  _ = sitting.end_round_with([40, 20, 40, 50, 30])
+  _ = sitting.play("\rd", 61)
+  before = sitting.app.game
+  expect before.square is :market and sitting.player_at() == Cell { x: 20, y: 13 }
+
+  status = sitting.play("q".repeat(10) + "a ", 100).lines()[23]
+  expect not sitting.session.has_quit() and sitting.app.game == before
+  expect status.starts_with(" Quit this game?  ") and status.trim().ends_with("  Y quit  P go on")
+
+  _ = sitting.play("p", 6)
+  expect text_at(sitting.frame(), Cell { x: 22, y: 13 }) == "ME"
+  expect sitting.end_round_with([50, 10, 40, 30, 50]).has("ME 40.00 50.00 90.00")
+}
