@@ -21,6 +21,7 @@ These hold in all three squares.
 13. All paving can be walked to, and nobody can shelter for a whole round.
 14. The arrow never misleads me: if I step on the next tick, and have pressed no key since it was drawn, I step onto its cell.
 15. The arrow only changes the picture: the same keys on the same ticks give the same moves, tags and times as without it.
+16. While I can see a countdown or round running, Q alone never ends it, however often it repeats, and going on loses nothing.
 
 ## Other rules
 - A tick is 50 ms. A cell is two characters wide, and steps go up, down, left or right.
@@ -47,6 +48,7 @@ These hold in all three squares.
 - A kiosk's keeper minds only the shade that's there with every lamp on. The keeper gives a warning after three seconds of loitering by anyone but the chaser, and the light comes on a second and a half later. It stays on until the shade has been empty for three seconds. The warning always shows in the kiosk's window, but on the status line, news of a tag comes first.
 - A player who's tagged while ducking stands up. A duck that's asked for during the count begins when the count ends.
 - The clock stops while the game is paused, or the terminal is too small or hasn't yet taken the last frame. In those last two cases, the keys still work. So every tick is drawn, and a slow terminal makes the round longer.
+- Q in a running countdown or round begins a pause that asks `Quit this game?`. Only Y, P and Enter do anything there, and Y does nothing anywhere else. Q quits at once on every other screen, in a pause begun by P, and whenever the terminal is too small. If the terminal shrinks under the question, Y still answers it.
 - The demonstration behind the title is in Fountain Square, and the title's card may cover its tags.
 - The last tick is drawn like any other, and the results come up one tick later.
 - The three closest tags are replayed. A tag on the caught child's own cell ranks after every other. Within each of those two groups, the one with fewer cells to the tip comes first, then the one that ended the longer chase, then the earlier.

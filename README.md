@@ -23,7 +23,7 @@ The small arrow beside you, `←`, `→`, `↑` or `↓`, is on the cell that yo
 | Enter | Begin an evening or its next round, or skip the replays |
 | 1, 2 or 3 | Play a single round in that square, from the title or the last results |
 | R | Watch the replays again |
-| Q | Quit |
+| Q | Quit. In a running countdown or round, it pauses and asks first: Y quits, and P or Enter goes on |
 
 Run away from a lamp, and your shadow goes safely ahead of you. Behind a kiosk, where the paving has no dots, you have no shadow at all, until a car comes by or the keeper wakes up. At the Canal, shadows cross the water, but you need a bridge. A lamp that shows `!!` is about to go out, and one that shows `xx` casts no shadow.
 

@@ -15,11 +15,13 @@ const countdown_ticks = 3 * child.ticks_per_second
 // How long the winner is shown before the replays begin.
 const announcement_ticks = 4 * child.ticks_per_second
 
+pub type Pause = resting | asking_to_quit
+
 // The children play by themselves behind the title.
 pub type Phase =
   | title
   | playing
-  | paused
+  | paused(Pause)
   | announcing(ticks_left: Size)
   | replaying(Position)
   | results
@@ -43,11 +45,11 @@ pub type App {
   claim if @recorder.history.last() is some(state) { state == @game }
 
   // A countdown never interrupts a round.
-  claim if @countdown > 0 { @phase is :playing | :paused and @game.is_at_start() }
+  claim if @countdown > 0 { @phase is :playing | :paused(_) and @game.is_at_start() }
 
   // The evening has the rounds before this one, and this one too once its results have come up.
   claim if @evening is some(so_far) {
-    if @phase is :playing | :paused {
+    if @phase is :playing | :paused(_) {
       so_far.rounds.size == Int(@game.square)
     } else {
       @phase is not :title
@@ -59,7 +61,7 @@ pub type App {
   // Nobody is named the winner before the round is over.
   claim match @phase {
     :title => @recorder.history.is_empty() and not @game.is_over()
-    :playing | :paused => true
+    :playing | :paused(_) => true
     :announcing(_) | :results => @game.is_over()
     :replaying(position) => @game.is_over() and position.clip < @recorder.clips.size
   }
@@ -132,7 +134,7 @@ pub fn App.tick(edit self) {
     if left > 1 { @phase == :announcing(left - 1) } else { @begins_replays() }
   }
 
-  claim if old @phase is :title | :paused | :results { @phase == old @phase }
+  claim if old @phase is :title | :paused(_) | :results { @phase == old @phase }
 
   // The replays run from their start to their end.
   claim if old @phase is :replaying(position) {
@@ -156,7 +158,7 @@ pub fn App.tick(edit self) {
     } else {
       :results
     }
-    :paused | :results => {}
+    :paused(_) | :results => {}
   }
 }
 
@@ -203,7 +205,7 @@ fn App.play(edit self) {
 
 // The way of the player's next step, or none if there's no round on or they're going nowhere.
 pub fn App.next_step(self) -> Direction? {
-  if @phase is not :playing | :paused { return none }
+  if @phase is not :playing | :paused(_) { return none }
   is_counting = @game.chaser == :player and @game.count_left > 0
   @controls.next_step(
     @game.child(:player).at,
@@ -255,12 +257,13 @@ fn App.first_replay(self) -> Phase {
   if @recorder.clips.is_empty() { :results } else { :replaying(Position {}) }
 }
 
-// The round, its countdown, its replays and the evening's scores are as they were.
-spec fn App.has_all_of(self, before: App) -> Bool {
+// The round, its countdown, its replays, the evening's scores and the steering are as they were.
+pub spec fn App.has_all_of(self, before: App) -> Bool {
   @game == before.game
     and @countdown == before.countdown
     and @recorder == before.recorder
     and @evening == before.evening
+    and @controls == before.controls
 }
 
 pub fn App.replay_again(edit self) {
@@ -273,7 +276,17 @@ pub fn App.replay_again(edit self) {
 pub fn App.toggle_pause(edit self) {
   claim @has_all_of(old self)
 
-  if @phase is :playing { @phase = :paused } else if @phase is :paused { @phase = :playing }
+  if @phase is :playing {
+    @phase = :paused(:resting)
+  } else if @phase is :paused(_) {
+    @phase = :playing
+  }
+}
+
+pub fn App.ask_to_quit(edit self) {
+  claim @has_all_of(old self)
+
+  if @phase is :playing { @phase = :paused(:asking_to_quit) }
 }
 
 // What Enter does.
@@ -294,7 +307,7 @@ pub fn App.go_on(edit self) {
 
   match @phase {
     :playing => {}
-    :paused => @phase = :playing
+    :paused(_) => @phase = :playing
     :announcing(_) => @phase = @first_replay()
     :replaying(_) => @phase = :results
     :title | :results => self = if @next_square() is some(square) {

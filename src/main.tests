@@ -17,11 +17,11 @@ with Env = FakeEnv.new(),
   Stdout, Console = FakeStdout.new(),
   Terminal = FakeTerminal.new()
 
-test "q quits, and the terminal is put back" {
+test "Q and then Y quits, as does P and then Q, and the terminal is put back" {
   // If the q were lost, the program would rightly keep running.
   run_as_written()
   Stdin.after(1s, "\r")
-  Stdin.after(2s, "q")
+  Stdin.after(each(2s, 4500ms), each("qy", "pq"))
   expect main() == 0 and Terminal.mode is :normal
   expect Stdout.out.contains("Arrows run")
 }

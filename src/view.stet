@@ -2,7 +2,7 @@
 import colors { ColorSupport }
 import extra/term_ui as ui
 import extra/tui { Frame, Key }
-import ./app { App }
+import ./app { App, Phase }
 import ./child
 import ./controls { Controls }
 import ./hud { columns, rows }
@@ -11,15 +11,17 @@ import ./picture
 // This runs several times for each key or timer, so the state only changes inside a handler.
 // `is_behind` says that the terminal hasn't yet taken the last frame.
 pub fn show(edit app: App, palette: ColorSupport, is_behind: Bool) {
-  ui.intercept_keys(event => {
-    :key(key, :plain | :shift) = event else return false
-    press(edit app, if key is :char(letter) { :char(letter.lower_ascii()) } else { key })
-    true
-  })
-
   ui.with_size((free_columns, free_rows) => {
+    is_too_small = free_columns < columns or free_rows < rows
+    ui.intercept_keys(event => {
+      :key(typed, :plain | :shift) = event else return false
+      key = if typed is :char(letter) { :char(letter.lower_ascii()) } else { typed }
+      if quits(app.phase, key, is_too_small) { ui.quit() } else { press(edit app, key) }
+      true
+    })
+
     // The game waits while it can't be seen.
-    if free_columns < columns or free_rows < rows {
+    if is_too_small {
       return ui.text("Make the terminal at least {columns} by {rows}, or press Q to quit.")
     }
 
@@ -44,7 +46,11 @@ fn screen(app: App, palette: ColorSupport) -> Frame {
 
   // The arrow is for the player's next step, and is only drawn in a countdown, a round or a pause.
   claim before picture.draw(_, _, next_step) {
-    if app.phase is :playing | :paused { next_step == app.next_step() } else { next_step is none }
+    if app.phase is :playing | :paused(_) {
+      next_step == app.next_step()
+    } else {
+      next_step is none
+    }
   }
 
   // The results are this round's and this evening's, and are shown when the round is over.
@@ -55,7 +61,7 @@ fn screen(app: App, palette: ColorSupport) -> Frame {
   claim if app.phase is :announcing(_) | :results { hud.results_card called }
 
   // No card covers the square, and so perhaps a tag, during a round or a replay.
-  claim if app.phase is :playing | :paused | :replaying(_) { hud.card never called }
+  claim if app.phase is :playing | :paused(_) | :replaying(_) { hud.card never called }
 
   clips = app.recorder.clips
   state = if app.phase is :replaying(position) { position.state(clips) } else { app.game }
@@ -78,7 +84,8 @@ fn screen(app: App, palette: ColorSupport) -> Frame {
         hud.status_line(edit frame, hud.news(app.game), keys)
       }
     }
-    :paused => hud.status_line(edit frame, "Paused.", "P go on  Q quit")
+    :paused(:resting) => hud.status_line(edit frame, "Paused.", "P go on  Q quit")
+    :paused(:asking_to_quit) => hud.status_line(edit frame, "Quit this game?", "Y quit  P go on")
     :announcing(_) => {
       hud.results_card(edit frame, app.game, app.evening, palette)
       hud.status_line(edit frame, "Time's up!", "Enter go on  Q quit")
@@ -106,9 +113,43 @@ fn screen(app: App, palette: ColorSupport) -> Frame {
   frame
 }
 
+// Q is next to W and A, and repeats if it's held, so it takes a Y as well to end a running game.
+fn quits(phase: Phase, key: Key, is_too_small: Bool) -> Bool {
+  match key {
+    :char('q') => is_too_small or phase is not :playing | :paused(:asking_to_quit)
+    :char('y') => phase is :paused(:asking_to_quit)
+    else => false
+  }
+}
+
+// However often Q is pressed in a running game, and whatever else but an answer follows it, the
+// game doesn't end, and P or Enter goes on from just where it was.
+pub fn a_stray_q_loses_nothing(before: App, keys: [Key], answer: Key) -> Bool {
+  require before.phase is :playing, answer is :char('p') | :enter
+  require keys.first() == :char('q'), keys.all(key => key is not :char('y' | 'p') | :enter)
+
+  claim result
+
+  var app = before
+  for i, key in keys {
+    invariant app.has_all_of(before)
+    invariant app.phase == if i == 0 { :playing } else { :paused(:asking_to_quit) }
+
+    if quits(app.phase, key, is_too_small: false) { return false }
+    press(edit app, key)
+    app.tick()
+  }
+
+  if quits(app.phase, answer, is_too_small: false) { return false }
+  press(edit app, answer)
+  app.phase is :playing
+    and (app.game, app.countdown, app.controls, app.evening)
+      == (before.game, before.countdown, before.controls, before.evening)
+}
+
 fn press(edit app: App, key: Key) {
   match key {
-    :char('q') => ui.quit()
+    :char('q') => app.ask_to_quit()
     :char('p') => app.toggle_pause()
     :char('r') => app.replay_again()
     :char('1') => app.begin_single_round(:fountain)

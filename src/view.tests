@@ -742,10 +742,10 @@ test "outside a round, Y does nothing and one Q quits" {
 }
 
 test "Q goes by the terminal's size, even before a frame has been drawn at that size" {
-  (size, other) = each(((79, 24), (80, 24)), ((80, 23), (80, 24)), ((80, 24), (79, 24)))
+  size = each((80, 24), (79, 24), (80, 23), (1, 1), (0, 0))
   var sitting = Sitting.new(size)
   if each(false, true) {
-    sitting = Sitting.new(other)
+    sitting = Sitting.new(if size == (80, 24) { (79, 24) } else { (80, 24) })
     _ = sitting.frame()
     sitting.session.resize(size)
   }

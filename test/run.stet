@@ -45,7 +45,9 @@ fn main() {
   // While the terminal takes no output the round waits, so the clock doesn't pass 2:58 unseen.
   _ = tasks.sleep(5s)
   wait_for(terminal, edit screen, "2:58")
-  terminal.add("p".bytes)
+  terminal.add("qq".bytes)
+  wait_for(terminal, edit screen, "Quit this game?")
+  terminal.add("pp".bytes)
   wait_for(terminal, edit screen, "Paused.")
   terminal.add("q".bytes)
 
