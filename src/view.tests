@@ -754,3 +754,27 @@ test "Q goes by the terminal's size, even before a frame has been drawn at that 
   _ = sitting.frame()
   expect sitting.session.has_quit() == (size != (80, 24))
 }
+
+// The characters in the square that are marked as the chaser's.
+fn marked_as_it(frame: Frame) -> Text {
+  frame.runs()[2..22]
+    .flat_map(runs => runs.filter(run => run.style.reverse))
+    .map(run => run.text)
+    .join("")
+}
+
+test "a pause in the first count shows Bo as it, and his blink goes on as if there'd been none" {
+  set_time_limit(120s)
+  key = each("p", "q")
+  var sitting = Sitting.getting_ready()
+  _ = sitting.play("", 60)
+  for tick in 1..=40 {
+    blink = if (tick - 1) % 10 < 5 { "" } else { "BO" }
+    expect marked_as_it(sitting.next_frame()) == blink
+    _ = sitting.play(key)
+    expect marked_as_it(sitting.frame()) == "BO"
+    expect marked_as_it(screen(sitting.app, :no_color)) == "BO"
+    _ = sitting.play("p")
+    expect marked_as_it(sitting.frame()) == blink
+  }
+}
