@@ -778,3 +778,31 @@ test "a pause in the first count shows Bo as it, and his blink goes on as if the
     expect marked_as_it(sitting.frame()) == blink
   }
 }
+
+test "in any pause, on any terminal, all that's drawn of the chaser is marked, and nobody else is" {
+  set_time_limit(120s)
+
+  // In a huddle, tags come one after another, and children are drawn over each other.
+  huddle = game.Game.new(:vi, places: [Cell { x: 27, y: 3 }; child.count])
+  var app = App.playing(if each(true, false) { huddle } else { game.Game.new(:al) }, random.new(1))
+  var rng = random.new(6), tags = 0
+  for _ in 0..600 {
+    way = if app.game.chaser == :player { chaser.next_move(app.game).direction } else { none }
+    app.controls.turn(way else square.Direction.all[rng.below(4)])
+    if rng.chance(0.05) { app.controls.toggle_duck() }
+    app.tick()
+    if app.game.new_tag() is not none { tags += 1 }
+
+    press(edit app, :char(if rng.chance(0.5) { 'p' } else { 'q' }))
+    frame = screen(app, ColorSupport.all[rng.below(ColorSupport.all.size)])
+    press(edit app, :enter)
+
+    it = app.game.chaser
+    letters = if app.game.child(it).is_ducking { it.ducked } else { it.upright }
+    drawn = text_at(frame, app.game.child(it).at).chars.filter(char => letters.contains("{char}"))
+    expect marked_as_it(frame).chars.filter(char => char is not '←' | '→' | '↑' | '↓') == drawn
+    expect not drawn.is_empty() or app.game.new_tag()?.is_at_feet == true
+  }
+
+  expect tags >= 2
+}
