@@ -32,7 +32,7 @@ These hold in all three squares.
 - An arrow marks the cell of the player's next step, in the countdown, the round and a pause, ducking or not. It follows a key at once. There's none without a direction or while the way is blocked, nor on the title, in a replay or behind a results card, and computer children never have one.
 - Of two quick turns, the arrow shows the one that will be taken first. That's the second if the first is blocked, or if they were typed in the countdown or the player's count.
 - The arrow replaces the right half of its cell, even a child's or a shadow's, and keeps that half's background. It's white on dark colors and black on pale ones, and on the chaser it has the color of the letters.
-- Whoever becomes it stands and counts for two seconds, which count as time being it.
+- Whoever becomes it stands and counts for two seconds, which count as time being it. They blink meanwhile, in play and in replays. In any pause, they're marked as it wherever they're drawn. On the tick of a tag at their own feet, that's only on the scoreboard, since their cell shows the tag.
 - Children can run through each other. Touching a child isn't a tag, but a lit child's shadow begins at their feet, so they can be caught there.
 - When a child stands on someone else's shadow, the right half of the cell shows that shadow, unless the arrow is there. In a crowd, the left half shows the child who has just made a tag, or else the chaser, or else the player.
 - With 16 or 256 colors, every dot differs in color from its paving, and no paving, hedge or water has the chaser's color or any child's. In 16, paving is only red in the brief glow round a tag.

@@ -29,9 +29,14 @@ fn clock(ticks_left: Int) -> Text {
 }
 
 // The picture, under a line that has the time left and each child's seconds as it.
-pub fn scene(game: Game, palette: ColorSupport, next_step: Direction? = none) -> Frame {
+pub fn scene(
+  game: Game,
+  palette: ColorSupport,
+  next_step: Direction? = none,
+  is_paused: Bool = false,
+) -> Frame {
   var frame = Frame.new((columns, rows))
-  frame.put_frame(0, 1, picture.draw(game, palette, next_step))
+  frame.put_frame(0, 1, picture.draw(game, palette, next_step, is_paused))
   frame.put(0, 0, " {clock(game.ticks_left())}".pad_end(columns), loud)
   for i, name in Name.all {
     is_chaser = name == game.chaser

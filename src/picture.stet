@@ -97,7 +97,12 @@ fn fitted(style: Style, ink: Swatch, paper: Swatch, palette: ColorSupport) -> St
 }
 
 // `next_step` is the way that the player is about to go, if that's to be shown.
-pub fn draw(game: Game, palette: ColorSupport, next_step: Direction? = none) -> Frame {
+pub fn draw(
+  game: Game,
+  palette: ColorSupport,
+  next_step: Direction? = none,
+  is_paused: Bool = false,
+) -> Frame {
   var frame = Frame.new((columns, rows))
   draw_road(edit frame, 0)
   draw_road(edit frame, rows - 1)
@@ -109,7 +114,7 @@ pub fn draw(game: Game, palette: ColorSupport, next_step: Direction? = none) -> 
 
   for cell in square.cells {
     lit = light_on(cell, game) + flash(game, cell)
-    for half, shown in tile_with_arrow(game, cell, lit, palette, next_step) {
+    for half, shown in tile_with_arrow(game, cell, lit, palette, next_step, is_paused) {
       frame.put(2 * cell.x + half, cell.y + 1, shown.text, shown.style)
     }
   }
@@ -189,18 +194,19 @@ fn tile_with_arrow(
   lit: Rgb,
   palette: ColorSupport,
   next_step: Direction?,
+  is_paused: Bool,
 ) -> [Glyph; 2] {
   claim if next_step is some(direction)
       and game.child(:player).at.step(direction, game.square) == cell
       and game.new_tag()?.at != cell {
-    under = tile(game, cell, lit, palette)
+    under = tile(game, cell, lit, palette, is_paused)
     result[0] == under[0]
       and result[1].text == arrow(direction)
       and result[1].style.background == under[1].style.background
       and (not result[1].style.reverse and not under[1].style.reverse
         or result[1].style == under[1].style)
   } else {
-    result == tile(game, cell, lit, palette)
+    result == tile(game, cell, lit, palette, is_paused)
   }
 
   // Nothing else is drawn as an arrow, so the player can trust any that they see.
@@ -222,7 +228,7 @@ fn tile_with_arrow(
     }
   }
 
-  [left, right] = tile(game, cell, lit, palette)
+  [left, right] = tile(game, cell, lit, palette, is_paused)
   if next_step is some(direction)
       and game.child(:player).at.step(direction, game.square) == cell
       and game.new_tag()?.at != cell {
@@ -259,7 +265,7 @@ fn arrow_style(under: Style, palette: ColorSupport) -> Style {
 
 // A child takes up the whole cell, unless someone else's shadow or a second child is there too.
 // Then that has the right half, so a tag can always be seen.
-fn tile(game: Game, cell: Cell, lit: Rgb, palette: ColorSupport) -> [Glyph; 2] {
+fn tile(game: Game, cell: Cell, lit: Rgb, palette: ColorSupport, is_paused: Bool) -> [Glyph; 2] {
   claim every name: Name {
     if game.child(name).at == cell
         and game.shadows.at(cell) is some(shadow)
@@ -322,7 +328,7 @@ fn tile(game: Game, cell: Cell, lit: Rgb, palette: ColorSupport) -> [Glyph; 2] {
       any shown: Name {
         tagger = game.new_tag()?.chaser
         game.child(shown).at == cell
-          and result[0] == figure(game, shown, palette)[0]
+          and result[0] == figure(game, shown, palette, is_paused)[0]
           and (shown == name
             or shown == tagger
             or name != tagger and (shown == game.chaser or name != game.chaser and name != :player))
@@ -332,13 +338,16 @@ fn tile(game: Game, cell: Cell, lit: Rgb, palette: ColorSupport) -> [Glyph; 2] {
 
   owner = game.shadows.at(cell)?.owner
   if foremost(game, cell) is some(first) {
-    [left, right] = figure(game, first, palette)
+    [left, right] = figure(game, first, palette, is_paused)
     second = Name.all.first_where(name => name != first and game.child(name).at == cell)
     if owner is some(name) and (name != first or second is not none) {
       return [left, shadow_glyph(name, palette)]
     }
 
-    return [left, if second is some(name) { figure(game, name, palette)[0] } else { right }]
+    return [
+      left,
+      if second is some(name) { figure(game, name, palette, is_paused)[0] } else { right },
+    ]
   }
 
   name = owner else return scenery(game, cell, lit, palette)
@@ -381,6 +390,7 @@ pub fn a_tag_is_seen(
   lit: Rgb,
   palette: ColorSupport,
   next_step: Direction?,
+  is_paused: Bool,
 ) -> Bool {
   require not before.is_over()
 
@@ -389,8 +399,8 @@ pub fn a_tag_is_seen(
   var after = before
   after.tick(moves)
   after.chaser == before.chaser
-    or tile_with_arrow(after, after.child(before.chaser).at, lit, palette, next_step)
-      == [figure(after, before.chaser, palette)[0], shadow_glyph(after.chaser, palette)]
+    or tile_with_arrow(after, after.child(before.chaser).at, lit, palette, next_step, is_paused)
+      == [figure(after, before.chaser, palette, is_paused)[0], shadow_glyph(after.chaser, palette)]
 }
 
 pub fn shadow_style(owner: Name, palette: ColorSupport) -> Style {
@@ -437,15 +447,15 @@ pub fn badge(name: Name, is_chaser: Bool, palette: ColorSupport) -> Style {
   }
 }
 
-// A chaser who's still counting blinks.
-fn figure(game: Game, name: Name, palette: ColorSupport) -> [Glyph; 2] {
-  // The first chaser, and nobody else, is marked all through the countdown.
-  claim if game.is_at_start() {
+// A chaser who's still counting blinks, except in a pause.
+fn figure(game: Game, name: Name, palette: ColorSupport, is_paused: Bool) -> [Glyph; 2] {
+  // The chaser, and nobody else, is marked all through the countdown, and in any pause.
+  claim if game.is_at_start() or is_paused {
     every shown in result { shown.style.reverse == (name == game.chaser) }
   }
 
   letters = if game.child(name).is_ducking { name.ducked } else { name.upright }
-  style = badge(name, name == game.chaser and game.count_left % 10 < 5, palette)
+  style = badge(name, name == game.chaser and (is_paused or game.count_left % 10 < 5), palette)
   [Glyph { text: letters[..1], style }, Glyph { text: letters[1..], style }]
 }
 

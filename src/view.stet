@@ -36,7 +36,7 @@ pub fn show(edit app: App, palette: ColorSupport, is_behind: Bool) {
 fn screen(app: App, palette: ColorSupport) -> Frame {
   // The picture is of the game as it is now, or in a replay, of a state that it really was in.
   claim picture.draw.calls.size == 1
-  claim before picture.draw(shown, _, _) {
+  claim before picture.draw(shown, _, _, _) {
     if app.phase is :replaying(position) {
       position.is_at(shown, app.recorder.clips) and app.recorder.history.has(shown)
     } else {
@@ -45,13 +45,16 @@ fn screen(app: App, palette: ColorSupport) -> Frame {
   }
 
   // The arrow is for the player's next step, and is only drawn in a countdown, a round or a pause.
-  claim before picture.draw(_, _, next_step) {
+  claim before picture.draw(_, _, next_step, _) {
     if app.phase is :playing | :paused(_) {
       next_step == app.next_step()
     } else {
       next_step is none
     }
   }
+
+  // The chaser's blink is held on in a pause of either kind, and nowhere else.
+  claim before picture.draw(_, _, _, is_paused) { is_paused == (app.phase is :paused(_)) }
 
   // The results are this round's and this evening's, and are shown when the round is over.
   claim before hud.results_card(_, ended, evening, _) {
@@ -65,7 +68,7 @@ fn screen(app: App, palette: ColorSupport) -> Frame {
 
   clips = app.recorder.clips
   state = if app.phase is :replaying(position) { position.state(clips) } else { app.game }
-  var frame = hud.scene(state, palette, app.next_step())
+  var frame = hud.scene(state, palette, app.next_step(), is_paused: app.phase is :paused(_))
   match app.phase {
     :title => {
       hud.title_card(edit frame, palette)

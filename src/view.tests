@@ -786,7 +786,7 @@ test "in any pause, on any terminal, all that's drawn of the chaser is marked, a
   huddle = game.Game.new(:vi, places: [Cell { x: 27, y: 3 }; child.count])
   var app = App.playing(if each(true, false) { huddle } else { game.Game.new(:al) }, random.new(1))
   var rng = random.new(6), tags = 0
-  for _ in 0..600 {
+  for _ in 0..1200 {
     way = if app.game.chaser == :player { chaser.next_move(app.game).direction } else { none }
     app.controls.turn(way else square.Direction.all[rng.below(4)])
     if rng.chance(0.05) { app.controls.toggle_duck() }
