@@ -22,6 +22,7 @@ These hold in all three squares.
 14. The arrow never misleads me: if I step on the next tick, and have pressed no key since it was drawn, I step onto its cell.
 15. The arrow only changes the picture: the same keys on the same ticks give the same moves, tags and times as without it.
 16. While I can see a countdown or round running, Q alone never ends it, however often it repeats, and going on loses nothing.
+17. Ducking or standing up never changes where I'm heading.
 
 ## Other rules
 - A tick is 50 ms. A cell is two characters wide, and steps go up, down, left or right.

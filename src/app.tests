@@ -106,3 +106,18 @@ test "whatever is typed, the step that's foretold is the next one that's taken" 
 
   expect ticks_counting >= game.count_ticks
 }
+
+test "a player who's caught ducking stands up, and is still heading the same way" {
+  var started =
+    App.playing(Game.new(:bo, places: [Cell { x: 27, y: 3 }; child.count]), random.new(1))
+  started.controls.toggle_duck()
+  while started.game.chaser != :player {
+    expect not started.game.is_over()
+    way: Direction = if started.game.child(:player).at.x < 28 { :right } else { :left }
+    started.controls.turn(way)
+    started.tick()
+    expect started.next_step() == way
+  }
+
+  expect not started.controls.is_ducking
+}

@@ -34,9 +34,22 @@ pub fn Controls.turn(edit self, direction: Direction) {
 
 pub fn Controls.stop(edit self) { self = Controls { is_ducking: @is_ducking } }
 
-pub fn Controls.stand_up(edit self) { @is_ducking = false }
+// The two have the same direction and the same turns to come, though only one may be ducking.
+pub spec fn Controls.steers_like(self, other: Controls) -> Bool {
+  self == Controls { ..other, is_ducking: @is_ducking }
+}
 
-pub fn Controls.toggle_duck(edit self) { @is_ducking = not @is_ducking }
+pub fn Controls.stand_up(edit self) {
+  claim @steers_like(old self) and not @is_ducking
+
+  @is_ducking = false
+}
+
+pub fn Controls.toggle_duck(edit self) {
+  claim @steers_like(old self) and @is_ducking != old @is_ducking
+
+  @is_ducking = not @is_ducking
+}
 
 // The way that the player will step from this cell if no other key is pressed, or none if they'll
 // stay on it. The first of two turns is never made if it's blocked, or if they have to wait.

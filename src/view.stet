@@ -151,6 +151,11 @@ pub fn a_stray_q_loses_nothing(before: App, keys: [Key], answer: Key) -> Bool {
 }
 
 fn press(edit app: App, key: Key) {
+  // Ducking or standing up never changes where the player is heading.
+  claim if key == :char(' ') {
+    app.controls.steers_like(old app.controls) and app.next_step() == (old app).next_step()
+  }
+
   match key {
     :char('q') => app.ask_to_quit()
     :char('p') => app.toggle_pause()

@@ -806,3 +806,37 @@ test "in any pause, on any terminal, all that's drawn of the chaser is marked, a
 
   expect tags >= 2
 }
+
+// Types the keys, lets some ticks pass, and returns the tick, column and row of each of my steps.
+fn Sitting.steps_after(edit self, keys: Str, ticks: Int) -> List<(Int, Int, Int)> {
+  _ = @play(keys)
+  var steps = List<(Int, Int, Int)>()
+  for _ in 0..ticks {
+    from = @player_at()
+    _ = @next_frame()
+    to = @player_at()
+    if to != from { steps.push((@app.game.clock, to.x, to.y)) }
+  }
+
+  steps
+}
+
+test "ducking and standing up keep my direction" {
+  var sitting = Sitting.getting_ready()
+  expect sitting.arrows_after("\x1b[C") == ["(20, 13) ░→"]
+  expect sitting.arrows_after(" ") == ["(20, 13) ░→"]
+  expect sitting.steps_after("", 60 + 13) == [(1, 20, 13), (7, 21, 13), (13, 22, 13)]
+  expect sitting.steps_after(" ", 3) == [(16, 23, 13)]
+}
+
+test "ducking keeps both of two quick turns" {
+  var sitting = Sitting.getting_ready()
+  expect sitting.steps_after("\x1b[C", 60 + 1) == [(1, 20, 13)]
+  expect sitting.steps_after("\x1b[B\x1b[D ", 12) == [(7, 20, 14), (13, 19, 14)]
+}
+
+test "standing up keeps both of two quick turns" {
+  var sitting = Sitting.getting_ready()
+  expect sitting.steps_after(" \x1b[C", 60 + 1) == [(1, 20, 13)]
+  expect sitting.steps_after("\x1b[B\x1b[D ", 6) == [(4, 20, 14), (7, 19, 14)]
+}
