@@ -224,7 +224,7 @@ fn tile_with_arrow(
   // In 16 colors, whatever is drawn on paving shows, even if the terminal lacks the bright ones.
   claim if palette is :ansi16 and cell.is_open(game.square) {
     every shown in result {
-      shown.text == " " or differ_without_brights(shown.style.color, shown.style.background)
+      differ_without_brights(shown.style.color, shown.style.background)
     }
   }
 
@@ -245,6 +245,10 @@ spec fn differ_without_brights(a: Color, b: Color) -> Bool {
 
 // No one color shows up both in the shade and in headlights, so the arrow is white or black.
 fn arrow_style(under: Style, palette: ColorSupport) -> Style {
+  claim if palette is :ansi16 and differ_without_brights(under.color, under.background) {
+    differ_without_brights(result.color, result.background)
+  }
+
   // The chaser's colors are reversed, so a new ink would be a new background.
   if under.reverse { return under }
 
@@ -309,6 +313,13 @@ fn tile(game: Game, cell: Cell, lit: Rgb, palette: ColorSupport, is_paused: Bool
       is_ground_color(shown.style.background, palette)
         and is_ground_color(shown.style.color, palette)
         and (shown.text == " " or shown.style.color != shown.style.background)
+    }
+  }
+
+  // With 16, no ink on the paving relies on a bright color to stand out.
+  claim if palette is :ansi16 and cell.is_open(game.square) {
+    every shown in result {
+      differ_without_brights(shown.style.color, shown.style.background)
     }
   }
 
