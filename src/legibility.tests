@@ -294,3 +294,25 @@ test "without bright colors, each shadow has its owner's color, which is far fro
     seen.push(style.color)
   }
 }
+
+test "without bright colors, the lamps, the cars, the kiosks' signs and the scoreboard still show" {
+  car = traffic.Car { sets_off_at: 1, is_on_top_road: true }
+  far = staging.in_light
+  var staged = Game.new(:bo, [car], [Cell { x: 1, y: 3 }, far, far, far, far], :canal)
+  var seen = Set<Char>()
+  while staged.clock <= 400 {
+    for row in shown(staged, :ansi16) {
+      for (char, sent) in row {
+        // A hedge or an awning is known by its background.
+        if char is ' ' | '%' | '#' { continue }
+        seen.add(char)
+        style = Brights.none_bright.show(sent)
+        expect (char, style.color) != (char, style.background)
+      }
+    }
+
+    staging.play(edit staged, 10)
+  }
+
+  expect "(!x[zHS".chars.all(char => seen.has(char))
+}
