@@ -26,9 +26,26 @@ test "Q and then Y quits, as does P and then Q, and the terminal is put back" {
   expect Stdout.out.contains("Arrows run")
 }
 
-test "Ctrl-C isn't a success" {
+test "a capital Q holds the countdown until Enter, and a capital Y answers it" {
   run_as_written()
-  Stdin.after(1s, "\x03")
+  Stdin.after(1s, "2Q")
+  Stdin.after(5s, "\r")
+  Stdin.after(5200ms, "QY")
+  expect main() == 0
+
+  statuses = frames_drawn().map(frame => copy frame.text().lines()[23])
+  asked = statuses.find_where(line => line.contains("Quit this game?")) else panic("it didn't ask")
+  expect statuses[asked..].any(line => line.starts_with(" The Market. Ready in 3  "))
+}
+
+test "Ctrl-C isn't a success, on the title or under the question" {
+  run_as_written()
+  if each(false, true) {
+    Stdin.after(500ms, "\r")
+    Stdin.after(4s, "q")
+  }
+
+  Stdin.after(5s, "\x03")
   expect main() == 130
 }
 

@@ -840,3 +840,31 @@ test "standing up keeps both of two quick turns" {
   expect sitting.steps_after(" \x1b[C", 60 + 1) == [(1, 20, 13)]
   expect sitting.steps_after("\x1b[B\x1b[D ", 6) == [(4, 20, 14), (7, 19, 14)]
 }
+
+test "the question outlasts a terminal that's too small, and Y answers it there too" {
+  var sitting = Sitting.new()
+  expect sitting.play("q").contains("Quit this game?")
+  asking = sitting.frame().runs()
+  sitting.session.resize((79, 24))
+  expect sitting.screen().trim() == "Make the terminal at least 80 by 24, or press Q to quit."
+  sitting.session.resize((80, 24))
+  expect sitting.frame().runs() == asking and not sitting.session.has_quit()
+  sitting.session.resize((79, 24))
+  _ = sitting.play("y")
+  expect sitting.session.has_quit()
+}
+
+test "a key that's pressed while the terminal is too small still aims the arrow" {
+  var sitting = Sitting.at_title()
+  _ = sitting.play("1")
+  sitting.session.resize((80, 23))
+  _ = sitting.play("w", 80)
+  sitting.session.resize((80, 24))
+  expect sitting.screen().contains("Ready in 3") and arrows(sitting.frame()) == ["(19, 12) .↑"]
+}
+
+test "of three quick turns, the second is forgotten" {
+  var sitting = Sitting.getting_ready()
+  expect sitting.steps_after("\x1b[C", 60 + 1) == [(1, 20, 13)]
+  expect sitting.steps_after("\x1b[B\x1b[A\x1b[D", 6) == [(4, 20, 14), (7, 19, 14)]
+}
