@@ -6,29 +6,22 @@ import ./child { Name }
 import ./computer { Computer }
 import ./game { Game }
 import ./hud
+import ./reading { Brights, Screen, plain_colors }
 import ./square { Cell, Direction, Square }
-import ./staging { Brights, plain_colors }
+import ./staging
 import ./traffic
 
-// Each row of the screen, as characters with their styles.
-fn shown(
-  played: Game,
-  palette: ColorSupport,
-  next_step: Direction? = none,
-) -> List<List<(Char, Style)>> {
+// The screen once it has been sent to a terminal of this kind.
+fn on_terminal(played: Game, palette: ColorSupport, next_step: Direction? = none) -> Screen {
   var display = tui.Display.new(tui.Modes { palette }), terminal = tui.Pane.new(80, 24, 0)
   _ = terminal.push(display.draw(hud.scene(played, palette, next_step)).bytes)
-  terminal.frame(0).runs().map(runs => {
-    var row = runs.flat_map(run => run.text.char_list().map(char => (char, run.style)))
-    row.grow_to(80, (' ', Style {}))
-    row
-  })
+  Screen(terminal.frame(0))
 }
 
 // The chaser's color and every child's, as the scoreboard shows them.
 fn worn_colors(palette: ColorSupport) -> List<Color> {
   [Name.bo, :jo].flat_map(chaser => {
-    scoreboard = shown(Game.new(chaser), palette)[0]
+    scoreboard = on_terminal(Game.new(chaser), palette).rows[0]
     Name.all.map(name => {
       style = scoreboard[10 + 14 * Int(name)].1
       if style.reverse { style.color } else { style.background }
@@ -72,12 +65,12 @@ fn is_near_fresh_tag(played: Game, cell: Cell) -> Bool {
 }
 
 fn expect_legible(played: Game, palette: ColorSupport, worn: [Color]) {
-  screen = shown(played, palette)
+  screen = on_terminal(played, palette)
   var pavings = List<Color>(), dots = List<Style>(), shadows = List<(Name, Style)>()
   for cell in square.cells {
     ground = cell.ground(played.square)
     if ground is :lamp | :kiosk or played.children.any(body => body.at == cell) { continue }
-    for (char, style) in screen[cell.y + 2][2 * cell.x..2 * cell.x + 2] {
+    for (char, style) in screen.halves(cell) {
       if ground is :paving and played.shadows.at(cell) is some(shadow) {
         shadows.push_unique((shadow.owner, style))
         continue
@@ -140,13 +133,16 @@ test "they stand out in the last second too, with a car passing and a kiosk lit"
 test "on any terminal, the Canal's bridges and its lit, failing and dead lamps can be told apart" {
   palette: ColorSupport = each(:true_color, :ansi256, :ansi16, :no_color)
   var staged = Game.new(:bo, square: :canal)
-  for (tick, lamp) in [(369, "()"), (370, "!!"), (400, "xx")] {
+  lamp = Cell { x: 11, y: 3 }
+  for (tick, look) in [(369, "()"), (370, "!!"), (400, "xx")] {
     staging.play(edit staged, tick - staged.clock)
-    screen = shown(staged, palette)
-    expect screen[5][22..24].map(half => half.0) == lamp.char_list()
-    if palette is not :no_color { expect screen[5][22].1.color != screen[5][22].1.background }
+    screen = on_terminal(staged, palette)
+    expect screen.text_at(lamp) == look
+    if palette is not :no_color {
+      expect screen.left(lamp).1.color != screen.left(lamp).1.background
+    }
 
-    for row in screen[11..13] {
+    for row in screen.rows[11..13] {
       for column, (char, style) in row {
         is_bridge = column / 2 is 7..=9 | 19..=20 | 30..=32
         expect (char == '~') != is_bridge
@@ -178,15 +174,14 @@ const palettes = [ColorSupport.true_color, :ansi256, :ansi16, :no_color]
 // Returns the cell's left-hand character.
 fn expect_clear_arrow(played: Game, way: Direction, palette: ColorSupport) -> Char {
   cell = played.child(:player).at.step(way, played.square) else panic("the way is blocked")
-  (row, column) = (cell.y + 2, 2 * cell.x)
-  (plain, marked) = (shown(played, palette)[row], shown(played, palette, way)[row])
-  (char, style) = marked[column + 1]
-  expect char == ['↑', '↓', '←', '→'][Int(way)] and marked[column] == plain[column]
-  expect style.background == plain[column + 1].1.background
+  (plain, marked) = (on_terminal(played, palette), on_terminal(played, palette, way))
+  (char, style) = marked.right(cell)
+  expect char == ['↑', '↓', '←', '→'][Int(way)] and marked.left(cell) == plain.left(cell)
+  expect style.background == plain.right(cell).1.background
   if palette is :no_color { expect style.color is :usual } else { expect contrast(style) >= 3.5 }
   if palette is :ansi16 { expect_clear_without_brights(style) }
 
-  marked[column].0
+  marked.left(cell).0
 }
 
 test "on any terminal, the arrow stands out in the shade, by a lamp and just ahead of headlights" {
@@ -254,7 +249,7 @@ test "in 16 colors, the dots and the arrow stand out in a car's beam and in the 
   (staged, way, paving) =
     each((in_beam, Direction.up, Color.yellow), (in_glow, Direction.down, Color.red))
   player = staged.child(:player).at
-  (char, style) = shown(staged, :ansi16)[player.y + way.y + 2][2 * player.x]
+  (char, style) = on_terminal(staged, :ansi16).left(Cell { ..player, y: player.y + way.y })
   expect char == '.' and style.background == paving
   expect_clear_without_brights(style)
   expect expect_clear_arrow(staged, way, :ansi16) == '.'
@@ -262,10 +257,10 @@ test "in 16 colors, the dots and the arrow stand out in a car's beam and in the 
 
 test "without bright colors, each child's letters can be read, and only the chaser is red" {
   staged = Game.new(each(Name.all))
-  screen = shown(staged, :ansi16)
+  screen = on_terminal(staged, :ansi16)
   for name in Name.all {
     at = staged.child(name).at
-    for (letter, sent) in [screen[at.y + 2][2 * at.x], screen[0][10 + 14 * Int(name)]] {
+    for (letter, sent) in [screen.left(at), screen.rows[0][10 + 14 * Int(name)]] {
       expect "{letter}" == name.upright[..1]
       expect_clear_without_brights(sent)
       style = Brights.none_bright.show(sent)
@@ -280,13 +275,13 @@ test "without bright colors, each shadow has its owner's color, which is far fro
   var seen: List<Color> = [:black]
   for name in Name.all {
     staged = Game.new(if name == :bo { :jo } else { :bo })
-    screen = shown(staged, :ansi16)
+    screen = on_terminal(staged, :ansi16)
     at = staged.child(name).at
     cell = square.cells.first_where(cell => {
       cell != at and cell.is_open(:fountain) and staged.shadows.at(cell)?.owner == name
     }) else panic("everyone starts in the light")
 
-    (shadow, coat) = (screen[cell.y + 2][2 * cell.x].1, screen[at.y + 2][2 * at.x].1)
+    (shadow, coat) = (screen.left(cell).1, screen.left(at).1)
     expect Brights.none_bright.show(shadow).color == Brights.none_bright.show(coat).background
     style = brights.show(shadow)
     expect style.background is :black
@@ -301,7 +296,7 @@ test "without bright colors, the lamps, the cars, the kiosks' signs and the scor
   var staged = Game.new(:bo, [car], [Cell { x: 1, y: 3 }, far, far, far, far], :canal)
   var seen = Set<Char>()
   while staged.clock <= 400 {
-    for row in shown(staged, :ansi16) {
+    for row in on_terminal(staged, :ansi16).rows {
       for (char, sent) in row {
         // A hedge or an awning is known by its background.
         if char is ' ' | '%' | '#' { continue }

@@ -7,8 +7,8 @@ import extra/tui
 import ./child { Name }
 import ./game { Game }
 import ./light
+import ./reading { Brights, Screen }
 import ./square
-import ./staging { Brights }
 
 with Env = FakeEnv.new(),
   Log = FakeLog.new(),
@@ -167,7 +167,7 @@ fn start_of_round() -> tui.Frame {
 
 // The character and the style that each child's shadow is drawn in.
 fn looks_of_shadows() -> List<(Char, tui.Style)> {
-  frame = start_of_round()
+  screen = Screen(start_of_round())
   starts = Name.all.map(chaser => Game.new(chaser))
   Name.all.map(owner => {
     cell = square.cells.first_where(cell => {
@@ -177,7 +177,7 @@ fn looks_of_shadows() -> List<(Char, tui.Style)> {
         )
     }) else panic("everyone starts in the light")
 
-    staging.right_half(frame, cell)
+    screen.right(cell)
   })
 }
 
@@ -225,8 +225,9 @@ test "on a terminal that lacks bright colors, all 648 dots can be seen, and the 
     expect seen.sum(run => run.text.count(".")) == 648
   }
 
+  screen = Screen(frame)
   for cell in square.cells_where(cell => light.is_shade(cell, :fountain)) {
-    expect not staging.text_at(frame, cell).contains(".")
+    expect not screen.text_at(cell).contains(".")
   }
 }
 

@@ -1,45 +1,47 @@
 import random
 import ./child { Move }
 import ./computer { Computer }
+import ./hud
+import ./reading { Screen }
 import ./square { Square }
 import ./staging { in_shade, play, scene }
 
-fn text_at(frame: Frame, cell: Cell) -> Text {
-  row = frame.text().lines()[cell.y + 1].pad_end(columns).char_list()
-  "{row[2 * cell.x]}{row[2 * cell.x + 1]}"
+fn shown(
+  played: Game,
+  next_step: Direction? = none,
+  palette: ColorSupport = :true_color,
+) -> Screen {
+  Screen(hud.scene(played, palette, next_step))
 }
 
 test "empty paving is drawn as a shadow just where there is one" {
   var played = Game.new(:bo)
   play(edit played, each(0, 20), Move { direction: each(:left, :right) })
-  frame = draw(played, :true_color)
+  screen = shown(played)
   for cell in square.cells {
     if not cell.is_open(played.square) or played.children.any(body => body.at == cell) { continue }
-    expect (text_at(frame, cell) == "░░") == (played.shadows.at(cell) is not none)
+    expect (screen.text_at(cell) == "░░") == (played.shadows.at(cell) is not none)
   }
 }
 
 // Checks both halves of each open cell against who's standing there and whose shadow it holds.
 fn expect_true_picture(played: Game) {
-  lines = draw(played, :true_color).runs().map(runs => {
-    runs.flat_map(run => run.text.char_list().map(char => ("{char}", run.style)))
-  })
-
+  screen = shown(played)
   for cell in square.cells {
     if not cell.is_open(played.square) { continue }
-    (left, right) = (lines[cell.y + 1][2 * cell.x], lines[cell.y + 1][2 * cell.x + 1])
+    (left, right) = (screen.left(cell), screen.right(cell))
     here = Name.all.filter(name => played.child(name).at == cell)
     owner = played.shadows.at(cell)?.owner
     if owner is some(name) and here != [name] {
-      expect right == ("░", shadow_style(name, :true_color))
+      expect right == ('░', shadow_style(name, :true_color))
       expect (left == right) == here.is_empty()
     } else {
-      expect left.0 != "░" and right.0 != "░"
+      expect left.0 != '░' and right.0 != '░'
     }
 
     if here is [name] {
       letters = if played.child(name).is_ducking { name.ducked } else { name.upright }
-      expect letters.starts_with(left.0) and (right.0 == "░" or letters.ends_with(right.0))
+      expect letters.starts_with("{left.0}") and (right.0 == '░' or letters.ends_with("{right.0}"))
       if name == played.chaser and played.count_left == 0 { expect left.1.reverse }
     }
 
@@ -77,23 +79,23 @@ test "no two children's shadows look alike" {
 test "a tag shows the chaser's foot on the shadow" {
   var staged = scene(:player, Cell { x: 26, y: 5 }, Cell { x: 20, y: 5 })
   play(edit staged, 1, Move { direction: :left })
-  expect text_at(draw(staged, :true_color), Cell { x: 25, y: 5 }) == "M░"
+  expect shown(staged).text_at(Cell { x: 25, y: 5 }) == "M░"
 }
 
 test "the chaser and the player can both be seen in a crowd" {
-  expect text_at(draw(scene(:vi, in_shade, in_shade), :true_color), in_shade) == "VM"
+  expect shown(scene(:vi, in_shade, in_shade)).text_at(in_shade) == "VM"
 }
 
 test "the player can be seen on a lit cell that another runner shares" {
   lit = Cell { x: 20, y: 5 }
-  expect text_at(draw(scene(each(:jo, :al, :vi), lit, lit), :true_color), lit) == "M░"
+  expect shown(scene(each(:jo, :al, :vi), lit, lit)).text_at(lit) == "M░"
 }
 
 test "a tag in a crowd shows the foot of the child who made it" {
   lit = Cell { x: 20, y: 5 }
   var staged = Game.new(:vi, places: [in_shade, lit, lit, in_shade, lit])
   play(edit staged, game.count_ticks + 1)
-  expect staged.chaser == :bo and text_at(draw(staged, :true_color), lit) == "V░"
+  expect staged.chaser == :bo and shown(staged).text_at(lit) == "V░"
 }
 
 test "a car is drawn on its own road, facing the way that it goes" {
@@ -110,15 +112,15 @@ expect sky(0) == sunset and sky(100) == sunset and sky(game.round_ticks).r < sky
 test "water that a shadow falls on still looks like water, since it can't be stepped on" {
   staged = scene(:bo, Cell { x: 16, y: 8 }, in_shade)
   wet = Cell { x: 19, y: 10 }
-  expect staged.shadows.at(wet) is not none and text_at(draw(staged, :true_color), wet) == "~~"
+  expect staged.shadows.at(wet) is not none and shown(staged).text_at(wet) == "~~"
 }
 
 test "shade stops looking like shade when the kiosk's light comes on" {
   var staged = scene(:bo, in_shade, Cell { x: 20, y: 5 })
   hideout = Cell { x: 2, y: 4 }
-  expect text_at(draw(staged, :no_color), hideout) == "  "
+  expect shown(staged, palette: :no_color).text_at(hideout) == "  "
   play(edit staged, 50)
-  expect text_at(draw(staged, :no_color), hideout) == ". "
+  expect shown(staged, palette: :no_color).text_at(hideout) == ". "
 }
 
 test "the arrow changes one character and its ink, whatever was there" {
@@ -131,27 +133,28 @@ test "the arrow changes one character and its ink, whatever was there" {
   )
 
   staged = Game.new(chaser, places: [player, bo, jo, in_shade, in_shade])
-  (plain, marked) = (draw(staged, :true_color), draw(staged, :true_color, :right))
-  expect text_at(plain, ahead) == before and text_at(marked, ahead) == after
+  (plain, marked) = (shown(staged), shown(staged, :right))
+  expect plain.text_at(ahead) == before and marked.text_at(ahead) == after
 
-  (column, row) = (2 * ahead.x + 1, ahead.y + 1)
-  (under, over) = (style_at(plain, column, row), style_at(marked, column, row))
+  (under, over) = (plain.right(ahead).1, marked.right(ahead).1)
   expect over == if under.reverse { under } else { Style { ..under, color: over.color } }
-  var expected = plain
-  expected.put(column, row, "→", over)
-  expect marked.runs() == expected.runs()
-}
 
-fn style_at(frame: Frame, column: Int, row: Int) -> Style {
-  frame.runs()[row].flat_map(run => run.text.char_list().map(_ => run.style))[column]
+  var changed = 0
+  for y, row in marked.rows {
+    for x, half in row {
+      if half != plain.rows[y][x] { changed += 1 }
+    }
+  }
+
+  expect changed == 1
 }
 
 test "the arrow doesn't hide the shadow that a tag is made on, and is back a tick later" {
   ahead = Cell { x: 21, y: 5 }
   var staged = scene(:bo, Cell { x: 20, y: 5 }, ahead)
-  expect text_at(draw(staged, :true_color, :right), ahead) == "B→"
+  expect shown(staged, :right).text_at(ahead) == "B→"
   play(edit staged, 1)
-  expect staged.new_tag()?.at == ahead and text_at(draw(staged, :true_color, :right), ahead) == "B░"
+  expect staged.new_tag()?.at == ahead and shown(staged, :right).text_at(ahead) == "B░"
   play(edit staged, 1)
-  expect text_at(draw(staged, :true_color, :right), ahead) == "B→"
+  expect shown(staged, :right).text_at(ahead) == "B→"
 }

@@ -1,5 +1,4 @@
-// Helpers for setting up a scene in which only a child or two matter, and for looking at it.
-import extra/tui { Color, Frame }
+// Helpers for setting up a scene in which only a child or two matter.
 import ./child { Move, Name }
 import ./game { Game }
 import ./square { Cell, Direction, Square }
@@ -57,42 +56,4 @@ pub fn finished(square: Square, first: Name, seconds: [Int; child.count]) -> Gam
 
 pub fn play(edit staged: Game, ticks: Int, player: Move = Move {}, bo: Move = Move {}) {
   for _ in 0..ticks { staged.tick([player, bo, Move {}, Move {}, Move {}]) }
-}
-
-// The character at the right of a cell on the screen, and its style.
-pub fn right_half(frame: Frame, cell: Cell) -> (Char, tui.Style) {
-  row = frame.runs()[cell.y + 2]
-    .flat_map(run => run.text.char_list().map(char => (char, run.style)))
-  row[2 * cell.x + 1]
-}
-
-// Both of a cell's characters on the screen.
-pub fn text_at(frame: Frame, cell: Cell) -> Text {
-  row = frame.text().lines()[cell.y + 2].pad_end(80).char_list()
-  "{row[2 * cell.x]}{row[2 * cell.x + 1]}"
-}
-
-// What a terminal does with the eight bright colors. It shows those that it lacks as their plain
-// ones. The Linux console has no bright backgrounds, and makes an ink bright in place of bold.
-pub type Brights = all_bright | bright_inks | bright_for_bold | none_bright
-
-pub const plain_colors = [Color.black, :red, :green, :yellow, :blue, :magenta, :cyan, :white]
-
-fn plain(color: Color) -> Color {
-  if color is :numbered(number) and number < 16 { plain_colors[number % 8] } else { color }
-}
-
-fn bright(color: Color) -> Color {
-  if plain_colors.find(color) is some(number) { :numbered(u8(number + 8)) } else { color }
-}
-
-pub fn Brights.show(self, sent: tui.Style) -> tui.Style {
-  color = match self {
-    :all_bright => return sent
-    :bright_inks => sent.color
-    :bright_for_bold => if sent.bold { bright(sent.color) } else { sent.color }
-    :none_bright => plain(sent.color)
-  }
-
-  tui.Style { ..sent, color, background: plain(sent.background) }
 }

@@ -3,9 +3,10 @@ import random
 import ./chaser
 import ./evening { Evening }
 import ./game
+import ./reading { Screen }
 import ./replay { Position, Recorder }
 import ./square { Cell, Square }
-import ./staging { right_half, text_at }
+import ./staging
 import ./traffic
 
 type Sitting { app: App, session: ui.Session }
@@ -207,7 +208,7 @@ test "nothing moves in the countdown, Enter doesn't skip it, and my key waits fo
     expect lines[0].words().list().join(" ") == "3:00 ME 0.00 BO 0.00 JO 0.00 AL 0.00 VI 0.00"
     expect scene_of(frame)
       == scene_of(hud.scene(start, :true_color, if tick > 25 { :left } else { none }))
-    expect right_half(frame, start.child(:bo).at).1.reverse
+    expect Screen(frame).right(start.child(:bo).at).1.reverse
     if tick == 25 { sitting.session.send_keys("\x1b[D\r") }
     frame = sitting.next_frame()
   }
@@ -222,9 +223,9 @@ test "nothing moves in the countdown, Enter doesn't skip it, and my key waits fo
 test "I begin the round ducking if I asked to, and going the way that I chose last" {
   var sitting = Sitting.getting_ready()
   expect sitting.play(" a", 30).contains("Space stand")
-  expect text_at(sitting.frame(), sitting.player_at()) == "ME"
+  expect Screen(sitting.frame()).text_at(sitting.player_at()) == "ME"
   _ = sitting.play("d", 31)
-  expect text_at(sitting.frame(), Cell { x: 20, y: 13 }) == "me"
+  expect Screen(sitting.frame()).text_at(Cell { x: 20, y: 13 }) == "me"
 }
 
 test "the countdown waits while it's paused, or the terminal is too small" {
@@ -427,7 +428,7 @@ test "a tag on the last tick is drawn too, before the results cover the middle o
   var sitting = Sitting.at(staged)
   _ = sitting.play("", 1)
   expect sitting.app.game.is_over() and sitting.app.game.new_tag()?.at == bo_at
-  expect right_half(sitting.frame(), bo_at) == ('░', picture.shadow_style(:player, :true_color))
+  expect Screen(sitting.frame()).right(bo_at) == ('░', picture.shadow_style(:player, :true_color))
   expect sitting.play("", 1).count("s as it") == 5
 }
 
@@ -462,7 +463,7 @@ test "through a whole round, every tag is on a cell that's drawn as that child's
     expect ui.highlighted_text(frame).lines()[0].trim() == played.chaser.upright
     if played.chaser == was_it { continue }
     tags += 1
-    expect right_half(frame, played.child(was_it).at)
+    expect Screen(frame).right(played.child(was_it).at)
       == ('░', picture.shadow_style(played.chaser, :true_color))
   }
 
@@ -516,17 +517,17 @@ test "Vi has no shadow while her lamp is out, is caught as it comes on, and the 
   for tick in 361..=500 {
     staging.play(edit staged, 1, child.Move { direction: if tick == 450 { :left } else { none } })
     recorder.record(staged)
-    frame = hud.scene(staged, :true_color)
+    shown = Screen(hud.scene(staged, :true_color))
     is_out = 400 <= tick < 500
-    expect text_at(frame, lamp)
+    expect shown.text_at(lamp)
       == if is_out { "xx" } else if 370 <= tick < 400 { "!!" } else { "()" }
-    expect text_at(frame, Cell { x: 13, y: 3 }) == if is_out { "  " } else { ". " }
-    expect text_at(frame, tip).contains("░") != is_out
+    expect shown.text_at(Cell { x: 13, y: 3 }) == if is_out { "  " } else { ". " }
+    expect shown.text_at(tip).contains("░") != is_out
     expect staged.chaser == if tick == 500 { :vi } else { :player }
   }
 
   replayed = List.filled_by(140, ticks => {
-    text_at(hud.scene(Position { ticks }.state(recorder.clips), :true_color), lamp)
+    Screen(hud.scene(Position { ticks }.state(recorder.clips), :true_color)).text_at(lamp)
   })
 
   expect replayed.join("") == "xx".repeat(98) + "()".repeat(42)
@@ -571,7 +572,7 @@ test "in the countdown, the arrow follows each key at once, and X takes it away"
   expect sitting.player_at() == Cell { x: 19, y: 13 }
   expect sitting.arrows_after("\x1b[A", ticks) == ["(19, 12) .↑"]
   expect sitting.arrows_after("\x1b[B", ticks) == ["(19, 14) .↓"]
-  expect text_at(sitting.frame(), Cell { x: 19, y: 12 }) == ". "
+  expect Screen(sitting.frame()).text_at(Cell { x: 19, y: 12 }) == ". "
   expect sitting.arrows_after("p", ticks) == ["(19, 14) .↓"]
   expect sitting.arrows_after("px", ticks).is_empty()
 }
@@ -581,7 +582,7 @@ test "the arrow goes ahead of me, as far as a hedge" {
   expect sitting.arrows_after("\x1b[B", 61) == ["(19, 15) .↓"]
   expect sitting.app.game.clock == 1 and sitting.player_at() == Cell { x: 19, y: 14 }
   expect sitting.arrows_after("", 3).is_empty() and sitting.player_at() == Cell { x: 19, y: 15 }
-  expect text_at(sitting.frame(), Cell { x: 19, y: 16 }) == "%%"
+  expect Screen(sitting.frame()).text_at(Cell { x: 19, y: 16 }) == "%%"
 }
 
 test "while I count, the arrow shows the last way that I chose" {
@@ -657,7 +658,7 @@ test "a stray Q in round 2 only asks, and I go on with nothing lost" {
   expect status.starts_with(" Quit this game?  ") and status.trim().ends_with("  Y quit  P go on")
 
   _ = sitting.play("p", 6)
-  expect text_at(sitting.frame(), Cell { x: 22, y: 13 }) == "ME"
+  expect Screen(sitting.frame()).text_at(Cell { x: 22, y: 13 }) == "ME"
   expect sitting.end_round_with([50, 10, 40, 30, 50]).has("ME 40.00 50.00 90.00")
 }
 
@@ -799,7 +800,8 @@ test "in any pause, on any terminal, all that's drawn of the chaser is marked, a
 
     it = app.game.chaser
     letters = if app.game.child(it).is_ducking { it.ducked } else { it.upright }
-    drawn = text_at(frame, app.game.child(it).at).chars.filter(char => letters.contains("{char}"))
+    drawn =
+      Screen(frame).text_at(app.game.child(it).at).chars.filter(char => letters.contains("{char}"))
     expect marked_as_it(frame).chars.filter(char => char is not '←' | '→' | '↑' | '↓') == drawn
     expect not drawn.is_empty() or app.game.new_tag()?.is_at_feet == true
   }
