@@ -1,4 +1,5 @@
 import ./square { Cell }
+import ./staging
 
 test "any child may be it first, in an evening or in a single round" {
   single: Square? = each(none, :fountain, :market, :canal)
@@ -108,8 +109,7 @@ test "whatever is typed, the step that's foretold is the next one that's taken" 
 }
 
 test "a player who's caught ducking stands up, and is still heading the same way" {
-  var started =
-    App.playing(Game.new(:bo, places: [Cell { x: 27, y: 3 }; child.count]), random.new(1))
+  var started = App.playing(staging.huddle(:bo), random.new(1))
   started.controls.toggle_duck()
   while started.game.chaser != :player {
     expect not started.game.is_over()

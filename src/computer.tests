@@ -1,7 +1,6 @@
 import ./light
 import ./square { Cell, Square }
-import ./staging { scene }
-import ./traffic
+import ./staging { in_shade, scene, top_right }
 
 test "a runner keeps well away from a chaser who stands still" {
   var staged = scene(:player, Cell { x: 27, y: 5 }, Cell { x: 20, y: 5 })
@@ -19,12 +18,11 @@ test "a runner keeps well away from a chaser who stands still" {
 test "left to themselves, the children run, duck, shelter and tag, and keep to the rules" {
   set_time_limit(120s)
   place = each(Square.all)
-  var rng = random.new(each(1, 2)), computer = Computer.new(rng.next())
-  var played = Game.new(:bo, traffic.timetable(3600, edit rng), square: place)
+  var rng = random.new(each(1, 2))
+  states = staging.computer_round(:bo, place, edit rng)
   var last_steps = [-3; child.count], tags = 0, ducked = Set<Name>(), sheltered = Set<Name>()
-  while not played.is_over() {
-    before = played
-    played.tick(computer.next_moves(played))
+  for clock in 1..states.size {
+    (before, played) = (states[clock - 1], states[clock])
     if played.chaser != before.chaser { tags += 1 }
     for i, name in Name.all {
       body = played.child(name)
@@ -38,7 +36,7 @@ test "left to themselves, the children run, duck, shelter and tag, and keep to t
 
   expect 8 <= tags <= 45
   expect ducked.size == child.count and sheltered.size == child.count
-  expect Name.all.sum(name => Int(played.time_as_it(name))) == 3600
+  expect Name.all.sum(name => Int(states[states.size - 1].time_as_it(name))) == 3600
 }
 
 test "crouching in the farthest corner all round doesn't keep the player from being tagged" {
@@ -48,8 +46,7 @@ test "crouching in the farthest corner all round doesn't keep the player from be
   while played.chaser != :player {
     expect not played.is_over()
     var moves = computer.next_moves(played)
-    direction =
-      walking.best_step(played.child(:player).at, [staging.in_shade], played.square, _ => 0)
+    direction = walking.best_step(played.child(:player).at, [in_shade], played.square, _ => 0)
     moves[0] = Move { direction, is_ducking: direction is none }
     played.tick(moves)
   }
@@ -72,8 +69,8 @@ fn tick_and_expect_no_long_stay(edit played: Game, moves: Moves, edit stays: Sta
 }
 
 test "if I walk onto Jo while she's resting, she's on another cell within ten ticks" {
-  (far, middle) = (Cell { x: 39, y: 0 }, Cell { x: 14, y: 13 })
-  var played = Game.new(:bo, places: [middle, far, middle, staging.in_shade, staging.in_shade])
+  middle = Cell { x: 14, y: 13 }
+  var played = Game.new(:bo, places: [middle, top_right, middle, in_shade, in_shade])
   var computer = Computer.new(each(1, 2, 3)), rested = 0
 
   // I follow her until she has stood for longer than a step could take, and then I step onto her.
@@ -111,9 +108,9 @@ test "while I stand still and win, runners bring the chaser my way, but don't re
 test "no runner rests on another child all round, whether I stand, shelter or pester them" {
   set_time_limit(120s)
   place = each(Square.all)
-  (seed, goal) = each((1, some(Cell { x: 20, y: 13 })), (2, some(staging.in_shade)), (3, none))
-  var rng = random.new(u64(seed)), computer = Computer.new(rng.next()), stays = [0; child.count]
-  var played = Game.new(:bo, traffic.timetable(game.round_ticks, edit rng), square: place)
+  (seed, goal) = each((1, some(Cell { x: 20, y: 13 })), (2, some(in_shade)), (3, none))
+  var rng = random.new(u64(seed)), stays = [0; child.count]
+  var (played, computer) = staging.with_traffic(:bo, place, edit rng)
   while not played.is_over() {
     pestered = played.children[1 + played.clock / 300 % 4].at
     direction =

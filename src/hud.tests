@@ -1,4 +1,4 @@
-import ./staging { play }
+import ./staging { in_shade, play }
 import ./square { Cell }
 
 expect [0, 1, 3599, 3600].map(ticks => seconds(ticks)) == ["0.00", "0.05", "179.95", "180.00"]
@@ -32,7 +32,7 @@ test "a tag is announced for a few seconds" {
 }
 
 test "a player who's sheltering is warned of the kiosk's light" {
-  var staged = staging.scene(:bo, staging.in_shade, Cell { x: 20, y: 5 })
+  var staged = staging.scene(:bo, in_shade, Cell { x: 20, y: 5 })
   expect news(staged) == "Bo is it."
   play(edit staged, 25)
   expect news(staged) == "Kiosk light coming on!"
@@ -58,7 +58,7 @@ test "a replay's caption says who caught whom, and how near to a miss it was" {
 }
 
 test "a tag on my own cell is at my feet, even if my shadow is just that one cell" {
-  corner = Cell { x: 39, y: 0 }
+  corner = staging.top_right
   var staged = staging.scene(:bo, corner, Cell { x: 38, y: 0 })
   play(edit staged, 1, child.Move { is_ducking: true }, child.Move { direction: :right })
   tag = staged.new_tag() else panic("no tag")
@@ -68,8 +68,8 @@ test "a tag on my own cell is at my feet, even if my shadow is just that one cel
 
 test "a caption tells where along Vi's shadow I stepped" {
   (x, place) = each((16, "on the very tip"), (15, "1 cell from the tip"), (14, "at Vi's feet"))
-  far = staging.in_shade
-  var staged = Game.new(:player, places: [Cell { x, y: 6 }, far, far, far, Cell { x: 14, y: 5 }])
+  (player, vi) = (Cell { x, y: 6 }, Cell { x: 14, y: 5 })
+  var staged = Game.new(:player, places: [player, in_shade, in_shade, in_shade, vi])
   play(edit staged, game.count_ticks + 1, child.Move { direction: :up })
   tag = staged.new_tag() else panic("no tag")
   expect tag.at == Cell { x, y: 5 } and caption(tag) == "You stepped on Vi's shadow, {place}"
@@ -97,12 +97,7 @@ test "a player who's it is told to wait until the count is over" {
 
 test "the results highlight the winners' times, and no others" {
   var frame = Frame.new((columns, rows))
-  results_card(
-    edit frame,
-    staging.scene(:bo, staging.in_shade, Cell { x: 20, y: 5 }),
-    none,
-    :true_color,
-  )
+  results_card(edit frame, staging.scene(:bo, in_shade, Cell { x: 20, y: 5 }), none, :true_color)
   times = frame.runs().flat_map(runs => runs.filter(run => run.text.contains("s as it")))
   expect times.map(run => run.style) == [loud, loud, loud, loud, bar]
 }

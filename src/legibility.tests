@@ -3,12 +3,11 @@ import colors { ColorSupport }
 import random
 import extra/tui { Color, Style }
 import ./child { Name }
-import ./computer { Computer }
 import ./game { Game }
 import ./hud
 import ./reading { Brights, Screen, plain_colors }
 import ./square { Cell, Direction, Square }
-import ./staging
+import ./staging { apart, bottom_right, in_light }
 import ./traffic
 
 // The screen once it has been sent to a terminal of this kind.
@@ -107,11 +106,8 @@ test "on every tick of a round, the dots, the children and each shadow stand out
   place = each(Square.all)
   palette: ColorSupport = each(:ansi16, :ansi256)
   worn = worn_colors(palette)
-  var rng = random.new(4), computer = Computer.new(rng.next())
-  var played = Game.new(:al, traffic.timetable(game.round_ticks, edit rng), square: place)
-  expect_legible(played, palette, worn)
-  while not played.is_over() {
-    played.tick(computer.next_moves(played))
+  var rng = random.new(4)
+  for played in staging.computer_round(:al, place, edit rng) {
     expect_legible(played, palette, worn)
   }
 }
@@ -120,7 +116,7 @@ test "they stand out in the last second too, with a car passing and a kiosk lit"
   palette: ColorSupport = each(:ansi16, :ansi256)
   worn = worn_colors(palette)
   car = traffic.Car { sets_off_at: 3530, is_on_top_road: each(true, false) }
-  (left, right) = (staging.in_shade, Cell { x: 39, y: 19 })
+  (left, right) = (staging.in_shade, bottom_right)
   var staged = Game.new(:bo, [car], [left, Cell { x: 20, y: 5 }, right, left, right])
   staging.play(edit staged, game.round_ticks - 20)
   while not staged.is_over() {
@@ -193,8 +189,7 @@ test "on any terminal, the arrow stands out in the shade, by a lamp and just ahe
 
   // On tick 91, its headlights are at column 18, facing left.
   car = traffic.Car { sets_off_at: 1, is_on_top_road: true }
-  far = Cell { x: 39, y: 19 }
-  var staged = Game.new(:bo, [car], [player, far, far, far, far])
+  var staged = Game.new(:bo, [car], apart(player, others: bottom_right))
   staging.play(edit staged, ticks)
 
   expect car.headlights(91)?.x == 18
@@ -204,10 +199,9 @@ test "on any terminal, the arrow stands out in the shade, by a lamp and just ahe
 test "through a round, the arrow stands out on whatever is ahead of me" {
   set_time_limit(120s)
   place = each(Square.all)
-  var rng = random.new(4), computer = Computer.new(rng.next())
-  var played = Game.new(:al, traffic.timetable(game.round_ticks, edit rng), square: place)
-  while not played.is_over() {
-    played.tick(computer.next_moves(played))
+  var rng = random.new(4)
+  states = staging.computer_round(:al, place, edit rng)
+  for played in states[1..] {
     if played.clock % 29 != 0 and not is_near_fresh_tag(played, played.child(:player).at) {
       continue
     }
@@ -221,7 +215,7 @@ test "through a round, the arrow stands out on whatever is ahead of me" {
 
 test "the arrow stands out on each child, whether or not they're it" {
   (name, is_it) = (each(Name.bo, :jo, :al, :vi), each(true, false))
-  var places = [Cell { x: 39, y: 19 }; child.count]
+  var places = [bottom_right; child.count]
   places[Int(Name.player)] = staging.in_shade
   places[Int(name)] = Cell { x: 1, y: 0 }
   staged = Game.new(if is_it { name } else { :player }, places: places)
@@ -239,9 +233,8 @@ test "the arrow stands out on each child's shadow" {
 }
 
 test "in 16 colors, the dots and the arrow stand out in a car's beam and in the glow round a tag" {
-  far = Cell { x: 39, y: 19 }
   car = traffic.Car { sets_off_at: 1, is_on_top_road: true }
-  var in_beam = Game.new(:bo, [car], [Cell { x: 17, y: 1 }, far, far, far, far])
+  var in_beam = Game.new(:bo, [car], apart(Cell { x: 17, y: 1 }, others: bottom_right))
   staging.play(edit in_beam, 91)
   var in_glow = staging.scene(:player, Cell { x: 26, y: 5 }, Cell { x: 20, y: 5 })
   staging.play(edit in_glow, 1, child.Move { direction: :left })
@@ -292,8 +285,7 @@ test "without bright colors, each shadow has its owner's color, which is far fro
 
 test "without bright colors, the lamps, the cars, the kiosks' signs and the scoreboard still show" {
   car = traffic.Car { sets_off_at: 1, is_on_top_road: true }
-  far = staging.in_light
-  var staged = Game.new(:bo, [car], [Cell { x: 1, y: 3 }, far, far, far, far], :canal)
+  var staged = Game.new(:bo, [car], apart(Cell { x: 1, y: 3 }, others: in_light), :canal)
   var seen = Set<Char>()
   while staged.clock <= 400 {
     for row in on_terminal(staged, :ansi16).rows {

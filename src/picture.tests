@@ -1,6 +1,5 @@
 import random
 import ./child { Move }
-import ./computer { Computer }
 import ./hud
 import ./reading { Screen }
 import ./square { Square }
@@ -53,10 +52,8 @@ fn expect_true_picture(played: Game) {
 test "all through a round, each child and shadow is drawn where it is, and only one child is red" {
   set_time_limit(120s)
   place = each(Square.all)
-  var rng = random.new(4), computer = Computer.new(rng.next())
-  var played = Game.new(:al, traffic.timetable(game.round_ticks, edit rng), square: place)
-  while not played.is_over() {
-    played.tick(computer.next_moves(played))
+  var rng = random.new(4)
+  for played in staging.computer_round(:al, place, edit rng) {
     if played.clock % 17 == 0 or played.new_tag() is not none { expect_true_picture(played) }
   }
 }

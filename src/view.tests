@@ -6,7 +6,7 @@ import ./game
 import ./reading { Screen }
 import ./replay { Position, Recorder }
 import ./square { Cell, Square }
-import ./staging
+import ./staging { apart, in_light }
 import ./traffic
 
 type Sitting { app: App, session: ui.Session }
@@ -126,18 +126,15 @@ fn card_lines(shown: Str) -> List<Text> {
     .filter(line => not line.is_empty())
 }
 
-// Plays a round in which nobody moves. Those in the huddle tag each other in turn, every 41 ticks.
-fn huddled_round(huddle: [child.Name]) -> game.Game {
-  var places = [Cell { x: 12, y: 18 }; child.count]
-  for name in huddle { places[Int(name)] = Cell { x: 27, y: 3 } }
-  var staged = game.Game.new(huddle[0], places: places)
+// Nobody has moved from this state to the last tick of the round.
+fn Sitting.at_end_of(take staged: game.Game) -> Sitting {
   staging.play(edit staged, staged.ticks_left())
-  staged
+  Sitting.at(staged)
 }
 
 test "the results name the winners and list each child's time, before and after the replays" {
   set_time_limit(120s)
-  var sitting = Sitting.at(huddled_round([:jo, :al, :vi, :player, :bo]))
+  var sitting = Sitting.at_end_of(staging.huddle(:jo))
   expected: List<Text> = [
     "You and Bo share the win!",
     "ME 34.85 s as it",
@@ -165,15 +162,14 @@ test "whoever was never it is named the winner, and nobody else is" {
     (child.Name.vi, "Vi wins!"),
   )
 
-  var sitting = Sitting.at(huddled_round(child.Name.all.filter(name => name != winner)))
+  first: child.Name = if winner == :player { :bo } else { :player }
+  var sitting = Sitting.at_end_of(staging.huddle(first, aside: (winner, Cell { x: 12, y: 18 })))
   lines = card_lines(sitting.play("", 1))
   expect lines[0] == headline and lines[1] == "{winner.upright} 0.00 s as it"
 }
 
 test "a round with no tags has no replays" {
-  var staged = staging.scene(:bo, staging.in_shade, Cell { x: 20, y: 5 })
-  staging.play(edit staged, staged.ticks_left())
-  var sitting = Sitting.at(staged)
+  var sitting = Sitting.at_end_of(staging.scene(:bo, staging.in_shade, Cell { x: 20, y: 5 }))
   expect sitting.play("", 80).contains("Time's up!")
   expect sitting.play("", 1).contains("Enter new evening  1/2/3 single round  Q quit")
   expect sitting.play("r", 1).contains("Enter new evening  1/2/3 single round  Q quit")
@@ -269,10 +265,7 @@ fn Sitting.finish_round(edit self) -> [Int; child.count] {
   var ticks = [0; child.count]
   while not @app.game.is_over() {
     if @app.countdown == 0 { ticks[Int(@app.game.chaser)] += 1 }
-    if @app.game.chaser == :player and chaser.next_move(@app.game).direction is some(direction) {
-      @app.controls.turn(direction)
-    }
-
+    _ = chase_if_it(edit @app)
     @app.tick()
   }
 
@@ -352,8 +345,7 @@ test "on any terminal, the last card fits whole with a total of 540.00" {
   set_time_limit(120s)
   var app = App.new(random.new(1)), evening: Evening? = Evening.new()
   for place in Square.all {
-    far = staging.in_light
-    var staged = game.Game.new(:player, [], [Cell { x: 19, y: 19 }, far, far, far, far], place)
+    var staged = game.Game.new(:player, [], apart(Cell { x: 19, y: 19 }, others: in_light), place)
     staging.play(edit staged, staged.ticks_left())
     app = App.playing(staged, random.new(1), evening)
     app.tick()
@@ -432,18 +424,18 @@ test "a tag on the last tick is drawn too, before the results cover the middle o
   expect sitting.play("", 1).count("s as it") == 5
 }
 
-// The first four are in the order of the directions.
 const steering_keys = ["w", "s", "a", "d", "x", " "]
 
-fn key_to_chase(played: game.Game) -> Str {
-  if chaser.next_move(played).direction is some(direction) {
-    steering_keys[Int(direction)]
-  } else {
-    ""
-  }
+// A player who's it has to chase in earnest, or there'd be no more tags. This presses the key that
+// a computer chaser would, and returns whether there was one to press.
+fn chase_if_it(edit app: App) -> Bool {
+  if app.game.chaser != :player { return false }
+  way = chaser.next_move(app.game).direction else return false
+  press(edit app, :char(['w', 's', 'a', 'd'][Int(way)]))
+  true
 }
 
-// The player runs about at random, but has to chase in earnest or there'd be no more tags.
+// The player runs about at random, except when they're it.
 test "through a whole round, every tag is on a cell that's drawn as that child's shadow" {
   set_time_limit(120s)
   var sitting = Sitting.new(), rng = random.new(3), tags = 0
@@ -451,7 +443,7 @@ test "through a whole round, every tag is on a cell that's drawn as that child's
   while not sitting.app.game.is_over() {
     was_it = sitting.app.game.chaser
     if was_it == :player {
-      sitting.session.send_keys(key_to_chase(sitting.app.game))
+      _ = chase_if_it(edit sitting.app)
     } else if rng.chance(0.15) {
       sitting.session.send_keys(steering_keys[rng.below(steering_keys.size)])
     }
@@ -484,9 +476,7 @@ test "a replay puts on the screen what was there before the tag, at half speed, 
   var sitting = Sitting.at(staged), seen = List<List<List<tui.Run>>>()
   _ = sitting.frame()
   while not sitting.app.game.is_over() {
-    if sitting.app.game.chaser == :player {
-      sitting.session.send_keys(key_to_chase(sitting.app.game))
-    }
+    _ = chase_if_it(edit sitting.app)
 
     // A replay has all that was on the screen but the arrow.
     (frame, played) = (sitting.next_frame(), sitting.app.game)
@@ -561,8 +551,7 @@ fn Sitting.arrows_after(edit self, keys: Str, ticks: Int = 0) -> List<Text> {
 
 // Bo is it, and is far away with the others.
 fn Sitting.alone_at(player: Cell, square: Square) -> Sitting {
-  far = staging.in_light
-  Sitting.at(game.Game.new(:bo, [], [player, far, far, far, far], square))
+  Sitting.at(game.Game.new(:bo, [], apart(player, others: in_light), square))
 }
 
 test "in the countdown, the arrow follows each key at once, and X takes it away" {
@@ -632,8 +621,7 @@ test "once time's up there's no arrow, until I press a direction in the next cou
   set_time_limit(120s)
 
   // The others tag each other in a huddle, while I run along a row that no card covers.
-  huddle = Cell { x: 27, y: 3 }
-  var staged = game.Game.new(:bo, places: [Cell { x: 0, y: 19 }, huddle, huddle, huddle, huddle])
+  var staged = staging.huddle(:bo, aside: (:player, Cell { x: 0, y: 19 }))
   staging.play(edit staged, staged.ticks_left() - 100)
   var sitting = Sitting.of(App.playing(staged, random.new(1), Evening.new()))
   expect sitting.arrows_after("d", 100).size == 1 and sitting.app.game.is_over()
@@ -722,8 +710,7 @@ test "whatever is typed, a round only ends when I mean it to, and a pause loses 
 
 test "outside a round, Y does nothing and one Q quits" {
   set_time_limit(120s)
-  huddle = Cell { x: 27, y: 3 }
-  var staged = game.Game.new(:bo, places: [huddle; child.count])
+  var staged = staging.huddle(:bo)
   staging.play(edit staged, staged.ticks_left() - 50)
   var ended = App.playing(staged, random.new(1))
   while ended.phase is :playing { ended.tick() }
@@ -784,12 +771,11 @@ test "in any pause, on any terminal, all that's drawn of the chaser is marked, a
   set_time_limit(120s)
 
   // In a huddle, tags come one after another, and children are drawn over each other.
-  huddle = game.Game.new(:vi, places: [Cell { x: 27, y: 3 }; child.count])
+  huddle = staging.huddle(:vi)
   var app = App.playing(if each(true, false) { huddle } else { game.Game.new(:al) }, random.new(1))
   var rng = random.new(6), tags = 0
   for _ in 0..1200 {
-    way = if app.game.chaser == :player { chaser.next_move(app.game).direction } else { none }
-    app.controls.turn(way else square.Direction.all[rng.below(4)])
+    if not chase_if_it(edit app) { app.controls.turn(square.Direction.all[rng.below(4)]) }
     if rng.chance(0.05) { app.controls.toggle_duck() }
     app.tick()
     if app.game.new_tag() is not none { tags += 1 }
