@@ -1,5 +1,6 @@
 // Helpers for reading back what's on the screen.
 import extra/tui { Color, Frame, Style }
+import ./hud
 import ./square { Cell }
 
 // Each of a whole screen's characters, with its style.
@@ -25,6 +26,40 @@ pub fn Screen.left(self, cell: Cell) -> (Char, Style) { @halves(cell)[0] }
 pub fn Screen.right(self, cell: Cell) -> (Char, Style) { @halves(cell)[1] }
 
 pub fn Screen.text_at(self, cell: Cell) -> Text { "{@left(cell).0}{@right(cell).0}" }
+
+// Everything but the status line, with its colors.
+pub fn scene_of(frame: Frame) -> List<List<tui.Run>> { frame.runs().first_items(hud.rows - 1) }
+
+// The lines of the card that's on the screen, without its border or its blank lines.
+pub fn card_lines(shown: Str) -> List<Text> {
+  shown.lines()
+    .filter_map(line => line.split_text("│").get(1))
+    .map(inside => inside.words().list().join(" "))
+    .filter(line => not line.is_empty())
+}
+
+// Each cell of the square that has an arrow, and how it reads.
+pub fn arrows(frame: Frame) -> List<Text> {
+  var found = List<Text>()
+  for y, line in frame.text().lines()[2..22] {
+    chars = line.char_list()
+    for column, char in chars {
+      if char is '←' | '→' | '↑' | '↓' {
+        found.push("({column / 2}, {y}) {chars[column - 1]}{char}")
+      }
+    }
+  }
+
+  found
+}
+
+// The characters in the square that are marked as the chaser's.
+pub fn marked_as_it(frame: Frame) -> Text {
+  frame.runs()[2..22]
+    .flat_map(runs => runs.filter(run => run.style.reverse))
+    .map(run => run.text)
+    .join("")
+}
 
 // What a terminal does with the eight bright colors. It shows those that it lacks as their plain
 // ones. The Linux console has no bright backgrounds, and makes an ink bright in place of bold.

@@ -3,39 +3,69 @@ import random
 import ./chaser
 import ./evening { Evening }
 import ./game
-import ./reading { Screen }
+import ./reading { Screen, arrows, card_lines, marked_as_it, scene_of }
 import ./replay { Position, Recorder }
 import ./square { Cell, Square }
 import ./staging { apart, in_light }
 import ./traffic
 
-type Sitting { app: App, session: ui.Session }
+// A player at the game. Its Session runs the view with no terminal.
+pub data Sitting { app: App, session: ui.Session }
 
-fn Sitting.new(size: (Int, Int) = (80, 24)) -> Sitting {
+pub fn Sitting.new(size: (Int, Int) = (80, 24)) -> Sitting {
   Sitting { app: App.playing(game.Game.new(:bo), random.new(1)), session: ui.Session.new(size) }
 }
 
-fn Sitting.of(take app: App) -> Sitting { Sitting { ..Sitting.new(), app } }
+pub fn Sitting.of(take app: App) -> Sitting { Sitting { ..Sitting.new(), app } }
 
-fn Sitting.at(staged: game.Game) -> Sitting { Sitting.of(App.playing(staged, random.new(1))) }
+pub fn Sitting.at(staged: game.Game) -> Sitting { Sitting.of(App.playing(staged, random.new(1))) }
 
-fn Sitting.at_title(seed: u64 = 1) -> Sitting { Sitting.of(App.new(random.new(seed))) }
+pub fn Sitting.at_title(seed: u64 = 1) -> Sitting { Sitting.of(App.new(random.new(seed))) }
 
-fn Sitting.frame(edit self) -> Frame {
+// Presses Enter on the title, in a game where Bo is the first to be it.
+pub fn Sitting.getting_ready() -> Sitting {
+  for seed in 0..100 {
+    var sitting = Sitting.at_title(u64(seed))
+    _ = sitting.play("\r")
+    if sitting.app.game.chaser == :bo { return sitting }
+  }
+
+  panic("any child may be it first")
+}
+
+// Bo is it, and is far away with the others.
+pub fn Sitting.alone_at(player: Cell, square: Square) -> Sitting {
+  Sitting.at(game.Game.new(:bo, [], apart(player, others: in_light), square))
+}
+
+// Nobody has moved from this state to the last tick of the round.
+pub fn Sitting.at_end_of(take staged: game.Game) -> Sitting {
+  staging.play(edit staged, staged.ticks_left())
+  Sitting.at(staged)
+}
+
+pub fn Sitting.frame(edit self) -> Frame {
   @session.render((edit provider) => with ui.View = edit provider {
     show(edit @app, :true_color, is_behind: false)
   })
 }
 
-fn Sitting.screen(edit self) -> Text { @frame().text() }
+pub fn Sitting.frame_in(self, palette: ColorSupport) -> Frame { screen(@app, palette) }
 
-fn Sitting.next_frame(edit self) -> Frame {
+pub fn Sitting.screen(edit self) -> Text { @frame().text() }
+
+pub fn Sitting.next_frame(edit self) -> Frame {
   @session.advance(child.tick_length)
   @frame()
 }
 
+pub fn Sitting.player_at(self) -> Cell { @app.game.child(:player).at }
+
+// This is quicker than `play`, since it draws nothing.
+pub fn Sitting.press(edit self, key: Key) { press(edit @app, key) }
+
 // Types the keys, lets some ticks pass, and returns the screen.
-fn Sitting.play(edit self, keys: Str, ticks: Int = 0) -> Text {
+pub fn Sitting.play(edit self, keys: Str, ticks: Int = 0) -> Text {
   _ = @screen()
   @session.send_keys(keys)
   var shown = @screen()
@@ -47,7 +77,56 @@ fn Sitting.play(edit self, keys: Str, ticks: Int = 0) -> Text {
   shown
 }
 
-fn Sitting.player_at(self) -> Cell { @app.game.child(:player).at }
+pub fn Sitting.arrows_after(edit self, keys: Str, ticks: Int = 0) -> List<Text> {
+  _ = @play(keys, ticks)
+  arrows(@frame())
+}
+
+// Types the keys, lets some ticks pass, and returns the tick, column and row of each of my steps.
+pub fn Sitting.steps_after(edit self, keys: Str, ticks: Int) -> List<(Int, Int, Int)> {
+  _ = @play(keys)
+  var steps = List<(Int, Int, Int)>()
+  for _ in 0..ticks {
+    from = @player_at()
+    _ = @next_frame()
+    to = @player_at()
+    if to != from { steps.push((@app.game.clock, to.x, to.y)) }
+  }
+
+  steps
+}
+
+// A player who's it has to chase in earnest, or there'd be no more tags. This presses the key that
+// a computer chaser would, and returns whether there was one to press.
+pub fn Sitting.chase_if_it(edit self) -> Bool {
+  if @app.game.chaser != :player { return false }
+  way = chaser.next_move(@app.game).direction else return false
+  @press(:char(['w', 's', 'a', 'd'][Int(way)]))
+  true
+}
+
+// Plays to the end of a round and skips its replays. Returns how many ticks each child was it for.
+pub fn Sitting.finish_round(edit self) -> [Int; child.count] {
+  var ticks = [0; child.count]
+  while not @app.game.is_over() {
+    if @app.countdown == 0 { ticks[Int(@app.game.chaser)] += 1 }
+    _ = @chase_if_it()
+    @app.tick()
+  }
+
+  expect @play("", 1).contains("Time's up!") and @play("\r").contains("REPLAY 1/3")
+  _ = @play("\r")
+  ticks
+}
+
+// Skips to the results of a round that began as this one did, and ended with these times.
+pub fn Sitting.end_round_with(edit self, seconds: [Int; child.count]) -> List<Text> {
+  ended = staging.finished(@app.game.square, @app.game.chaser, seconds)
+  @app = App.playing(ended, random.new(1), @app.evening)
+  announced = card_lines(@play("", 1))
+  expect card_lines(@play("\r")) == announced
+  announced
+}
 
 test "the square fits a standard terminal, and is centered on a larger one" {
   var standard = Sitting.new(), large = Sitting.new((100, 30))
@@ -103,7 +182,7 @@ test "P stops the clock, and keys don't steer meanwhile" {
   expect sitting.player_at() == Cell { x: 19, y: 13 }
 }
 
-test "when time runs out, the winner is shown, then the replays, and Enter starts another round" {
+test "when time runs out, the winner is shown, then the replays, and Enter begins an evening" {
   set_time_limit(120s)
   var sitting = Sitting.new()
   for _ in 1..game.round_ticks { sitting.app.tick() }
@@ -116,20 +195,6 @@ test "when time runs out, the winner is shown, then the replays, and Enter start
   expect sitting.play("r").contains("REPLAY 1/")
   expect sitting.play("\r").contains("new evening")
   expect sitting.play("\r").starts_with(" 3:00") and sitting.app.recorder.clips.is_empty()
-}
-
-// The lines of the card that's on the screen, without its border or its blank lines.
-fn card_lines(shown: Str) -> List<Text> {
-  shown.lines()
-    .filter_map(line => line.split_text("│").get(1))
-    .map(inside => inside.words().list().join(" "))
-    .filter(line => not line.is_empty())
-}
-
-// Nobody has moved from this state to the last tick of the round.
-fn Sitting.at_end_of(take staged: game.Game) -> Sitting {
-  staging.play(edit staged, staged.ticks_left())
-  Sitting.at(staged)
 }
 
 test "the results name the winners and list each child's time, before and after the replays" {
@@ -181,17 +246,6 @@ test "the children play behind the title for as long as it's up, and Enter start
   for _ in 0..game.round_ticks + 100 { sitting.app.tick() }
   expect sitting.screen().contains("Press Enter to play.") and sitting.app.game.clock == 100
   expect sitting.play("\r").starts_with(" 3:00") and sitting.app.phase is :playing
-}
-
-// Presses Enter on the title, in a game where Bo is the first to be it.
-fn Sitting.getting_ready() -> Sitting {
-  for seed in 0..100 {
-    var sitting = Sitting.at_title(u64(seed))
-    _ = sitting.play("\r")
-    if sitting.app.game.chaser == :bo { return sitting }
-  }
-
-  panic("any child may be it first")
 }
 
 test "nothing moves in the countdown, Enter doesn't skip it, and my key waits for the round" {
@@ -260,20 +314,6 @@ test "a single round has no totals, and digits do nothing until its results" {
   expect sitting.play(key).lines()[23].starts_with(" {next}. Ready in 3  ")
 }
 
-// Plays to the end of a round and skips its replays. Returns how many ticks each child was it for.
-fn Sitting.finish_round(edit self) -> [Int; child.count] {
-  var ticks = [0; child.count]
-  while not @app.game.is_over() {
-    if @app.countdown == 0 { ticks[Int(@app.game.chaser)] += 1 }
-    _ = chase_if_it(edit @app)
-    @app.tick()
-  }
-
-  expect @play("", 1).contains("Time's up!") and @play("\r").contains("REPLAY 1/3")
-  _ = @play("\r")
-  ticks
-}
-
 test "an evening goes through the squares, and counts each round once, however often it's replayed" {
   set_time_limit(120s)
   var sitting = Sitting.at_title(), totals = [0; child.count]
@@ -297,15 +337,6 @@ test "an evening goes through the squares, and counts each round once, however o
   ticks = sitting.finish_round()
   for j, name in child.Name.all { expect sitting.app.evening?.total(name) == ticks[j] }
   expect card_lines(sitting.screen())[2] == "Round 1 Total"
-}
-
-// Skips to the results of a round that began as this one did, and ended with these times.
-fn Sitting.end_round_with(edit self, seconds: [Int; child.count]) -> List<Text> {
-  ended = staging.finished(@app.game.square, @app.game.chaser, seconds)
-  @app = App.playing(ended, random.new(1), @app.evening)
-  announced = card_lines(@play("", 1))
-  expect card_lines(@play("\r")) == announced
-  announced
 }
 
 test "each card of an evening has the totals so far, and the last one names its winners" {
@@ -353,7 +384,7 @@ test "on any terminal, the last card fits whole with a total of 540.00" {
   }
 
   for palette in [ColorSupport.true_color, :ansi256, :ansi16, :no_color] {
-    over_square = screen(app, palette).text().lines()[2..22].join("\n")
+    over_square = Sitting.of(app).frame_in(palette).text().lines()[2..22].join("\n")
     expect "╭╮╰╯".char_list().all(corner => over_square.contains("{corner}"))
     expect card_lines(over_square)[1] == "Bo, Jo, Al and Vi share the evening!"
     expect card_lines(over_square).last() == "ME 180.00 180.00 180.00 540.00"
@@ -396,14 +427,14 @@ test "whatever came before, Space does what the key help says" (is_it: Bool, inp
   for input in inputs.first_items(20) {
     match input {
       :tick => sitting.app.tick()
-      :space => press(edit sitting.app, :char(' '))
-      :run => press(edit sitting.app, :down)
-      :stop => press(edit sitting.app, :char('x'))
+      :space => sitting.press(:char(' '))
+      :run => sitting.press(:down)
+      :stop => sitting.press(:char('x'))
     }
   }
 
   help = sitting.screen()
-  press(edit sitting.app, :char(' '))
+  sitting.press(:char(' '))
   while sitting.app.game.clock <= game.count_ticks { sitting.app.tick() }
   is_ducking = sitting.app.game.child(:player).is_ducking
   expect help.contains(if is_ducking { "Space duck" } else { "Space stand" })
@@ -426,15 +457,6 @@ test "a tag on the last tick is drawn too, before the results cover the middle o
 
 const steering_keys = ["w", "s", "a", "d", "x", " "]
 
-// A player who's it has to chase in earnest, or there'd be no more tags. This presses the key that
-// a computer chaser would, and returns whether there was one to press.
-fn chase_if_it(edit app: App) -> Bool {
-  if app.game.chaser != :player { return false }
-  way = chaser.next_move(app.game).direction else return false
-  press(edit app, :char(['w', 's', 'a', 'd'][Int(way)]))
-  true
-}
-
 // The player runs about at random, except when they're it.
 test "through a whole round, every tag is on a cell that's drawn as that child's shadow" {
   set_time_limit(120s)
@@ -443,7 +465,7 @@ test "through a whole round, every tag is on a cell that's drawn as that child's
   while not sitting.app.game.is_over() {
     was_it = sitting.app.game.chaser
     if was_it == :player {
-      _ = chase_if_it(edit sitting.app)
+      _ = sitting.chase_if_it()
     } else if rng.chance(0.15) {
       sitting.session.send_keys(steering_keys[rng.below(steering_keys.size)])
     }
@@ -462,9 +484,6 @@ test "through a whole round, every tag is on a cell that's drawn as that child's
   expect tags >= 5
 }
 
-// Everything but the status line, with its colors.
-fn scene_of(frame: Frame) -> List<List<tui.Run>> { frame.runs().first_items(rows - 1) }
-
 test "a replay puts on the screen what was there before the tag, at half speed, and holds the tag" {
   set_time_limit(120s)
 
@@ -476,7 +495,7 @@ test "a replay puts on the screen what was there before the tag, at half speed, 
   var sitting = Sitting.at(staged), seen = List<List<List<tui.Run>>>()
   _ = sitting.frame()
   while not sitting.app.game.is_over() {
-    _ = chase_if_it(edit sitting.app)
+    _ = sitting.chase_if_it()
 
     // A replay has all that was on the screen but the arrow.
     (frame, played) = (sitting.next_frame(), sitting.app.game)
@@ -527,31 +546,6 @@ test "no keys, at any size of screen, upset the game" (keys: Text, width: u8, he
   set_time_limit(120s)
   var sitting = Sitting.new((Int(width), Int(height)))
   expect sitting.play(keys, 2).lines().size <= height
-}
-
-// Each cell of the square that has an arrow, and how it reads.
-fn arrows(frame: Frame) -> List<Text> {
-  var found = List<Text>()
-  for y, line in frame.text().lines()[2..22] {
-    chars = line.char_list()
-    for column, char in chars {
-      if char is '←' | '→' | '↑' | '↓' {
-        found.push("({column / 2}, {y}) {chars[column - 1]}{char}")
-      }
-    }
-  }
-
-  found
-}
-
-fn Sitting.arrows_after(edit self, keys: Str, ticks: Int = 0) -> List<Text> {
-  _ = @play(keys, ticks)
-  arrows(@frame())
-}
-
-// Bo is it, and is far away with the others.
-fn Sitting.alone_at(player: Cell, square: Square) -> Sitting {
-  Sitting.at(game.Game.new(:bo, [], apart(player, others: in_light), square))
 }
 
 test "in the countdown, the arrow follows each key at once, and X takes it away" {
@@ -743,14 +737,6 @@ test "Q goes by the terminal's size, even before a frame has been drawn at that 
   expect sitting.session.has_quit() == (size != (80, 24))
 }
 
-// The characters in the square that are marked as the chaser's.
-fn marked_as_it(frame: Frame) -> Text {
-  frame.runs()[2..22]
-    .flat_map(runs => runs.filter(run => run.style.reverse))
-    .map(run => run.text)
-    .join("")
-}
-
 test "a pause in the first count shows Bo as it, and his blink goes on as if there'd been none" {
   set_time_limit(120s)
   key = each("p", "q")
@@ -761,7 +747,7 @@ test "a pause in the first count shows Bo as it, and his blink goes on as if the
     expect marked_as_it(sitting.next_frame()) == blink
     _ = sitting.play(key)
     expect marked_as_it(sitting.frame()) == "BO"
-    expect marked_as_it(screen(sitting.app, :no_color)) == "BO"
+    expect marked_as_it(sitting.frame_in(:no_color)) == "BO"
     _ = sitting.play("p")
     expect marked_as_it(sitting.frame()) == blink
   }
@@ -772,41 +758,31 @@ test "in any pause, on any terminal, all that's drawn of the chaser is marked, a
 
   // In a huddle, tags come one after another, and children are drawn over each other.
   huddle = staging.huddle(:vi)
-  var app = App.playing(if each(true, false) { huddle } else { game.Game.new(:al) }, random.new(1))
+  var sitting = Sitting.at(if each(true, false) { huddle } else { game.Game.new(:al) })
   var rng = random.new(6), tags = 0
   for _ in 0..1200 {
-    if not chase_if_it(edit app) { app.controls.turn(square.Direction.all[rng.below(4)]) }
-    if rng.chance(0.05) { app.controls.toggle_duck() }
-    app.tick()
-    if app.game.new_tag() is not none { tags += 1 }
+    if not sitting.chase_if_it() {
+      sitting.app.controls.turn(square.Direction.all[rng.below(4)])
+    }
 
-    press(edit app, :char(if rng.chance(0.5) { 'p' } else { 'q' }))
-    frame = screen(app, ColorSupport.all[rng.below(ColorSupport.all.size)])
-    press(edit app, :enter)
+    if rng.chance(0.05) { sitting.app.controls.toggle_duck() }
+    sitting.app.tick()
+    played = sitting.app.game
+    if played.new_tag() is not none { tags += 1 }
 
-    it = app.game.chaser
-    letters = if app.game.child(it).is_ducking { it.ducked } else { it.upright }
+    sitting.press(:char(if rng.chance(0.5) { 'p' } else { 'q' }))
+    frame = sitting.frame_in(ColorSupport.all[rng.below(ColorSupport.all.size)])
+    sitting.press(:enter)
+
+    it = played.chaser
+    letters = if played.child(it).is_ducking { it.ducked } else { it.upright }
     drawn =
-      Screen(frame).text_at(app.game.child(it).at).chars.filter(char => letters.contains("{char}"))
+      Screen(frame).text_at(played.child(it).at).chars.filter(char => letters.contains("{char}"))
     expect marked_as_it(frame).chars.filter(char => char is not '←' | '→' | '↑' | '↓') == drawn
-    expect not drawn.is_empty() or app.game.new_tag()?.is_at_feet == true
+    expect not drawn.is_empty() or played.new_tag()?.is_at_feet == true
   }
 
   expect tags >= 2
-}
-
-// Types the keys, lets some ticks pass, and returns the tick, column and row of each of my steps.
-fn Sitting.steps_after(edit self, keys: Str, ticks: Int) -> List<(Int, Int, Int)> {
-  _ = @play(keys)
-  var steps = List<(Int, Int, Int)>()
-  for _ in 0..ticks {
-    from = @player_at()
-    _ = @next_frame()
-    to = @player_at()
-    if to != from { steps.push((@app.game.clock, to.x, to.y)) }
-  }
-
-  steps
 }
 
 test "ducking and standing up keep my direction" {
