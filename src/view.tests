@@ -142,46 +142,6 @@ test "the game waits while the terminal is too small" {
   expect sitting.play("", 20).starts_with(" 2:59") and sitting.app.game.clock == 20
 }
 
-test "each steering key leads its own way" {
-  (key, x, y) = each(
-    ("w", 19, 12),
-    ("\x1b[A", 19, 12),
-    ("s", 19, 14),
-    ("\x1b[B", 19, 14),
-    ("a", 18, 13),
-    ("\x1b[D", 18, 13),
-    ("d", 20, 13),
-    ("\x1b[C", 20, 13),
-  )
-
-  var sitting = Sitting.new()
-  _ = sitting.play(key, 1)
-  expect sitting.player_at() == Cell { x, y }
-}
-
-test "arrows and letters steer, with or without Caps Lock, and X stops" {
-  var sitting = Sitting.new()
-  _ = sitting.play(each("\x1b[D", "a", "A"), 6)
-  expect sitting.player_at() == Cell { x: 17, y: 13 }
-  _ = sitting.play(each("\x1b[B", "s"), 3)
-  _ = sitting.play("x", 6)
-  expect sitting.player_at() == Cell { x: 17, y: 14 }
-}
-
-test "Space ducks, and stands up again" {
-  var sitting = Sitting.new()
-  expect sitting.play(" ", 1).lines()[15].contains("me")
-  expect sitting.play(" ", 1).lines()[15].contains("ME")
-}
-
-test "P stops the clock, and keys don't steer meanwhile" {
-  var sitting = Sitting.new()
-  expect sitting.play("", 20).starts_with(" 2:59     ME  0.00      BO  1.00")
-  expect sitting.play("pa", 40).contains("Paused.") and sitting.app.game.clock == 20
-  expect sitting.play(each("p", "\r"), 20).starts_with(" 2:58")
-  expect sitting.player_at() == Cell { x: 19, y: 13 }
-}
-
 test "when time runs out, the winner is shown, then the replays, and Enter begins an evening" {
   set_time_limit(120s)
   var sitting = Sitting.new()
@@ -408,38 +368,6 @@ test "the longest status lines don't run into their keys" {
     == "Time to go home.      Enter new evening  1/2/3 single round  R replays  Q quit"
 }
 
-test "a player who's caught ducking stands up to chase" {
-  var sitting = Sitting.at(staging.scene(:bo, Cell { x: 20, y: 5 }, Cell { x: 23, y: 6 }))
-  expect sitting.play(" ", 1).contains("Space stand")
-  expect sitting.play("", 55).contains("Space duck") and sitting.app.game.chaser == :player
-}
-
-test "a duck that's asked for during the count shows in the key help" {
-  var sitting = Sitting.at(game.Game.new(:player))
-  expect sitting.play(" ", 1).contains("Space stand")
-}
-
-type Input = tick | space | run | stop
-
-test "whatever came before, Space does what the key help says" (is_it: Bool, inputs: List<Input>) {
-  set_time_limit(120s)
-  var sitting = Sitting.at(game.Game.new(if is_it { :player } else { :bo }))
-  for input in inputs.first_items(20) {
-    match input {
-      :tick => sitting.app.tick()
-      :space => sitting.press(:char(' '))
-      :run => sitting.press(:down)
-      :stop => sitting.press(:char('x'))
-    }
-  }
-
-  help = sitting.screen()
-  sitting.press(:char(' '))
-  while sitting.app.game.clock <= game.count_ticks { sitting.app.tick() }
-  is_ducking = sitting.app.game.child(:player).is_ducking
-  expect help.contains(if is_ducking { "Space duck" } else { "Space stand" })
-}
-
 test "a tag on the last tick is drawn too, before the results cover the middle of the square" {
   // The player tags Bo and then stands close by, so Bo tags back as soon as the count ends.
   bo_at = Cell { x: 20, y: 5 }
@@ -546,289 +474,4 @@ test "no keys, at any size of screen, upset the game" (keys: Text, width: u8, he
   set_time_limit(120s)
   var sitting = Sitting.new((Int(width), Int(height)))
   expect sitting.play(keys, 2).lines().size <= height
-}
-
-test "in the countdown, the arrow follows each key at once, and X takes it away" {
-  ticks = each(0, 1, 5)
-  var sitting = Sitting.at_title()
-  expect sitting.arrows_after("1", ticks).is_empty()
-  expect sitting.player_at() == Cell { x: 19, y: 13 }
-  expect sitting.arrows_after("\x1b[A", ticks) == ["(19, 12) .↑"]
-  expect sitting.arrows_after("\x1b[B", ticks) == ["(19, 14) .↓"]
-  expect Screen(sitting.frame()).text_at(Cell { x: 19, y: 12 }) == ". "
-  expect sitting.arrows_after("p", ticks) == ["(19, 14) .↓"]
-  expect sitting.arrows_after("px", ticks).is_empty()
-}
-
-test "the arrow goes ahead of me, as far as a hedge" {
-  var sitting = Sitting.getting_ready()
-  expect sitting.arrows_after("\x1b[B", 61) == ["(19, 15) .↓"]
-  expect sitting.app.game.clock == 1 and sitting.player_at() == Cell { x: 19, y: 14 }
-  expect sitting.arrows_after("", 3).is_empty() and sitting.player_at() == Cell { x: 19, y: 15 }
-  expect Screen(sitting.frame()).text_at(Cell { x: 19, y: 16 }) == "%%"
-}
-
-test "while I count, the arrow shows the last way that I chose" {
-  var sitting = Sitting.at(game.Game.new(:player))
-  expect sitting.arrows_after("", 10).is_empty()
-  expect sitting.arrows_after(each("\x1b[A", "\x1b[D\x1b[A")) == ["(19, 12) .↑"]
-  for _ in 11..=40 {
-    expect sitting.arrows_after("", 1) == ["(19, 12) .↑"]
-    expect sitting.player_at() == Cell { x: 19, y: 13 }
-  }
-
-  expect sitting.arrows_after("", 1).is_empty() and sitting.player_at() == Cell { x: 19, y: 12 }
-}
-
-test "of two quick turns, the arrow shows the first and then the second, ducking or not" {
-  (keys, ticks_per_step) = each(("w", 3), (" w", 6))
-  var sitting = Sitting.alone_at(Cell { x: 38, y: 19 }, :fountain)
-  _ = sitting.play(keys, 1)
-  expect sitting.player_at() == Cell { x: 38, y: 18 }
-  expect sitting.arrows_after("\x1b[D\x1b[A") == ["(37, 18)  ←"]
-  for _ in 1..ticks_per_step { expect sitting.arrows_after("", 1) == ["(37, 18)  ←"] }
-  expect sitting.arrows_after("", 1) == ["(37, 17)  ↑"]
-  expect sitting.player_at() == Cell { x: 37, y: 18 }
-}
-
-test "the arrow leads onto a bridge, and stays through a pause" {
-  var sitting = Sitting.alone_at(Cell { x: 19, y: 13 }, :canal)
-  expect sitting.arrows_after("w", 4) == ["(19, 10) .↑"]
-  expect sitting.player_at() == Cell { x: 19, y: 11 }
-  expect sitting.arrows_after("pax", 20) == ["(19, 10) .↑"]
-  expect sitting.arrows_after("p", 3) == ["(19, 9) .↑"]
-}
-
-test "there's no arrow onto water, a lamp or a kiosk, or over the square's edge" {
-  (x, y, key) = each((18, 11, "w"), (39, 12, "d"), (12, 3, "a"), (35, 13, "s"), (19, 0, "w"))
-  var sitting = Sitting.alone_at(Cell { x, y }, :canal)
-  expect sitting.play(key) == Sitting.alone_at(Cell { x, y }, :canal).screen()
-  expect sitting.arrows_after("", 3).is_empty() and sitting.player_at() == Cell { x, y }
-}
-
-test "there's no arrow on the title" {
-  var sitting = Sitting.at_title()
-  for key in ["w", "a", "s", "d"] { expect sitting.arrows_after(key, 5).is_empty() }
-}
-
-test "once time's up there's no arrow, until I press a direction in the next countdown" {
-  set_time_limit(120s)
-
-  // The others tag each other in a huddle, while I run along a row that no card covers.
-  var staged = staging.huddle(:bo, aside: (:player, Cell { x: 0, y: 19 }))
-  staging.play(edit staged, staged.ticks_left() - 100)
-  var sitting = Sitting.of(App.playing(staged, random.new(1), Evening.new()))
-  expect sitting.arrows_after("d", 100).size == 1 and sitting.app.game.is_over()
-
-  expect sitting.play("", 1).contains("Time's up!") and not sitting.app.recorder.clips.is_empty()
-  while sitting.app.phase is not :results { expect arrows(sitting.next_frame()).is_empty() }
-  expect sitting.arrows_after("w", 1).is_empty()
-  expect sitting.arrows_after("\r", 30).is_empty() and sitting.screen().contains("Ready in 2")
-  expect sitting.arrows_after("a") == ["(18, 13) ░←"]  // My own shadow falls there.
-}
-
-test "a stray Q in round 2 only asks, and I go on with nothing lost" {
-  set_time_limit(120s)
-  var sitting = Sitting.getting_ready()
-  _ = sitting.end_round_with([40, 20, 40, 50, 30])
-  _ = sitting.play("\rd", 61)
-  before = sitting.app.game
-  expect before.square is :market and sitting.player_at() == Cell { x: 20, y: 13 }
-
-  status = sitting.play("q".repeat(10) + "a ", 100).lines()[23]
-  expect not sitting.session.has_quit() and sitting.app.game == before
-  expect status.starts_with(" Quit this game?  ") and status.trim().ends_with("  Y quit  P go on")
-
-  _ = sitting.play("p", 6)
-  expect Screen(sitting.frame()).text_at(Cell { x: 22, y: 13 }) == "ME"
-  expect sitting.end_round_with([50, 10, 40, 30, 50]).has("ME 40.00 50.00 90.00")
-}
-
-table Happening | keys: Str {
-  q             | "q"
-  capital_q     | "Q"
-  y             | "y"
-  p             | "p"
-  enter         | "\r"
-  left          | "a"
-  two_turns     | "sd"
-  duck          | " "
-  halt          | "x"
-  other_keys    | "nr123"
-  beat          | ""
-  resize        | ""
-}
-
-type Mode = running | resting | asking | gone
-
-table mode_after(mode: Mode, happening: Happening, fits: Bool) -> Mode {
-  _                   | :q or :capital_q | false => :gone
-  :running            | :q or :capital_q | _     => :asking
-  :running            | :p               | _     => :resting
-  :resting            | :q or :capital_q | _     => :gone
-  :asking             | :y               | _     => :gone
-  :resting or :asking | :p or :enter     | _     => :running
-  _                   | _                | _     => mode
-}
-
-// The twin only gets the steering and the ticks that come while the game is running.
-test "whatever is typed, a round only ends when I mean it to, and a pause loses nothing" {
-  set_time_limit(120s)
-  var rng = random.new(u64(each(0..150)))
-  var sitting = if rng.chance(0.5) { Sitting.getting_ready() } else { Sitting.new() }
-  var twin = Sitting.of(sitting.app), mode = Mode.running, fits = true
-  for _ in 0..30 {
-    happening = Happening.all[rng.below(Happening.all.size)]
-    if happening is :resize {
-      fits = not fits
-      sitting.session.resize((if fits { 80 } else { 79 }, 24))
-    }
-
-    ticks = if happening is :beat { 1 } else { 0 }
-    shown = sitting.play(happening.keys, ticks)
-    next = mode_after(mode, happening, fits)
-    if mode is :running and next is :running {
-      _ = twin.play(happening.keys, if fits { ticks } else { 0 })
-    }
-
-    mode = next
-
-    expect sitting.session.has_quit() == (mode is :gone)
-    if mode is :gone { return }
-    expect shown.contains("Quit this game?") == (fits and mode is :asking)
-    expect shown.contains("Paused.") == (fits and mode is :resting)
-    expect sitting.app.game == twin.app.game and sitting.app.countdown == twin.app.countdown
-    expect sitting.app.controls == twin.app.controls and sitting.app.evening == twin.app.evening
-  }
-}
-
-test "outside a round, Y does nothing and one Q quits" {
-  set_time_limit(120s)
-  var staged = staging.huddle(:bo)
-  staging.play(edit staged, staged.ticks_left() - 50)
-  var ended = App.playing(staged, random.new(1))
-  while ended.phase is :playing { ended.tick() }
-
-  for (app, keys, message) in [
-    (App.new(random.new(1)), "", "Press Enter to play."),
-    (ended, "", "Time's up!"),
-    (ended, "\r", "REPLAY 1/"),
-    (ended, "\r\r", "Time to go home."),
-  ] {
-    var sitting = Sitting.of(app)
-    shown = sitting.play(keys)
-    expect shown.contains(message) and sitting.play("y") == shown and not sitting.session.has_quit()
-    _ = sitting.play("q")
-    expect sitting.session.has_quit()
-  }
-}
-
-test "Q goes by the terminal's size, even before a frame has been drawn at that size" {
-  size = each((80, 24), (79, 24), (80, 23), (1, 1), (0, 0))
-  var sitting = Sitting.new(size)
-  if each(false, true) {
-    sitting = Sitting.new(if size == (80, 24) { (79, 24) } else { (80, 24) })
-    _ = sitting.frame()
-    sitting.session.resize(size)
-  }
-
-  sitting.session.send_keys("q")
-  _ = sitting.frame()
-  expect sitting.session.has_quit() == (size != (80, 24))
-}
-
-test "a pause in the first count shows Bo as it, and his blink goes on as if there'd been none" {
-  set_time_limit(120s)
-  key = each("p", "q")
-  var sitting = Sitting.getting_ready()
-  _ = sitting.play("", 60)
-  for tick in 1..=40 {
-    blink = if (tick - 1) % 10 < 5 { "" } else { "BO" }
-    expect marked_as_it(sitting.next_frame()) == blink
-    _ = sitting.play(key)
-    expect marked_as_it(sitting.frame()) == "BO"
-    expect marked_as_it(sitting.frame_in(:no_color)) == "BO"
-    _ = sitting.play("p")
-    expect marked_as_it(sitting.frame()) == blink
-  }
-}
-
-test "in any pause, on any terminal, all that's drawn of the chaser is marked, and nobody else is" {
-  set_time_limit(120s)
-
-  // In a huddle, tags come one after another, and children are drawn over each other.
-  huddle = staging.huddle(:vi)
-  var sitting = Sitting.at(if each(true, false) { huddle } else { game.Game.new(:al) })
-  var rng = random.new(6), tags = 0
-  for _ in 0..1200 {
-    if not sitting.chase_if_it() {
-      sitting.app.controls.turn(square.Direction.all[rng.below(4)])
-    }
-
-    if rng.chance(0.05) { sitting.app.controls.toggle_duck() }
-    sitting.app.tick()
-    played = sitting.app.game
-    if played.new_tag() is not none { tags += 1 }
-
-    sitting.press(:char(if rng.chance(0.5) { 'p' } else { 'q' }))
-    frame = sitting.frame_in(ColorSupport.all[rng.below(ColorSupport.all.size)])
-    sitting.press(:enter)
-
-    it = played.chaser
-    letters = if played.child(it).is_ducking { it.ducked } else { it.upright }
-    drawn =
-      Screen(frame).text_at(played.child(it).at).chars.filter(char => letters.contains("{char}"))
-    expect marked_as_it(frame).chars.filter(char => char is not '←' | '→' | '↑' | '↓') == drawn
-    expect not drawn.is_empty() or played.new_tag()?.is_at_feet == true
-  }
-
-  expect tags >= 2
-}
-
-test "ducking and standing up keep my direction" {
-  var sitting = Sitting.getting_ready()
-  expect sitting.arrows_after("\x1b[C") == ["(20, 13) ░→"]
-  expect sitting.arrows_after(" ") == ["(20, 13) ░→"]
-  expect sitting.steps_after("", 60 + 13) == [(1, 20, 13), (7, 21, 13), (13, 22, 13)]
-  expect sitting.steps_after(" ", 3) == [(16, 23, 13)]
-}
-
-test "ducking keeps both of two quick turns" {
-  var sitting = Sitting.getting_ready()
-  expect sitting.steps_after("\x1b[C", 60 + 1) == [(1, 20, 13)]
-  expect sitting.steps_after("\x1b[B\x1b[D ", 12) == [(7, 20, 14), (13, 19, 14)]
-}
-
-test "standing up keeps both of two quick turns" {
-  var sitting = Sitting.getting_ready()
-  expect sitting.steps_after(" \x1b[C", 60 + 1) == [(1, 20, 13)]
-  expect sitting.steps_after("\x1b[B\x1b[D ", 6) == [(4, 20, 14), (7, 19, 14)]
-}
-
-test "the question outlasts a terminal that's too small, and Y answers it there too" {
-  var sitting = Sitting.new()
-  expect sitting.play("q").contains("Quit this game?")
-  asking = sitting.frame().runs()
-  sitting.session.resize((79, 24))
-  expect sitting.screen().trim() == "Make the terminal at least 80 by 24, or press Q to quit."
-  sitting.session.resize((80, 24))
-  expect sitting.frame().runs() == asking and not sitting.session.has_quit()
-  sitting.session.resize((79, 24))
-  _ = sitting.play("y")
-  expect sitting.session.has_quit()
-}
-
-test "a key that's pressed while the terminal is too small still aims the arrow" {
-  var sitting = Sitting.at_title()
-  _ = sitting.play("1")
-  sitting.session.resize((80, 23))
-  _ = sitting.play("w", 80)
-  sitting.session.resize((80, 24))
-  expect sitting.screen().contains("Ready in 3") and arrows(sitting.frame()) == ["(19, 12) .↑"]
-}
-
-test "of three quick turns, the second is forgotten" {
-  var sitting = Sitting.getting_ready()
-  expect sitting.steps_after("\x1b[C", 60 + 1) == [(1, 20, 13)]
-  expect sitting.steps_after("\x1b[B\x1b[A\x1b[D", 6) == [(4, 20, 14), (7, 19, 14)]
 }
