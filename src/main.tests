@@ -181,14 +181,9 @@ fn looks_of_shadows() -> List<(Char, tui.Style)> {
   })
 }
 
-test "without colors, my shadow doesn't look like Bo's" {
-  Env.vars["NO_COLOR"] = "1"
-  looks = looks_of_shadows()
-  expect looks[Int(Name.player)] != looks[Int(Name.bo)]
-}
-
 test "on every kind of terminal, each child's shadow has a look of its own" {
-  Env.vars["TERM"] = each("dumb", "xterm", "xterm-256color")
+  term: Str? = each(none, "dumb", "xterm", "xterm-256color")
+  if term is some(name) { Env.vars["TERM"] = name }
   if each(false, true) { Env.vars["COLORTERM"] = "truecolor" }
   if each(false, true) { Env.vars["NO_COLOR"] = "1" }
 

@@ -13,16 +13,6 @@ fn shown(
   Screen(hud.scene(played, palette, next_step))
 }
 
-test "empty paving is drawn as a shadow just where there is one" {
-  var played = Game.new(:bo)
-  play(edit played, each(0, 20), Move { direction: each(:left, :right) })
-  screen = shown(played)
-  for cell in square.cells {
-    if not cell.is_open(played.square) or played.children.any(body => body.at == cell) { continue }
-    expect (screen.text_at(cell) == "░░") == (played.shadows.at(cell) is not none)
-  }
-}
-
 // Checks both halves of each open cell against who's standing there and whose shadow it holds.
 fn expect_true_picture(played: Game) {
   screen = shown(played)
