@@ -7,6 +7,7 @@ import ./game { Game }
 import ./keeper { Keeper }
 import ./lamps
 import ./light { Light }
+import ./lighting
 import ./square { Cell, Direction }
 import ./swatch { Swatch }
 import ./traffic
@@ -16,16 +17,8 @@ pub const columns = 2 * square.width
 // There's a road above the square, and another below it.
 pub const rows = square.height + 2
 
-const flash_ticks = 16
-const flash_radius = 4
-
 // Black and white stand out equally from a gray of this level.
 const middle_gray = 118
-
-// The light from the sky fades from one to the other over a round.
-const sunset = rgb(0.27, 0.19, 0.32)
-const night = rgb(0.12, 0.14, 0.3)
-const sky_steps = 30
 
 const stone = rgb(0.7, 0.66, 0.62)
 const water = rgb(0.2, 0.5, 1)
@@ -70,12 +63,6 @@ table arrow(direction: Direction) -> Str {
   :right => "→"
 }
 
-table glow(kind: light.Kind) -> Rgb {
-  :streetlamp => rgb(0.8, 0.58, 0.2)
-  :headlights => rgb(0.75, 0.9, 1.1)
-  :kiosk      => rgb(1.1, 1, 0.6)
-}
-
 // One character on the screen.
 data Glyph { text: Str, style: Style }
 
@@ -113,7 +100,7 @@ pub fn draw(
   }
 
   for cell in square.cells {
-    lit = light_on(cell, game) + flash(game, cell)
+    lit = lighting.light_on(cell, game)
     for half, shown in tile_with_arrow(game, cell, lit, palette, next_step, is_paused) {
       frame.put(2 * cell.x + half, cell.y + 1, shown.text, shown.style)
     }
@@ -147,7 +134,7 @@ fn draw_car(edit frame: Frame, headlights: Light, facing: Direction) {
   row = headlights.y + 1
   reach = headlights.kind.reach
   for ahead in 1..=reach {
-    beam = asphalt + glow(:headlights) * 0.6 * (1 - F32(ahead) / F32(reach))
+    beam = asphalt + lighting.glow(:headlights) * 0.6 * (1 - F32(ahead) / F32(reach))
     frame.put(2 * (headlights.x + ahead * facing.x), row, "  ", style_of(beam, beam))
   }
 
@@ -158,32 +145,6 @@ fn draw_car(edit frame: Frame, headlights: Light, facing: Direction) {
   }
 
   frame.put(2 * left, row, body, style_of(shading.white, paintwork))
-}
-
-// It darkens in steps, since each change sends the whole picture to the terminal again.
-fn sky(clock: game.Ticks) -> Rgb {
-  sunset.mix(night, F32(clock * sky_steps / game.round_ticks) / F32(sky_steps))
-}
-
-// Each light fades with distance, but not to nothing, so that the edge of the shade can be seen.
-fn light_on(cell: Cell, game: Game) -> Rgb {
-  var total = sky(game.clock)
-  for source in game.lights {
-    if not source.shines_on(cell, game.square) { continue }
-    nearness = 1 - F32(source.distance_squared(cell)).sqrt() / F32(source.kind.reach)
-    total += glow(source.kind) * (0.17 + 0.9 * nearness * nearness)
-  }
-
-  total
-}
-
-// The ground round a tag glows red for a moment.
-fn flash(game: Game, cell: Cell) -> Rgb {
-  tag = game.last_tag else return shading.black
-  fading = 1 - F32(game.clock - tag.clock) / F32(flash_ticks)
-  distance = F32((cell.x - tag.at.x).pow(2) + (cell.y - tag.at.y).pow(2)).sqrt()
-  nearness = 1 - distance / F32(flash_radius)
-  rgb(1.5, 0.1, 0.3) * shading.saturate(fading) * shading.saturate(nearness)
 }
 
 // The arrow has the right half of the cell that the player will step onto. It only gives way to a
@@ -366,7 +327,7 @@ fn tile(game: Game, cell: Cell, lit: Rgb, palette: ColorSupport, is_paused: Bool
   // What can't be walked on has to stay in sight.
   match cell.ground(game.square) {
     :paving => [shadow_glyph(name, palette); 2]
-    :water | :hedge => scenery(game, cell, night + coat(name) * 0.12, palette)
+    :water | :hedge => scenery(game, cell, lighting.night + coat(name) * 0.12, palette)
     :lamp | :kiosk => scenery(game, cell, lit, palette)
   }
 }
@@ -503,18 +464,11 @@ fn scenery(game: Game, cell: Cell, lit: Rgb, palette: ColorSupport) -> [Glyph; 2
 }
 
 fn paving_swatch(game: Game, cell: Cell, lit: Rgb, is_lit: Bool) -> Swatch {
-  if is_in_flash(game, cell) { return :flash }
+  if lighting.is_in_shrinking_flash(cell, game) { return :flash }
   if not is_lit { return :shade }
   if game.lights.any(source => source.kind is :headlights and source.shines_on(cell, game.square)) {
     return :beam
   }
 
   if lit.g < 0.42 { :dim_paving } else if lit.g < 0.65 { :paving } else { :bright_paving }
-}
-
-// With only one red, the glow round a tag shrinks instead of fading.
-fn is_in_flash(game: Game, cell: Cell) -> Bool {
-  tag = game.last_tag else return false
-  ticks_left = flash_ticks - (game.clock - tag.clock)
-  tag.at.steps_apart(cell) * flash_ticks < flash_radius * ticks_left
 }

@@ -94,8 +94,6 @@ test "a car is drawn on its own road, facing the way that it goes" {
   expect lines[rows - 1].contains("=o[]o>") != is_on_top_road
 }
 
-expect sky(0) == sunset and sky(100) == sunset and sky(game.round_ticks).r < sky(1800).r < sunset.r
-
 test "water that a shadow falls on still looks like water, since it can't be stepped on" {
   staged = scene(:bo, Cell { x: 16, y: 8 }, in_shade)
   wet = Cell { x: 19, y: 10 }
