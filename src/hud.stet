@@ -6,6 +6,7 @@ import ./evening { Evening, Total }
 import ./game { Game }
 import ./picture
 import ./square { Direction, Square }
+import ./styles
 
 // The picture has a line of text above it, and one below.
 pub const columns = picture.columns
@@ -40,7 +41,7 @@ pub fn scene(
   frame.put(0, 0, " {clock(game.ticks_left())}".pad_end(columns), loud)
   for i, name in Name.all {
     is_chaser = name == game.chaser
-    frame.put(9 + 14 * i, 0, " {name.upright} ", picture.badge(name, is_chaser, palette))
+    frame.put(9 + 14 * i, 0, " {name.upright} ", styles.badge(name, is_chaser, palette))
     frame.append(" {seconds(game.time_as_it(name))}", if is_chaser { loud } else { bar })
   }
 
@@ -110,10 +111,9 @@ pub fn card(edit frame: Frame, lines: [List<Run>]) {
 fn words(text: Str, style: Style = bar) -> List<Run> { [Run { text, style }] }
 
 pub fn title_card(edit frame: Frame, palette: ColorSupport) {
-  you = words("You are ") + words("ME", picture.badge(:player, false, palette))
-  chaser = words(". The child in ")
-    + words("red", picture.badge(:player, true, palette))
-    + words(" is it.")
+  you = words("You are ") + words("ME", styles.badge(:player, false, palette))
+  chaser =
+    words(". The child in ") + words("red", styles.badge(:player, true, palette)) + words(" is it.")
   card(edit frame, [
     words("S H A D O W   T A G   A T   D U S K", loud),
     [],
@@ -177,7 +177,7 @@ fn round_times(game: Game, palette: ColorSupport) -> List<List<Run>> {
     style = if winners.has(name) { loud } else { bar }
     time = seconds(game.time_as_it(name)).pad_start(6)
     lines.push(
-      words(" {name.upright} ", picture.badge(name, false, palette))
+      words(" {name.upright} ", styles.badge(name, false, palette))
         + words(" {time} s as it", style)
     )
   }
@@ -195,7 +195,7 @@ fn evening_times(evening: Evening, palette: ColorSupport) -> List<List<Run>> {
     words(headings + "Total".pad_start(column_width)),
   ]
   for name in evening.standings() {
-    var line = words(" {name.upright} ", picture.badge(name, false, palette))
+    var line = words(" {name.upright} ", styles.badge(name, false, palette))
     for times in evening.rounds {
       line += table_entry(times[Int(name)], is_least: times[Int(name)] == times.min())
     }

@@ -32,6 +32,19 @@ pub fn light_on(cell: Cell, game: Game) -> Rgb {
   total + fading_flash(cell, game)
 }
 
+// Of these, a terminal with few colors shows only the first that reaches a cell.
+pub type MainLight = flash | headlights | lamplight | sky
+
+pub fn main_light(cell: Cell, game: Game, is_lit: Bool) -> MainLight {
+  if is_in_shrinking_flash(cell, game) { return :flash }
+  if not is_lit { return :sky }
+  if game.lights.any(source => source.kind is :headlights and source.shines_on(cell, game.square)) {
+    :headlights
+  } else {
+    :lamplight
+  }
+}
+
 // It darkens in steps, since each change sends the whole picture to the terminal again.
 fn sky(clock: game.Ticks) -> Rgb {
   sunset.mix(night, F32(clock * sky_steps / game.round_ticks) / F32(sky_steps))
@@ -47,7 +60,7 @@ fn fading_flash(cell: Cell, game: Game) -> Rgb {
 }
 
 // With only one red, that glow shrinks instead.
-pub fn is_in_shrinking_flash(cell: Cell, game: Game) -> Bool {
+fn is_in_shrinking_flash(cell: Cell, game: Game) -> Bool {
   tag = game.last_tag else return false
   ticks_left = flash_ticks - (game.clock - tag.clock)
   tag.at.steps_apart(cell) * flash_ticks < flash_radius * ticks_left

@@ -1,6 +1,6 @@
 // Paints the square. A cell is two characters wide, which makes it about as wide as it's tall.
 import colors { ColorSupport }
-import shading { Rgb, rgb }
+import shading { Rgb }
 import extra/tui { Color, Frame, Style }
 import ./child { Name }
 import ./game { Game }
@@ -9,43 +9,13 @@ import ./lamps
 import ./light { Light }
 import ./lighting
 import ./square { Cell, Direction }
-import ./swatch { Swatch }
+import ./styles { badge, differ_without_brights }
 import ./traffic
 
 pub const columns = 2 * square.width
 
 // There's a road above the square, and another below it.
 pub const rows = square.height + 2
-
-// Black and white stand out equally from a gray of this level.
-const middle_gray = 118
-
-const stone = rgb(0.7, 0.66, 0.62)
-const water = rgb(0.2, 0.5, 1)
-const leaves = rgb(0.2, 0.55, 0.25)
-const asphalt = rgb(0.1, 0.1, 0.14)
-const awning = rgb(0.62, 0.16, 0.2)
-const canvas = rgb(0.8, 0.74, 0.62)
-const lamp_glass = rgb(1, 0.86, 0.3)
-const alarm = rgb(0.95, 0.1, 0.1)
-const paintwork = rgb(0.15, 0.35, 0.8)
-const iron = rgb(0.1, 0.1, 0.1)
-
-table coat(name: Name) -> Rgb {
-  :player => rgb(1, 1, 1)
-  :bo     => rgb(0.3, 0.85, 1)
-  :jo     => rgb(0.8, 1, 0.25)
-  :al     => rgb(1, 0.5, 0.9)
-  :vi     => rgb(0.62, 0.6, 1)
-}
-
-table coat_swatch(name: Name) -> Swatch {
-  :player => :player
-  :bo     => :bo
-  :jo     => :jo
-  :al     => :al
-  :vi     => :vi
-}
 
 // What tells the shadows apart on a terminal that has no colors.
 table hatching(name: Name) -> Str {
@@ -65,23 +35,6 @@ table arrow(direction: Direction) -> Str {
 
 // One character on the screen.
 data Glyph { text: Str, style: Style }
-
-fn color(tint: Rgb) -> Color { :rgb(channel(tint.r), channel(tint.g), channel(tint.b)) }
-
-fn channel(level: F32) -> u8 { u8(F64(level * 255).to_int_clamped(0, 255)) }
-
-fn style_of(ink: Rgb, paper: Rgb) -> Style { Style { color: color(ink), background: color(paper) } }
-
-fn glyph(text: Str, ink: Rgb, paper: Rgb) -> Glyph { Glyph { text, style: style_of(ink, paper) } }
-
-// On a terminal with 16 or 256 colors, the style's two colors give way to these.
-fn fitted(style: Style, ink: Swatch, paper: Swatch, palette: ColorSupport) -> Style {
-  Style {
-    ..style,
-    color: ink.color(palette) else style.color,
-    background: paper.color(palette) else style.background,
-  }
-}
 
 // `next_step` is the way that the player is about to go, if that's to be shown.
 pub fn draw(
@@ -118,14 +71,13 @@ fn draw_window(edit frame: Frame, keeper: Keeper) {
     :lit(_) => ("SHOO", true)
   }
 
-  style = if is_bright { style_of(iron, lamp_glass) } else { style_of(canvas, iron) }
+  style = if is_bright { styles.lit_window } else { styles.dark_window }
   frame.put(2 * keeper.kiosk.left + 1, keeper.kiosk.top + 2, sign, style)
 }
 
 fn draw_road(edit frame: Frame, row: Int) {
   for column in 0..columns {
-    shown = glyph(if column % 8 < 3 { "-" } else { " " }, asphalt * 3, asphalt)
-    frame.put(column, row, shown.text, shown.style)
+    frame.put(column, row, if column % 8 < 3 { "-" } else { " " }, styles.road)
   }
 }
 
@@ -134,8 +86,8 @@ fn draw_car(edit frame: Frame, headlights: Light, facing: Direction) {
   row = headlights.y + 1
   reach = headlights.kind.reach
   for ahead in 1..=reach {
-    beam = asphalt + lighting.glow(:headlights) * 0.6 * (1 - F32(ahead) / F32(reach))
-    frame.put(2 * (headlights.x + ahead * facing.x), row, "  ", style_of(beam, beam))
+    beam = styles.beam(1 - F32(ahead) / F32(reach))
+    frame.put(2 * (headlights.x + ahead * facing.x), row, "  ", beam)
   }
 
   (left, body) = if facing is :right {
@@ -144,7 +96,7 @@ fn draw_car(edit frame: Frame, headlights: Light, facing: Direction) {
     (Int(headlights.x), "<o[]o=")
   }
 
-  frame.put(2 * left, row, body, style_of(shading.white, paintwork))
+  frame.put(2 * left, row, body, styles.car)
 }
 
 // The arrow has the right half of the cell that the player will step onto. It only gives way to a
@@ -193,39 +145,10 @@ fn tile_with_arrow(
   if next_step is some(direction)
       and game.child(:player).at.step(direction, game.square) == cell
       and game.new_tag()?.at != cell {
-    return [left, Glyph { text: arrow(direction), style: arrow_style(right.style, palette) }]
+    return [left, Glyph { text: arrow(direction), style: styles.arrow(right.style, palette) }]
   }
 
   [left, right]
-}
-
-// Colors 8 to 15 are the bright forms of 0 to 7, and some terminals show the plain ones instead.
-spec fn differ_without_brights(a: Color, b: Color) -> Bool {
-  a is :numbered(m) and b is :numbered(n) and m < 16 and n < 16 and m % 8 != n % 8
-}
-
-// No one color shows up both in the shade and in headlights, so the arrow is white or black.
-fn arrow_style(under: Style, palette: ColorSupport) -> Style {
-  claim if palette is :ansi16 and differ_without_brights(under.color, under.background) {
-    differ_without_brights(result.color, result.background)
-  }
-
-  // The chaser's colors are reversed, so a new ink would be a new background.
-  if under.reverse { return under }
-
-  is_dark = if under.background is :rgb(r, g, b) {
-    3 * Int(r) + 6 * Int(g) + Int(b) < 10 * middle_gray
-  } else {
-    swatch.is_dark(under.background, palette)
-  }
-
-  ink = if is_dark {
-    Swatch.player.color(palette) else color(shading.white)
-  } else {
-    Swatch.black.color(palette) else color(shading.black)
-  }
-
-  Style { ..under, color: ink }
 }
 
 // A child takes up the whole cell, unless someone else's shadow or a second child is there too.
@@ -327,7 +250,7 @@ fn tile(game: Game, cell: Cell, lit: Rgb, palette: ColorSupport, is_paused: Bool
   // What can't be walked on has to stay in sight.
   match cell.ground(game.square) {
     :paving => [shadow_glyph(name, palette); 2]
-    :water | :hedge => scenery(game, cell, lighting.night + coat(name) * 0.12, palette)
+    :water | :hedge => scenery(game, cell, styles.light_in_shadow(name), palette)
     :lamp | :kiosk => scenery(game, cell, lit, palette)
   }
 }
@@ -375,48 +298,9 @@ pub fn a_tag_is_seen(
       == [figure(after, before.chaser, palette, is_paused)[0], shadow_glyph(after.chaser, palette)]
 }
 
-pub fn shadow_style(owner: Name, palette: ColorSupport) -> Style {
-  // With 16 or 256 colors, a shadow has the color that its owner wears, and that nobody else does.
-  claim if palette is :ansi16 | :ansi256 {
-    result.color != result.background and every name: Name {
-      (result.color == badge(name, false, palette).background) == (name == owner)
-    }
-  }
-
-  // Without the bright ones, it still can't be taken for another child's color, or the chaser's.
-  claim if palette is :ansi16 {
-    every name: Name {
-      differ_without_brights(result.color, badge(name, true, palette).color)
-        and (name == owner
-          or differ_without_brights(result.color, badge(name, false, palette).background))
-    }
-  }
-
-  fitted(style_of(coat(owner) * 0.8, coat(owner) * 0.08), coat_swatch(owner), :black, palette)
-}
-
 fn shadow_glyph(owner: Name, palette: ColorSupport) -> Glyph {
   text = if palette is :plain | :no_color { hatching(owner) } else { "░" }
-  Glyph { text, style: shadow_style(owner, palette) }
-}
-
-// The chaser's is reversed, so that it stands out even on a terminal that has no colors.
-pub fn badge(name: Name, is_chaser: Bool, palette: ColorSupport) -> Style {
-  if is_chaser {
-    fitted(
-      Style { ..style_of(alarm, shading.white), bold: true, reverse: true },
-      :chaser,
-      :player,
-      palette,
-    )
-  } else {
-    paper = coat_swatch(name)
-    is_dark = paper.color(palette) is some(shown) and swatch.is_dark(shown, palette)
-
-    // Of 16 colors, bold black is often shown as gray.
-    style = Style { ..style_of(iron, coat(name)), bold: palette is not :ansi16 }
-    fitted(style, if is_dark { :player } else { :black }, paper, palette)
-  }
+  Glyph { text, style: styles.shadow(owner, palette) }
 }
 
 // A chaser who's still counting blinks, except in a pause.
@@ -435,40 +319,25 @@ fn scenery(game: Game, cell: Cell, lit: Rgb, palette: ColorSupport) -> [Glyph; 2
   is_shadowed = game.shadows.at(cell) is not none
   match cell.ground(game.square) {
     :paving => {
-      slab = stone * lit
       is_lit = game.lights.any(source => source.shines_on(cell, game.square))
-      paper = paving_swatch(game, cell, lit, is_lit)
-      ink: Swatch = if paper is :beam | :flash { :black } else { :dot }
 
       // Both halves have one style, since changes of style are most of what the terminal is sent.
-      style = fitted(style_of(slab * 0.8, slab), ink, paper, palette)
+      style = styles.of_paving(lit, lighting.main_light(cell, game, is_lit), palette)
       [Glyph { text: if is_lit { "." } else { " " }, style }, Glyph { text: " ", style }]
     }
-    :water => {
-      paper: Swatch = if is_shadowed { :shadowed_water } else { :water }
-      style = fitted(style_of(water * lit * 1.8, water * lit), :ripples, paper, palette)
-      [Glyph { text: "~", style }; 2]
-    }
-    :hedge => {
-      paper: Swatch = if is_shadowed { :shadowed_hedge } else { :hedge }
-      style = fitted(style_of(leaves + leaves * lit, leaves * lit), :leaves, paper, palette)
-      [Glyph { text: "%", style }; 2]
-    }
-    :kiosk => [glyph("#", awning * 0.8, awning), glyph("#", canvas * 0.8, canvas)]
+    :water => [Glyph { text: "~", style: styles.of_water(lit, is_shadowed, palette) }; 2]
+    :hedge => [Glyph { text: "%", style: styles.of_hedge(lit, is_shadowed, palette) }; 2]
+    :kiosk => [
+      Glyph { text: "#", style: styles.red_stripe },
+      Glyph { text: "#", style: styles.pale_stripe },
+    ]
     :lamp => match lamps.state(cell, game.square, game.clock) {
-      :lit => [glyph("(", shading.white, lamp_glass), glyph(")", shading.white, lamp_glass)]
-      :failing => [glyph("!", iron, lamp_glass); 2]
-      :out => [glyph("x", stone, iron); 2]
+      :lit => [
+        Glyph { text: "(", style: styles.lit_lamp },
+        Glyph { text: ")", style: styles.lit_lamp },
+      ]
+      :failing => [Glyph { text: "!", style: styles.failing_lamp }; 2]
+      :out => [Glyph { text: "x", style: styles.dead_lamp }; 2]
     }
   }
-}
-
-fn paving_swatch(game: Game, cell: Cell, lit: Rgb, is_lit: Bool) -> Swatch {
-  if lighting.is_in_shrinking_flash(cell, game) { return :flash }
-  if not is_lit { return :shade }
-  if game.lights.any(source => source.kind is :headlights and source.shines_on(cell, game.square)) {
-    return :beam
-  }
-
-  if lit.g < 0.42 { :dim_paving } else if lit.g < 0.65 { :paving } else { :bright_paving }
 }

@@ -22,7 +22,7 @@ fn expect_true_picture(played: Game) {
     here = Name.all.filter(name => played.child(name).at == cell)
     owner = played.shadows.at(cell)?.owner
     if owner is some(name) and here != [name] {
-      expect right == ('░', shadow_style(name, :true_color))
+      expect right == ('░', styles.shadow(name, :true_color))
       expect (left == right) == here.is_empty()
     } else {
       expect left.0 != '░' and right.0 != '░'

@@ -5,11 +5,11 @@ import extra/tui
 import ../child { Move }
 import ../game { Game }
 import ../hud
-import ../picture
 import ../reading { Screen, scene_of }
 import ../replay { Position, Recorder }
 import ../square { Cell }
 import ../staging
+import ../styles
 import ../traffic
 import ../view { Sitting }
 
@@ -36,7 +36,7 @@ test "through a whole round, every tag is on a cell that's drawn as that child's
     if played.chaser == was_it { continue }
     tags += 1
     expect Screen(frame).right(played.child(was_it).at)
-      == ('░', picture.shadow_style(played.chaser, :true_color))
+      == ('░', styles.shadow(played.chaser, :true_color))
   }
 
   expect tags >= 5
@@ -53,7 +53,7 @@ test "a tag on the last tick is drawn too, before the results cover the middle o
   var sitting = Sitting.at(staged)
   _ = sitting.play("", 1)
   expect sitting.app.game.is_over() and sitting.app.game.new_tag()?.at == bo_at
-  expect Screen(sitting.frame()).right(bo_at) == ('░', picture.shadow_style(:player, :true_color))
+  expect Screen(sitting.frame()).right(bo_at) == ('░', styles.shadow(:player, :true_color))
   expect sitting.play("", 1).count("s as it") == 5
 }
 
