@@ -1,16 +1,14 @@
 // Paints the square. A cell is two characters wide, which makes it about as wide as it's tall.
 import colors { ColorSupport }
 import shading { Rgb }
-import extra/tui { Color, Frame, Style }
+import extra/tui { Color, Frame }
 import ./child { Name }
 import ./game { Game }
-import ./keeper { Keeper }
-import ./lamps
-import ./light { Light }
+import ./light
 import ./lighting
+import ./scenery { Glyph }
 import ./square { Cell, Direction }
 import ./styles { badge, differ_without_brights }
-import ./traffic
 
 pub const columns = 2 * square.width
 
@@ -33,9 +31,6 @@ table arrow(direction: Direction) -> Str {
   :right => "→"
 }
 
-// One character on the screen.
-data Glyph { text: Str, style: Style }
-
 // `next_step` is the way that the player is about to go, if that's to be shown.
 pub fn draw(
   game: Game,
@@ -44,14 +39,7 @@ pub fn draw(
   is_paused: Bool = false,
 ) -> Frame {
   var frame = Frame.new((columns, rows))
-  draw_road(edit frame, 0)
-  draw_road(edit frame, rows - 1)
-  for source in game.lights {
-    if source.kind is :headlights and source.facing is some(facing) {
-      draw_car(edit frame, source, facing)
-    }
-  }
-
+  scenery.draw_roads(edit frame, game.lights)
   for cell in square.cells {
     lit = lighting.light_on(cell, game)
     for half, shown in tile_with_arrow(game, cell, lit, palette, next_step, is_paused) {
@@ -59,44 +47,8 @@ pub fn draw(
     }
   }
 
-  for keeper in game.keepers { draw_window(edit frame, keeper) }
+  for keeper in game.keepers { scenery.draw_window(edit frame, keeper) }
   frame
-}
-
-// The window flickers before the light comes on.
-fn draw_window(edit frame: Frame, keeper: Keeper) {
-  (sign, is_bright) = match keeper.mood {
-    :watching(_) => (" zz ", false)
-    :warning(left) => ("HEY!", left % 6 < 3)
-    :lit(_) => ("SHOO", true)
-  }
-
-  style = if is_bright { styles.lit_window } else { styles.dark_window }
-  frame.put(2 * keeper.kiosk.left + 1, keeper.kiosk.top + 2, sign, style)
-}
-
-fn draw_road(edit frame: Frame, row: Int) {
-  for column in 0..columns {
-    frame.put(column, row, if column % 8 < 3 { "-" } else { " " }, styles.road)
-  }
-}
-
-// The car is behind its headlights, and its beam lies on the road ahead of them.
-fn draw_car(edit frame: Frame, headlights: Light, facing: Direction) {
-  row = headlights.y + 1
-  reach = headlights.kind.reach
-  for ahead in 1..=reach {
-    beam = styles.beam(1 - F32(ahead) / F32(reach))
-    frame.put(2 * (headlights.x + ahead * facing.x), row, "  ", beam)
-  }
-
-  (left, body) = if facing is :right {
-    (headlights.x + 1 - traffic.car_length, "=o[]o>")
-  } else {
-    (Int(headlights.x), "<o[]o=")
-  }
-
-  frame.put(2 * left, row, body, styles.car)
 }
 
 // The arrow has the right half of the cell that the player will step onto. It only gives way to a
@@ -245,13 +197,13 @@ fn tile(game: Game, cell: Cell, lit: Rgb, palette: ColorSupport, is_paused: Bool
     ]
   }
 
-  name = owner else return scenery(game, cell, lit, palette)
+  name = owner else return scenery.ground(game, cell, lit, palette)
 
   // What can't be walked on has to stay in sight.
   match cell.ground(game.square) {
     :paving => [shadow_glyph(name, palette); 2]
-    :water | :hedge => scenery(game, cell, styles.light_in_shadow(name), palette)
-    :lamp | :kiosk => scenery(game, cell, lit, palette)
+    :water | :hedge => scenery.ground(game, cell, styles.light_in_shadow(name), palette)
+    :lamp | :kiosk => scenery.ground(game, cell, lit, palette)
   }
 }
 
@@ -313,31 +265,4 @@ fn figure(game: Game, name: Name, palette: ColorSupport, is_paused: Bool) -> [Gl
   letters = if game.child(name).is_ducking { name.ducked } else { name.upright }
   style = badge(name, name == game.chaser and (is_paused or game.count_left % 10 < 5), palette)
   [Glyph { text: letters[..1], style }, Glyph { text: letters[1..], style }]
-}
-
-fn scenery(game: Game, cell: Cell, lit: Rgb, palette: ColorSupport) -> [Glyph; 2] {
-  is_shadowed = game.shadows.at(cell) is not none
-  match cell.ground(game.square) {
-    :paving => {
-      is_lit = game.lights.any(source => source.shines_on(cell, game.square))
-
-      // Both halves have one style, since changes of style are most of what the terminal is sent.
-      style = styles.of_paving(lit, lighting.main_light(cell, game, is_lit), palette)
-      [Glyph { text: if is_lit { "." } else { " " }, style }, Glyph { text: " ", style }]
-    }
-    :water => [Glyph { text: "~", style: styles.of_water(lit, is_shadowed, palette) }; 2]
-    :hedge => [Glyph { text: "%", style: styles.of_hedge(lit, is_shadowed, palette) }; 2]
-    :kiosk => [
-      Glyph { text: "#", style: styles.red_stripe },
-      Glyph { text: "#", style: styles.pale_stripe },
-    ]
-    :lamp => match lamps.state(cell, game.square, game.clock) {
-      :lit => [
-        Glyph { text: "(", style: styles.lit_lamp },
-        Glyph { text: ")", style: styles.lit_lamp },
-      ]
-      :failing => [Glyph { text: "!", style: styles.failing_lamp }; 2]
-      :out => [Glyph { text: "x", style: styles.dead_lamp }; 2]
-    }
-  }
 }

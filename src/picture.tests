@@ -4,6 +4,7 @@ import ./hud
 import ./reading { Screen }
 import ./square { Square }
 import ./staging { in_shade, play, scene }
+import ./traffic
 
 fn shown(
   played: Game,
@@ -122,7 +123,7 @@ test "the arrow changes one character and its ink, whatever was there" {
   expect plain.text_at(ahead) == before and marked.text_at(ahead) == after
 
   (under, over) = (plain.right(ahead).1, marked.right(ahead).1)
-  expect over == if under.reverse { under } else { Style { ..under, color: over.color } }
+  expect over == if under.reverse { under } else { tui.Style { ..under, color: over.color } }
 
   var changed = 0
   for y, row in marked.rows {
