@@ -1,4 +1,6 @@
 // Paints the square. A cell is two characters wide, which makes it about as wide as it's tall.
+part proofs/picture
+
 import colors { ColorSupport }
 import shading { Rgb }
 import extra/tui { Color, Frame }
@@ -61,38 +63,6 @@ fn tile_with_arrow(
   next_step: Direction?,
   is_paused: Bool,
 ) -> [Glyph; 2] {
-  claim if next_step is some(direction)
-      and game.child(:player).at.step(direction, game.square) == cell
-      and game.new_tag()?.at != cell {
-    under = tile(game, cell, lit, palette, is_paused)
-    result[0] == under[0]
-      and result[1].text == arrow(direction)
-      and result[1].style.background == under[1].style.background
-      and (not result[1].style.reverse and not under[1].style.reverse
-        or result[1].style == under[1].style)
-  } else {
-    result == tile(game, cell, lit, palette, is_paused)
-  }
-
-  // Nothing else is drawn as an arrow, so the player can trust any that they see.
-  claim every shown in result {
-    player = game.child(:player).at
-    (shown.text != "↑" or next_step == :up and cell.x == player.x and cell.y == player.y - 1)
-      and (shown.text != "↓"
-        or next_step == :down and cell.x == player.x and cell.y == player.y + 1)
-      and (shown.text != "←"
-        or next_step == :left and cell.x == player.x - 1 and cell.y == player.y)
-      and (shown.text != "→"
-        or next_step == :right and cell.x == player.x + 1 and cell.y == player.y)
-  }
-
-  // In 16 colors, whatever is drawn on paving shows, even if the terminal lacks the bright ones.
-  claim if palette is :ansi16 and cell.is_open(game.square) {
-    every shown in result {
-      differ_without_brights(shown.style.color, shown.style.background)
-    }
-  }
-
   [left, right] = tile(game, cell, lit, palette, is_paused)
   if next_step is some(direction)
       and game.child(:player).at.step(direction, game.square) == cell
@@ -106,83 +76,6 @@ fn tile_with_arrow(
 // A child takes up the whole cell, unless someone else's shadow or a second child is there too.
 // Then that has the right half, so a tag can always be seen.
 fn tile(game: Game, cell: Cell, lit: Rgb, palette: ColorSupport, is_paused: Bool) -> [Glyph; 2] {
-  claim every name: Name {
-    if game.child(name).at == cell
-        and game.shadows.at(cell) is some(shadow)
-        and shadow.owner != name {
-      result[1] == shadow_glyph(shadow.owner, palette)
-    }
-  }
-
-  // Paving that holds a shadow shows it, unless its owner is standing there.
-  claim if cell.is_open(game.square)
-      and game.shadows.at(cell) is some(shadow)
-      and game.child(shadow.owner).at != cell {
-    result[1] == shadow_glyph(shadow.owner, palette)
-  }
-
-  // Nothing else is drawn as a shadow, so a chaser can trust any that it sees.
-  claim every shown in result {
-    if any name: Name { shown.text == shadow_glyph(name, palette).text } {
-      game.shadows.at(cell) is some(shadow) and shown == shadow_glyph(shadow.owner, palette)
-    }
-  }
-
-  // Bare paving is blank just where a child would have no shadow, so a runner can trust it.
-  claim if cell.is_open(game.square)
-      and game.shadows.at(cell) is none
-      and every body in game.children { body.at != cell } {
-    (result[0].text == " ")
-      == every source in game.lights { source.shadow(cell, false, game.square).is_empty() }
-  }
-
-  // A lamp is drawn as dead just when it isn't among the lights that the shadows are cast from.
-  claim if game.square.lamps().has(cell) {
-    every shown in result {
-      (shown.text == "x") == not game.lights.has(light.streetlamp(cell))
-    }
-  }
-
-  // With 16 or 256 colors, the ground and the marks on it can be told apart, and from any child.
-  claim if palette is :ansi16 | :ansi256 and shows_ground(game, cell) {
-    every shown in result {
-      is_ground_color(shown.style.background, palette)
-        and is_ground_color(shown.style.color, palette)
-        and (shown.text == " " or shown.style.color != shown.style.background)
-    }
-  }
-
-  // With 16, no ink on the paving relies on a bright color to stand out.
-  claim if palette is :ansi16 and cell.is_open(game.square) {
-    every shown in result {
-      differ_without_brights(shown.style.color, shown.style.background)
-    }
-  }
-
-  // With 16, it's only red in the glow of a tag.
-  claim if palette is :ansi16 and shows_ground(game, cell) {
-    every shown in result {
-      if shown.style.background is :numbered(1 | 9) {
-        game.last_tag is some(tag) and game.clock - tag.clock < 16 and tag.at.steps_apart(cell) < 4
-      }
-    }
-  }
-
-  // Only a child who matters more can take another's place. Nobody takes that of the child who has
-  // just made a tag, and no runner takes the chaser's or the player's.
-  claim every name: Name {
-    if game.child(name).at == cell {
-      any shown: Name {
-        tagger = game.new_tag()?.chaser
-        game.child(shown).at == cell
-          and result[0] == figure(game, shown, palette, is_paused)[0]
-          and (shown == name
-            or shown == tagger
-            or name != tagger and (shown == game.chaser or name != game.chaser and name != :player))
-      }
-    }
-  }
-
   owner = game.shadows.at(cell)?.owner
   if foremost(game, cell) is some(first) {
     [left, right] = figure(game, first, palette, is_paused)
@@ -207,47 +100,11 @@ fn tile(game: Game, cell: Cell, lit: Rgb, palette: ColorSupport, is_paused: Bool
   }
 }
 
-// Whether the cell is drawn as paving, a hedge or water.
-spec fn shows_ground(game: Game, cell: Cell) -> Bool {
-  cell.ground(game.square) is :hedge | :water
-    or cell.is_open(game.square)
-      and game.shadows.at(cell) is none
-      and every body in game.children { body.at != cell }
-}
-
-// The terminal has this very color, so it won't show another instead, and nobody wears it.
-spec fn is_ground_color(shown: Color, palette: ColorSupport) -> Bool {
-  shown is :numbered(number) and (number < 16) == (palette is :ansi16) and every name: Name {
-    shown != badge(name, false, palette).background and shown != badge(name, true, palette).color
-  }
-}
-
 // Of the children on a cell, the one who's drawn first. The player's name is the first of all.
 fn foremost(game: Game, cell: Cell) -> Name? {
   if game.new_tag() is some(tag) and game.child(tag.chaser).at == cell { return tag.chaser }
   if game.child(game.chaser).at == cell { return game.chaser }
   Name.all.first_where(name => game.child(name).at == cell)
-}
-
-// Whenever a tick makes someone else it, that tick's picture has their shadow under the old chaser,
-// whichever way the player is heading.
-pub fn a_tag_is_seen(
-  before: Game,
-  moves: game.Moves,
-  lit: Rgb,
-  palette: ColorSupport,
-  next_step: Direction?,
-  is_paused: Bool,
-) -> Bool {
-  require not before.is_over()
-
-  claim result
-
-  var after = before
-  after.tick(moves)
-  after.chaser == before.chaser
-    or tile_with_arrow(after, after.child(before.chaser).at, lit, palette, next_step, is_paused)
-      == [figure(after, before.chaser, palette, is_paused)[0], shadow_glyph(after.chaser, palette)]
 }
 
 fn shadow_glyph(owner: Name, palette: ColorSupport) -> Glyph {
