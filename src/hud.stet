@@ -4,8 +4,8 @@ import extra/tui { Frame, Run, Style }
 import ./child { Name }
 import ./evening { Evening, Total }
 import ./game { Game }
-import ./picture
-import ./square { Direction, Square }
+import ./picture { Picture }
+import ./square { Square }
 import ./styles
 
 // The picture has a line of text above it, and one below.
@@ -30,18 +30,14 @@ fn clock(ticks_left: Int) -> Text {
 }
 
 // The picture, under a line that has the time left and each child's seconds as it.
-pub fn scene(
-  game: Game,
-  palette: ColorSupport,
-  next_step: Direction? = none,
-  is_paused: Bool = false,
-) -> Frame {
+pub fn scene(shown: Picture) -> Frame {
+  game = shown.game
   var frame = Frame.new((columns, rows))
-  frame.put_frame(0, 1, picture.draw(game, palette, next_step, is_paused))
+  frame.put_frame(0, 1, shown.draw())
   frame.put(0, 0, " {clock(game.ticks_left())}".pad_end(columns), loud)
   for i, name in Name.all {
     is_chaser = name == game.chaser
-    frame.put(9 + 14 * i, 0, " {name.upright} ", styles.badge(name, is_chaser, palette))
+    frame.put(9 + 14 * i, 0, " {name.upright} ", styles.badge(name, is_chaser, shown.palette))
     frame.append(" {seconds(game.time_as_it(name))}", if is_chaser { loud } else { bar })
   }
 

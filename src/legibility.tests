@@ -5,6 +5,7 @@ import extra/tui { Color, Style }
 import ./child { Name }
 import ./game { Game }
 import ./hud
+import ./picture { Picture }
 import ./reading { Brights, Screen, plain_colors }
 import ./square { Cell, Direction, Square }
 import ./staging { apart, bottom_right, in_light }
@@ -13,7 +14,8 @@ import ./traffic
 // The screen once it has been sent to a terminal of this kind.
 fn on_terminal(played: Game, palette: ColorSupport, next_step: Direction? = none) -> Screen {
   var display = tui.Display.new(tui.Modes { palette }), terminal = tui.Pane.new(80, 24, 0)
-  _ = terminal.push(display.draw(hud.scene(played, palette, next_step)).bytes)
+  frame = hud.scene(Picture { game: played, palette, next_step })
+  _ = terminal.push(display.draw(frame).bytes)
   Screen(terminal.frame(0))
 }
 

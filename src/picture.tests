@@ -11,7 +11,7 @@ fn shown(
   next_step: Direction? = none,
   palette: ColorSupport = :true_color,
 ) -> Screen {
-  Screen(hud.scene(played, palette, next_step))
+  Screen(hud.scene(Picture { game: played, palette, next_step }))
 }
 
 // Checks both halves of each open cell against who's standing there and whose shadow it holds.
@@ -53,7 +53,7 @@ test "a keeper's window shows whether it's asleep, warning or lit" {
   var staged = scene(:bo, in_shade, Cell { x: 20, y: 5 })
   (ticks, sign) = each((0, "zz"), (20, "HEY!"), (50, "SHOO"))
   play(edit staged, ticks)
-  expect draw(staged, :true_color).text().lines()[5].contains(sign)
+  expect Picture { game: staged, palette: :true_color }.draw().text().lines()[5].contains(sign)
 }
 
 test "no two children's shadows look alike" {
@@ -90,7 +90,7 @@ test "a car is drawn on its own road, facing the way that it goes" {
   is_on_top_road = each(true, false)
   var played = Game.new(:bo, [traffic.Car { sets_off_at: 0, is_on_top_road }])
   play(edit played, 80)
-  lines = draw(played, :true_color).text().lines()
+  lines = Picture { game: played, palette: :true_color }.draw().text().lines()
   expect lines[0].contains("<o[]o=") == is_on_top_road
   expect lines[rows - 1].contains("=o[]o>") != is_on_top_road
 }

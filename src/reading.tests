@@ -1,7 +1,9 @@
 // Helpers for reading back what's on the screen.
 import extra/tui { Color, Frame, Style }
+import ./game { Game }
 import ./hud
-import ./square { Cell }
+import ./picture { Picture }
+import ./square { Cell, Direction }
 
 // Each of a whole screen's characters, with its style.
 pub type Screen { pub readonly rows: List<List<(Char, Style)>> }
@@ -26,6 +28,11 @@ pub fn Screen.left(self, cell: Cell) -> (Char, Style) { @halves(cell)[0] }
 pub fn Screen.right(self, cell: Cell) -> (Char, Style) { @halves(cell)[1] }
 
 pub fn Screen.text_at(self, cell: Cell) -> Text { "{@left(cell).0}{@right(cell).0}" }
+
+// The scoreboard and the picture of this state, in full color.
+pub fn frame_of(game: Game, next_step: Direction? = none) -> Frame {
+  hud.scene(Picture { game, palette: :true_color, next_step })
+}
 
 // Everything but the status line, with its colors.
 pub fn scene_of(frame: Frame) -> List<List<tui.Run>> { frame.runs().first_items(hud.rows - 1) }

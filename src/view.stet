@@ -6,7 +6,7 @@ import ./app { App, Phase }
 import ./child
 import ./controls { Controls }
 import ./hud { columns, rows }
-import ./picture
+import ./picture { Picture }
 
 // This runs several times for each key or timer, so the state only changes inside a handler.
 // `is_behind` says that the terminal hasn't yet taken the last frame.
@@ -35,26 +35,26 @@ pub fn show(edit app: App, palette: ColorSupport, is_behind: Bool) {
 
 fn screen(app: App, palette: ColorSupport) -> Frame {
   // The picture is of the game as it is now, or in a replay, of a state that it really was in.
-  claim picture.draw.calls.size == 1
-  claim before picture.draw(shown, _, _, _) {
+  claim Picture.draw.calls.size == 1
+  claim before Picture.draw(shown) {
     if app.phase is :replaying(position) {
-      position.is_at(shown, app.recorder.clips) and app.recorder.history.has(shown)
+      position.is_at(shown.game, app.recorder.clips) and app.recorder.history.has(shown.game)
     } else {
-      shown == app.game
+      shown.game == app.game
     }
   }
 
   // The arrow is for the player's next step, and is only drawn in a countdown, a round or a pause.
-  claim before picture.draw(_, _, next_step, _) {
+  claim before Picture.draw(shown) {
     if app.phase is :playing | :paused(_) {
-      next_step == app.next_step()
+      shown.next_step == app.next_step()
     } else {
-      next_step is none
+      shown.next_step is none
     }
   }
 
   // The chaser's blink is held on in a pause of either kind, and nowhere else.
-  claim before picture.draw(_, _, _, is_paused) { is_paused == (app.phase is :paused(_)) }
+  claim before Picture.draw(shown) { shown.is_paused == (app.phase is :paused(_)) }
 
   // The results are this round's and this evening's, and are shown when the round is over.
   claim before hud.results_card(_, ended, evening, _) {
@@ -68,7 +68,8 @@ fn screen(app: App, palette: ColorSupport) -> Frame {
 
   clips = app.recorder.clips
   state = if app.phase is :replaying(position) { position.state(clips) } else { app.game }
-  var frame = hud.scene(state, palette, app.next_step(), is_paused: app.phase is :paused(_))
+  is_paused = app.phase is :paused(_)
+  var frame = hud.scene(Picture { game: state, palette, next_step: app.next_step(), is_paused })
   match app.phase {
     :title => {
       hud.title_card(edit frame, palette)

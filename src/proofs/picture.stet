@@ -17,77 +17,58 @@ pub fn a_tag_is_seen(
 
   var after = before
   after.tick(moves)
+  picture = Picture { game: after, palette, next_step, is_paused }
   after.chaser == before.chaser
-    or tile_with_arrow(after, after.child(before.chaser).at, lit, palette, next_step, is_paused)
-      == [figure(after, before.chaser, palette, is_paused)[0], shadow_glyph(after.chaser, palette)]
+    or picture.tile_with_arrow(after.child(before.chaser).at, lit)
+      == [picture.figure(before.chaser)[0], shadow_glyph(after.chaser, palette)]
 }
 
 // A child never hides someone else's shadow by standing on it.
-pub proof fn a_shadow_underfoot_shows(
-  game: Game,
-  cell: Cell,
-  lit: Rgb,
-  palette: ColorSupport,
-  is_paused: Bool,
-) {
-  spec halves = tile(game, cell, lit, palette, is_paused)
+pub proof fn a_shadow_underfoot_shows(picture: Picture, cell: Cell, lit: Rgb) {
+  spec game = picture.game
+  spec halves = picture.tile(cell, lit)
   claim every name: Name {
     if game.child(name).at == cell
         and game.shadows.at(cell) is some(shadow)
         and shadow.owner != name {
-      halves[1] == shadow_glyph(shadow.owner, palette)
+      halves[1] == shadow_glyph(shadow.owner, picture.palette)
     }
   }
 }
 
 // Paving that holds a shadow shows it, unless its owner is standing there.
-pub proof fn paving_shows_its_shadow(
-  game: Game,
-  cell: Cell,
-  lit: Rgb,
-  palette: ColorSupport,
-  is_paused: Bool,
-) {
-  spec halves = tile(game, cell, lit, palette, is_paused)
+pub proof fn paving_shows_its_shadow(picture: Picture, cell: Cell, lit: Rgb) {
+  spec game = picture.game
+  spec halves = picture.tile(cell, lit)
   claim if cell.is_open(game.square)
       and game.shadows.at(cell) is some(shadow)
       and game.child(shadow.owner).at != cell {
-    halves[1] == shadow_glyph(shadow.owner, palette)
+    halves[1] == shadow_glyph(shadow.owner, picture.palette)
   }
 }
 
 // Nothing else is drawn as a shadow, so a chaser can trust any that it sees.
-pub proof fn no_shadow_is_made_up(
-  game: Game,
-  cell: Cell,
-  lit: Rgb,
-  palette: ColorSupport,
-  is_paused: Bool,
-) {
-  spec halves = tile(game, cell, lit, palette, is_paused)
+pub proof fn no_shadow_is_made_up(picture: Picture, cell: Cell, lit: Rgb) {
+  spec game = picture.game
+  spec halves = picture.tile(cell, lit)
   claim every shown in halves {
-    if any name: Name { shown.text == shadow_glyph(name, palette).text } {
-      game.shadows.at(cell) is some(shadow) and shown == shadow_glyph(shadow.owner, palette)
+    if any name: Name { shown.text == shadow_glyph(name, picture.palette).text } {
+      game.shadows.at(cell) is some(shadow) and shown == shadow_glyph(shadow.owner, picture.palette)
     }
   }
 }
 
 // Only a child who matters more can take another's place. Nobody takes that of the child who has
 // just made a tag, and no runner takes the chaser's or the player's.
-pub proof fn nobody_is_wrongly_hidden(
-  game: Game,
-  cell: Cell,
-  lit: Rgb,
-  palette: ColorSupport,
-  is_paused: Bool,
-) {
-  spec halves = tile(game, cell, lit, palette, is_paused)
+pub proof fn nobody_is_wrongly_hidden(picture: Picture, cell: Cell, lit: Rgb) {
+  spec game = picture.game
+  spec halves = picture.tile(cell, lit)
   claim every name: Name {
     if game.child(name).at == cell {
       any shown: Name {
         tagger = game.new_tag()?.chaser
         game.child(shown).at == cell
-          and halves[0] == figure(game, shown, palette, is_paused)[0]
+          and halves[0] == picture.figure(shown)[0]
           and (shown == name
             or shown == tagger
             or name != tagger and (shown == game.chaser or name != game.chaser and name != :player))
@@ -97,14 +78,9 @@ pub proof fn nobody_is_wrongly_hidden(
 }
 
 // Bare paving is blank just where a child would have no shadow, so a runner can trust it.
-pub proof fn blank_paving_is_shelter(
-  game: Game,
-  cell: Cell,
-  lit: Rgb,
-  palette: ColorSupport,
-  is_paused: Bool,
-) {
-  spec halves = tile(game, cell, lit, palette, is_paused)
+pub proof fn blank_paving_is_shelter(picture: Picture, cell: Cell, lit: Rgb) {
+  spec game = picture.game
+  spec halves = picture.tile(cell, lit)
   claim if cell.is_open(game.square)
       and game.shadows.at(cell) is none
       and every body in game.children { body.at != cell } {
@@ -114,14 +90,9 @@ pub proof fn blank_paving_is_shelter(
 }
 
 // A lamp is drawn as dead just when it isn't among the lights that the shadows are cast from.
-pub proof fn a_dead_lamp_gives_no_light(
-  game: Game,
-  cell: Cell,
-  lit: Rgb,
-  palette: ColorSupport,
-  is_paused: Bool,
-) {
-  spec halves = tile(game, cell, lit, palette, is_paused)
+pub proof fn a_dead_lamp_gives_no_light(picture: Picture, cell: Cell, lit: Rgb) {
+  spec game = picture.game
+  spec halves = picture.tile(cell, lit)
   claim if game.square.lamps().has(cell) {
     every shown in halves {
       (shown.text == "x") == not game.lights.has(light.streetlamp(cell))
@@ -130,33 +101,23 @@ pub proof fn a_dead_lamp_gives_no_light(
 }
 
 // With 16 or 256 colors, the ground and the marks on it can be told apart, and from any child.
-pub proof fn ground_has_its_own_colors(
-  game: Game,
-  cell: Cell,
-  lit: Rgb,
-  palette: ColorSupport,
-  is_paused: Bool,
-) {
-  spec halves = tile(game, cell, lit, palette, is_paused)
-  claim if palette is :ansi16 | :ansi256 and shows_ground(game, cell) {
+pub proof fn ground_has_its_own_colors(picture: Picture, cell: Cell, lit: Rgb) {
+  spec game = picture.game
+  spec halves = picture.tile(cell, lit)
+  claim if picture.palette is :ansi16 | :ansi256 and shows_ground(game, cell) {
     every shown in halves {
-      is_ground_color(shown.style.background, palette)
-        and is_ground_color(shown.style.color, palette)
+      is_ground_color(shown.style.background, picture.palette)
+        and is_ground_color(shown.style.color, picture.palette)
         and (shown.text == " " or shown.style.color != shown.style.background)
     }
   }
 }
 
 // With 16, no ink on the paving relies on a bright color to stand out.
-pub proof fn paving_needs_no_brights(
-  game: Game,
-  cell: Cell,
-  lit: Rgb,
-  palette: ColorSupport,
-  is_paused: Bool,
-) {
-  spec halves = tile(game, cell, lit, palette, is_paused)
-  claim if palette is :ansi16 and cell.is_open(game.square) {
+pub proof fn paving_needs_no_brights(picture: Picture, cell: Cell, lit: Rgb) {
+  spec game = picture.game
+  spec halves = picture.tile(cell, lit)
+  claim if picture.palette is :ansi16 and cell.is_open(game.square) {
     every shown in halves {
       differ_without_brights(shown.style.color, shown.style.background)
     }
@@ -164,15 +125,10 @@ pub proof fn paving_needs_no_brights(
 }
 
 // With 16, it's only red in the glow of a tag.
-pub proof fn only_a_tag_reddens_ground(
-  game: Game,
-  cell: Cell,
-  lit: Rgb,
-  palette: ColorSupport,
-  is_paused: Bool,
-) {
-  spec halves = tile(game, cell, lit, palette, is_paused)
-  claim if palette is :ansi16 and shows_ground(game, cell) {
+pub proof fn only_a_tag_reddens_ground(picture: Picture, cell: Cell, lit: Rgb) {
+  spec game = picture.game
+  spec halves = picture.tile(cell, lit)
+  claim if picture.palette is :ansi16 and shows_ground(game, cell) {
     every shown in halves {
       if shown.style.background is :numbered(1 | 9) {
         game.last_tag is some(tag) and game.clock - tag.clock < 16 and tag.at.steps_apart(cell) < 4
@@ -182,62 +138,45 @@ pub proof fn only_a_tag_reddens_ground(
 }
 
 // The arrow changes one character of the next step's cell, unless there's a tag there.
-pub proof fn the_arrow_changes_one_half(
-  game: Game,
-  cell: Cell,
-  lit: Rgb,
-  palette: ColorSupport,
-  next_step: Direction?,
-  is_paused: Bool,
-) {
-  spec halves = tile_with_arrow(game, cell, lit, palette, next_step, is_paused)
-  claim if next_step is some(direction)
+pub proof fn the_arrow_changes_one_half(picture: Picture, cell: Cell, lit: Rgb) {
+  spec game = picture.game
+  spec halves = picture.tile_with_arrow(cell, lit)
+  claim if picture.next_step is some(direction)
       and game.child(:player).at.step(direction, game.square) == cell
       and game.new_tag()?.at != cell {
-    under = tile(game, cell, lit, palette, is_paused)
+    under = picture.tile(cell, lit)
     halves[0] == under[0]
       and halves[1].text == arrow(direction)
       and halves[1].style.background == under[1].style.background
       and (not halves[1].style.reverse and not under[1].style.reverse
         or halves[1].style == under[1].style)
   } else {
-    halves == tile(game, cell, lit, palette, is_paused)
+    halves == picture.tile(cell, lit)
   }
 }
 
 // Nothing else is drawn as an arrow, so the player can trust any that they see.
-pub proof fn no_arrow_is_made_up(
-  game: Game,
-  cell: Cell,
-  lit: Rgb,
-  palette: ColorSupport,
-  next_step: Direction?,
-  is_paused: Bool,
-) {
-  spec halves = tile_with_arrow(game, cell, lit, palette, next_step, is_paused)
+pub proof fn no_arrow_is_made_up(picture: Picture, cell: Cell, lit: Rgb) {
+  spec game = picture.game
+  spec halves = picture.tile_with_arrow(cell, lit)
   claim every shown in halves {
     player = game.child(:player).at
-    (shown.text != "↑" or next_step == :up and cell.x == player.x and cell.y == player.y - 1)
+    (shown.text != "↑"
+        or picture.next_step == :up and cell.x == player.x and cell.y == player.y - 1)
       and (shown.text != "↓"
-        or next_step == :down and cell.x == player.x and cell.y == player.y + 1)
+        or picture.next_step == :down and cell.x == player.x and cell.y == player.y + 1)
       and (shown.text != "←"
-        or next_step == :left and cell.x == player.x - 1 and cell.y == player.y)
+        or picture.next_step == :left and cell.x == player.x - 1 and cell.y == player.y)
       and (shown.text != "→"
-        or next_step == :right and cell.x == player.x + 1 and cell.y == player.y)
+        or picture.next_step == :right and cell.x == player.x + 1 and cell.y == player.y)
   }
 }
 
 // In 16 colors, whatever is drawn on paving shows, even if the terminal lacks the bright ones.
-pub proof fn the_arrow_needs_no_brights(
-  game: Game,
-  cell: Cell,
-  lit: Rgb,
-  palette: ColorSupport,
-  next_step: Direction?,
-  is_paused: Bool,
-) {
-  spec halves = tile_with_arrow(game, cell, lit, palette, next_step, is_paused)
-  claim if palette is :ansi16 and cell.is_open(game.square) {
+pub proof fn the_arrow_needs_no_brights(picture: Picture, cell: Cell, lit: Rgb) {
+  spec game = picture.game
+  spec halves = picture.tile_with_arrow(cell, lit)
+  claim if picture.palette is :ansi16 and cell.is_open(game.square) {
     every shown in halves {
       differ_without_brights(shown.style.color, shown.style.background)
     }

@@ -1,7 +1,6 @@
 // The title, and the countdown before a round.
 import ../game
-import ../hud
-import ../reading { Screen, scene_of }
+import ../reading { Screen, frame_of, scene_of }
 import ../square { Cell, Square }
 import ../view { Sitting }
 
@@ -28,8 +27,7 @@ test "nothing moves in the countdown, Enter doesn't skip it, and my key waits fo
     lines = frame.text().lines()
     expect lines[23].starts_with(" Round 1 of 3: Fountain Square. Ready in {3 - tick / 20}  ")
     expect lines[0].words().list().join(" ") == "3:00 ME 0.00 BO 0.00 JO 0.00 AL 0.00 VI 0.00"
-    expect scene_of(frame)
-      == scene_of(hud.scene(start, :true_color, if tick > 25 { :left } else { none }))
+    expect scene_of(frame) == scene_of(frame_of(start, if tick > 25 { :left } else { none }))
     expect Screen(frame).right(start.child(:bo).at).1.reverse
     if tick == 25 { sitting.session.send_keys("\x1b[D\r") }
     frame = sitting.next_frame()

@@ -5,7 +5,7 @@ import extra/tui
 import ../child { Move }
 import ../game { Game }
 import ../hud
-import ../reading { Screen, scene_of }
+import ../reading { Screen, frame_of, scene_of }
 import ../replay { Position, Recorder }
 import ../square { Cell }
 import ../staging
@@ -72,8 +72,8 @@ test "a replay puts on the screen what was there before the tag, at half speed, 
 
     // A replay has all that was on the screen but the arrow.
     (frame, played) = (sitting.next_frame(), sitting.app.game)
-    expect scene_of(frame) == scene_of(hud.scene(played, :true_color, sitting.app.next_step()))
-    seen.push(scene_of(hud.scene(played, :true_color)))
+    expect scene_of(frame) == scene_of(frame_of(played, sitting.app.next_step()))
+    seen.push(scene_of(frame_of(played)))
   }
 
   clips = sitting.app.recorder.clips
@@ -99,7 +99,7 @@ test "Vi has no shadow while her lamp is out, is caught as it comes on, and the 
   for tick in 361..=500 {
     staging.play(edit staged, 1, Move { direction: if tick == 450 { :left } else { none } })
     recorder.record(staged)
-    shown = Screen(hud.scene(staged, :true_color))
+    shown = Screen(frame_of(staged))
     is_out = 400 <= tick < 500
     expect shown.text_at(lamp)
       == if is_out { "xx" } else if 370 <= tick < 400 { "!!" } else { "()" }
@@ -109,7 +109,7 @@ test "Vi has no shadow while her lamp is out, is caught as it comes on, and the 
   }
 
   replayed = List.filled_by(140, ticks => {
-    Screen(hud.scene(Position { ticks }.state(recorder.clips), :true_color)).text_at(lamp)
+    Screen(frame_of(Position { ticks }.state(recorder.clips))).text_at(lamp)
   })
 
   expect replayed.join("") == "xx".repeat(98) + "()".repeat(42)
