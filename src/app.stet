@@ -1,4 +1,6 @@
 // The state of the whole program. It knows nothing about the screen or the clock.
+part proofs/app
+
 import random { Rng }
 import ./chaser
 import ./child { Name }
@@ -214,39 +216,6 @@ pub fn App.next_step(self) -> Direction? {
   )
 }
 
-// If the player steps on the next tick, it's the step that was foretold.
-pub fn a_step_is_foretold(take app: App) -> Bool {
-  require app.phase is not :title
-
-  claim result
-
-  (from, foretold) = (app.game.child(:player).at, app.next_step())
-  app.tick()
-  to = app.game.child(:player).at
-  to == from or foretold is some(direction) and from.step(direction, app.game.square) == to
-}
-
-// Whatever the player does, no computer runner stays on a cell with another child for ten ticks.
-pub fn no_runner_rests_on_another(take app: App, name: Name, inputs: [Controls; 10]) -> Bool {
-  require app.phase is :playing, app.countdown == 0, app.game.ticks_left() >= 10, name != :player
-
-  claim result
-
-  cell = app.game.child(name).at
-  for ticks, controls in inputs {
-    invariant app.phase is :playing and app.countdown == 0 and app.game.ticks_left() >= 10 - ticks
-    invariant app.game.child(name).at != cell or app.game.child(name).stride >= ticks
-    invariant ticks <= child.full_stride + 1
-
-    is_sharing = Name.all.any(other => other != name and app.game.child(other).at == cell)
-    if app.game.chaser == name or app.game.child(name).at != cell or not is_sharing { return true }
-    app.controls = controls
-    app.tick()
-  }
-
-  false
-}
-
 spec fn App.begins_replays(self) -> Bool {
   has_tag = @recorder.history.count(state => state.new_tag() is not none) > 0
   if has_tag { @phase == :replaying(Position {}) } else { @phase is :results }
@@ -257,8 +226,8 @@ fn App.first_replay(self) -> Phase {
   if @recorder.clips.is_empty() { :results } else { :replaying(Position {}) }
 }
 
-// The round, its countdown, its replays, the evening's scores and the steering are as they were.
-pub spec fn App.has_all_of(self, before: App) -> Bool {
+// The progress is the round, its countdown, its replays and the evening's scores.
+pub spec fn App.has_same_progress_and_steering(self, before: App) -> Bool {
   @game == before.game
     and @countdown == before.countdown
     and @recorder == before.recorder
@@ -267,14 +236,14 @@ pub spec fn App.has_all_of(self, before: App) -> Bool {
 }
 
 pub fn App.replay_again(edit self) {
-  claim @has_all_of(old self)
+  claim @has_same_progress_and_steering(old self)
   claim if old @phase is :results { @begins_replays() } else { @phase == old @phase }
 
   if @phase is :results { @phase = @first_replay() }
 }
 
 pub fn App.toggle_pause(edit self) {
-  claim @has_all_of(old self)
+  claim @has_same_progress_and_steering(old self)
 
   if @phase is :playing {
     @phase = :paused(:resting)
@@ -284,7 +253,7 @@ pub fn App.toggle_pause(edit self) {
 }
 
 pub fn App.ask_to_quit(edit self) {
-  claim @has_all_of(old self)
+  claim @has_same_progress_and_steering(old self)
 
   if @phase is :playing { @phase = :paused(:asking_to_quit) }
 }
@@ -302,7 +271,7 @@ pub fn App.go_on(edit self) {
   } else if old @phase is :title | :results {
     @is_getting_ready(:fountain) and @evening is some(fresh) and fresh.rounds.is_empty()
   } else {
-    @has_all_of(old self)
+    @has_same_progress_and_steering(old self)
   }
 
   match @phase {

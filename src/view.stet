@@ -1,4 +1,6 @@
 // What the screen shows, and what each key does.
+part proofs/view
+
 import colors { ColorSupport }
 import extra/term_ui as ui
 import extra/tui { Frame, Key }
@@ -124,31 +126,6 @@ fn quits(phase: Phase, key: Key, is_too_small: Bool) -> Bool {
     :char('y') => phase is :paused(:asking_to_quit)
     else => false
   }
-}
-
-// However often Q is pressed in a running game, and whatever else but an answer follows it, the
-// game doesn't end, and P or Enter goes on from just where it was.
-pub fn a_stray_q_loses_nothing(before: App, keys: [Key], answer: Key) -> Bool {
-  require before.phase is :playing, answer is :char('p') | :enter
-  require keys.first() == :char('q'), keys.all(key => key is not :char('y' | 'p') | :enter)
-
-  claim result
-
-  var app = before
-  for i, key in keys {
-    invariant app.has_all_of(before)
-    invariant app.phase == if i == 0 { :playing } else { :paused(:asking_to_quit) }
-
-    if quits(app.phase, key, is_too_small: false) { return false }
-    press(edit app, key)
-    app.tick()
-  }
-
-  if quits(app.phase, answer, is_too_small: false) { return false }
-  press(edit app, answer)
-  app.phase is :playing
-    and (app.game, app.countdown, app.controls, app.evening)
-      == (before.game, before.countdown, before.controls, before.evening)
 }
 
 fn press(edit app: App, key: Key) {
