@@ -28,6 +28,10 @@ pub type Phase =
   | replaying(Position)
   | results
 
+// A round is on from the start of its countdown until its results come up, even while it's paused.
+// This is for claims. `App.next_step` mustn't use it, since it's checked against it.
+pub spec fn Phase.is_round_on(self) -> Bool { self is :playing | :paused(_) }
+
 pub type App {
   pub readonly phase: Phase,
   // How many more ticks the round waits before its first.
@@ -47,11 +51,11 @@ pub type App {
   claim if @recorder.history.last() is some(state) { state == @game }
 
   // A countdown never interrupts a round.
-  claim if @countdown > 0 { @phase is :playing | :paused(_) and @game.is_at_start() }
+  claim if @countdown > 0 { @phase.is_round_on() and @game.is_at_start() }
 
   // The evening has the rounds before this one, and this one too once its results have come up.
   claim if @evening is some(so_far) {
-    if @phase is :playing | :paused(_) {
+    if @phase.is_round_on() {
       so_far.rounds.size == Int(@game.square)
     } else {
       @phase is not :title
@@ -61,17 +65,19 @@ pub type App {
   }
 
   // Nobody is named the winner before the round is over.
-  claim match @phase {
-    :title => @recorder.history.is_empty() and not @game.is_over()
-    :playing | :paused(_) => true
-    :announcing(_) | :results => @game.is_over()
-    :replaying(position) => @game.is_over() and position.clip < @recorder.clips.size
+  claim if @phase is :title {
+    @recorder.history.is_empty() and not @game.is_over()
+  } else {
+    @phase.is_round_on() or @game.is_over()
   }
+  claim if @phase is :replaying(position) { position.clip < @recorder.clips.size }
 
 pub fn App.new(take rng: Rng) -> App {
   claim result.phase is :title and result.game.clock == 0 and result.recorder.history.is_empty()
 
-  App { ..App.getting_ready(:fountain, none, rng), phase: :title, countdown: 0 }
+  // Behind the title is a round that the computer plays alone, so it needs no countdown.
+  demonstration = random_round(:fountain, none, edit rng)
+  App { ..App.playing(demonstration, rng), phase: :title }
 }
 
 fn App.getting_ready(square: Square, take evening: Evening?, take rng: Rng) -> App {
@@ -79,10 +85,14 @@ fn App.getting_ready(square: Square, take evening: Evening?, take rng: Rng) -> A
 
   claim result.is_getting_ready(square) and result.evening == evening
 
-  first_chaser = evening?.next_chaser() else Name.all[rng.below(child.count)]
-  cars = traffic.timetable(game.round_ticks, edit rng)
-  round = Game.new(first_chaser, cars, square: square)
+  round = random_round(square, evening?.next_chaser(), edit rng)
   App { ..App.playing(round, rng, evening), countdown: countdown_ticks }
+}
+
+// The cars are left to chance, and so is the first chaser if none is given.
+fn random_round(square: Square, given_chaser: Name?, edit rng: Rng) -> Game {
+  first_chaser = given_chaser else Name.all[rng.below(child.count)]
+  Game.new(first_chaser, traffic.timetable(game.round_ticks, edit rng), square: square)
 }
 
 // A new round has its whole countdown and three minutes, and nothing left from the one before.

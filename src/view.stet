@@ -48,7 +48,7 @@ fn screen(app: App, palette: ColorSupport) -> Frame {
 
   // The arrow is for the player's next step, and is only drawn in a countdown, a round or a pause.
   claim before Picture.draw(shown) {
-    if app.phase is :playing | :paused(_) {
+    if app.phase.is_round_on() {
       shown.next_step == app.next_step()
     } else {
       shown.next_step is none
@@ -66,7 +66,7 @@ fn screen(app: App, palette: ColorSupport) -> Frame {
   claim if app.phase is :announcing(_) | :results { hud.results_card called }
 
   // No card covers the square, and so perhaps a tag, during a round or a replay.
-  claim if app.phase is :playing | :paused(_) | :replaying(_) { hud.card never called }
+  claim if app.phase.is_round_on() or app.phase is :replaying(_) { hud.card never called }
 
   clips = app.recorder.clips
   state = if app.phase is :replaying(position) { position.state(clips) } else { app.game }
