@@ -1,6 +1,7 @@
 // The words around and over the picture: the scoreboard, the status line and the cards.
 import colors { ColorSupport }
 import extra/tui { Frame, Run, Style }
+import ./app { App }
 import ./child { Name }
 import ./evening { Evening, Total }
 import ./game { Game }
@@ -44,18 +45,60 @@ pub fn scene(shown: Picture) -> Frame {
   frame
 }
 
-pub fn status_line(edit frame: Frame, message: Str, keys: Str) {
-  frame.put(0, rows - 1, " {message}".pad_end(columns), loud)
+pub fn too_small() -> Text {
+  "Make the terminal at least {columns} by {rows}, or press Q to quit."
+}
+
+pub fn status_line(edit frame: Frame, app: App) {
+  keys = key_help(app)
+  frame.put(0, rows - 1, " {status(app)}".pad_end(columns), loud)
   frame.put(columns - 1 - keys.char_count(), rows - 1, keys, bar)
 }
 
-pub fn countdown(game: Game, is_evening: Bool, ticks_left: Size) -> Text {
-  round = if is_evening { "Round {game.square.number()} of {Square.all.size}: " } else { "" }
-  "{round}{game.square.title}. Ready in {ticks_left.ceil_div(child.ticks_per_second)}"
+fn status(app: App) -> Text {
+  match app.phase {
+    :title => "Press Enter to play."
+    :playing => if app.countdown > 0 { countdown(app) } else { news(app.game) }
+    :paused(:resting) => "Paused."
+    :paused(:asking_to_quit) => "Quit this game?"
+    :announcing(_) => "Time's up!"
+    :replaying(position) => {
+      clips = app.recorder.clips
+      "REPLAY {position.clip + 1}/{clips.size}  {caption(clips[position.clip].tag)}"
+    }
+    :results => if app.next_square() is some(next) {
+      "Next: {next.title}."
+    } else {
+      "Time to go home."
+    }
+  }
+}
+
+fn key_help(app: App) -> Text {
+  duck = if app.controls.is_ducking { "stand" } else { "duck" }
+  replays = if app.recorder.clips.is_empty() { "" } else { "R replays  " }
+  match app.phase {
+    :title => "1/2/3 single round  Q quit"
+    // There's no room for all of the keys beside the countdown.
+    :playing if app.countdown > 0 => "Arrows run  Space {duck}  P pause"
+    :playing => "Arrows run  X stop  Space {duck}  P pause  Q quit"
+    :paused(:resting) => "P go on  Q quit"
+    :paused(:asking_to_quit) => "Y quit  P go on"
+    :announcing(_) => "Enter go on  Q quit"
+    :replaying(_) => "Enter skip"
+    :results if app.next_square() is not none => "Enter next round  {replays}Q quit"
+    :results => "Enter new evening  1/2/3 single round  {replays}Q quit"
+  }
+}
+
+fn countdown(app: App) -> Text {
+  place = app.game.square
+  round = if app.evening is none { "" } else { "Round {place.number()} of {Square.all.size}: " }
+  "{round}{place.title}. Ready in {app.countdown.ceil_div(child.ticks_per_second)}"
 }
 
 // What the player most needs to know now.
-pub fn news(game: Game) -> Text {
+fn news(game: Game) -> Text {
   if game.last_tag is some(tag) and game.clock - tag.clock < news_ticks {
     return "{describe(tag)}!"
   }

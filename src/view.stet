@@ -23,9 +23,7 @@ pub fn show(edit app: App, palette: ColorSupport, is_behind: Bool) {
     })
 
     // The game waits while it can't be seen.
-    if is_too_small {
-      return ui.text("Make the terminal at least {columns} by {rows}, or press Q to quit.")
-    }
+    if is_too_small { return ui.text(hud.too_small()) }
 
     // A tick that the terminal had no time for would never be drawn, and might have a tag.
     if ui.every("tick", child.tick_length) and not is_behind { app.tick() }
@@ -73,49 +71,12 @@ fn screen(app: App, palette: ColorSupport) -> Frame {
   is_paused = app.phase is :paused(_)
   var frame = hud.scene(Picture { game: state, palette, next_step: app.next_step(), is_paused })
   match app.phase {
-    :title => {
-      hud.title_card(edit frame, palette)
-      hud.status_line(edit frame, "Press Enter to play.", "1/2/3 single round  Q quit")
-    }
-    :playing => {
-      duck = if app.controls.is_ducking { "stand" } else { "duck" }
-      if app.countdown > 0 {
-        // There's no room for all of the keys beside this message.
-        keys = "Arrows run  Space {duck}  P pause"
-        message =
-          hud.countdown(app.game, is_evening: app.evening is not none, ticks_left: app.countdown)
-        hud.status_line(edit frame, message, keys)
-      } else {
-        keys = "Arrows run  X stop  Space {duck}  P pause  Q quit"
-        hud.status_line(edit frame, hud.news(app.game), keys)
-      }
-    }
-    :paused(:resting) => hud.status_line(edit frame, "Paused.", "P go on  Q quit")
-    :paused(:asking_to_quit) => hud.status_line(edit frame, "Quit this game?", "Y quit  P go on")
-    :announcing(_) => {
-      hud.results_card(edit frame, app.game, app.evening, palette)
-      hud.status_line(edit frame, "Time's up!", "Enter go on  Q quit")
-    }
-    :replaying(position) => {
-      caption = hud.caption(clips[position.clip].tag)
-      hud.status_line(
-        edit frame,
-        "REPLAY {position.clip + 1}/{clips.size}  {caption}",
-        "Enter skip",
-      )
-    }
-    :results => {
-      hud.results_card(edit frame, app.game, app.evening, palette)
-      replays = if clips.is_empty() { "" } else { "R replays  " }
-      if app.next_square() is some(next) {
-        hud.status_line(edit frame, "Next: {next.title}.", "Enter next round  {replays}Q quit")
-      } else {
-        keys = "Enter new evening  1/2/3 single round  {replays}Q quit"
-        hud.status_line(edit frame, "Time to go home.", keys)
-      }
-    }
+    :title => hud.title_card(edit frame, palette)
+    :announcing(_) | :results => hud.results_card(edit frame, app.game, app.evening, palette)
+    :playing | :paused(_) | :replaying(_) => {}
   }
 
+  hud.status_line(edit frame, app)
   frame
 }
 
