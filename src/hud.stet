@@ -38,7 +38,8 @@ pub fn scene(shown: Picture) -> Frame {
   frame.put(0, 0, " {clock(game.ticks_left())}".pad_end(columns), loud)
   for i, name in Name.all {
     is_chaser = name == game.chaser
-    frame.put(9 + 14 * i, 0, " {name.upright} ", styles.badge(name, is_chaser, shown.palette))
+    badge = name_badge(name, shown.palette, is_chaser)
+    frame.put(9 + 14 * i, 0, badge.text, badge.style)
     frame.append(" {seconds(game.time_as_it(name))}", if is_chaser { loud } else { bar })
   }
 
@@ -149,6 +150,10 @@ pub fn card(edit frame: Frame, lines: [List<Run>]) {
 
 fn words(text: Str, style: Style = bar) -> List<Run> { [Run { text, style }] }
 
+fn name_badge(name: Name, palette: ColorSupport, is_chaser: Bool = false) -> Run {
+  Run { text: " {name.upright} ", style: styles.badge(name, is_chaser, palette) }
+}
+
 pub fn title_card(edit frame: Frame, palette: ColorSupport) {
   you = words("You are ") + words("ME", styles.badge(:player, false, palette))
   chaser =
@@ -174,28 +179,28 @@ pub fn results_card(edit frame: Frame, game: Game, evening: Evening?, palette: C
   // The card's headline is the verdict on just those who were it for the least time.
   claim card.calls.size == 1
   claim before card(_, lines) {
-    any verdict(named) returned headline {
-      lines.get(1) == words(headline, loud) and every name: Name {
+    any verdict(named, contest) returned headline {
+      contest is :round and lines.get(1) == words(headline, loud) and every name: Name {
         named.has(name) == every other: Name { game.time_as_it(name) <= game.time_as_it(other) }
       }
     }
   }
 
   // After round 3, and no sooner, the next line is the verdict on just those with the least total.
-  claim if evening?.rounds.size != 3 { evening_verdict never called }
+  claim if evening?.rounds.size != 3 { verdict(_, :evening) never called }
   claim before card(_, lines) {
     if evening is some(whole) and whole.rounds.size == 3 {
-      any evening_verdict(named) returned headline {
-        lines.get(2) == words(headline, loud) and every name: Name {
+      any verdict(named, contest) returned headline {
+        contest is :evening and lines.get(2) == words(headline, loud) and every name: Name {
           named.has(name) == every other: Name { whole.total(name) <= whole.total(other) }
         }
       }
     }
   }
 
-  var lines: List<List<Run>> = [[], words(verdict(game.winners()), loud)]
+  var lines: List<List<Run>> = [[], words(verdict(game.winners(), :round), loud)]
   if evening is some(whole) and whole.is_over() {
-    lines.push(words(evening_verdict(whole.leaders()), loud))
+    lines.push(words(verdict(whole.leaders(), :evening), loud))
   }
 
   lines.push([])
@@ -215,10 +220,7 @@ fn round_times(game: Game, palette: ColorSupport) -> List<List<Run>> {
   for name in Name.all.sorted_by(name => game.time_as_it(name)) {
     style = if winners.has(name) { loud } else { bar }
     time = seconds(game.time_as_it(name)).pad_start(6)
-    lines.push(
-      words(" {name.upright} ", styles.badge(name, false, palette))
-        + words(" {time} s as it", style)
-    )
+    lines.push([name_badge(name, palette), Run { text: " {time} s as it", style }])
   }
 
   lines
@@ -234,7 +236,7 @@ fn evening_times(evening: Evening, palette: ColorSupport) -> List<List<Run>> {
     words(headings + "Total".pad_start(column_width)),
   ]
   for name in evening.standings() {
-    var line = words(" {name.upright} ", styles.badge(name, false, palette))
+    var line: List<Run> = [name_badge(name, palette)]
     for times in evening.rounds {
       line += table_entry(times[Int(name)], is_least: times[Int(name)] == times.min())
     }
@@ -249,23 +251,19 @@ fn table_entry(ticks: Total, is_least: Bool) -> List<Run> {
   words(seconds(ticks).pad_start(column_width), if is_least { loud } else { bar })
 }
 
-fn verdict(winners: [Name]) -> Text {
-  require not winners.is_empty()
-
-  match winners {
-    [:player] => "You win!"
-    [winner] => "{winner.title} wins!"
-    else => "{listed(winners)} share the win!"
-  }
+// How a verdict ends, for one winner and for several.
+table Contest | won: Str       | shared: Str {
+  round       | ""             | "the win"
+  evening     | " the evening" | "the evening"
 }
 
-fn evening_verdict(winners: [Name]) -> Text {
+fn verdict(winners: [Name], contest: Contest) -> Text {
   require not winners.is_empty()
 
   match winners {
-    [:player] => "You win the evening!"
-    [winner] => "{winner.title} wins the evening!"
-    else => "{listed(winners)} share the evening!"
+    [:player] => "You win{contest.won}!"
+    [winner] => "{winner.title} wins{contest.won}!"
+    else => "{listed(winners)} share {contest.shared}!"
   }
 }
 

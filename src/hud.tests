@@ -6,19 +6,19 @@ expect [0, 1, 3599, 3600].map(ticks => seconds(ticks)) == ["0.00", "0.05", "179.
 expect [3600, 3581, 3580, 1, 0].map(ticks => clock(ticks))
   == ["3:00", "3:00", "2:59", "0:01", "0:00"]
 
-expect verdict([:player]) == "You win!"
-expect verdict([:jo]) == "Jo wins!"
-expect verdict([:player, :bo, :vi]) == "You, Bo and Vi share the win!"
+expect verdict([:player], :round) == "You win!"
+expect verdict([:jo], :round) == "Jo wins!"
+expect verdict([:player, :bo, :vi], :round) == "You, Bo and Vi share the win!"
 
-expect evening_verdict([:player]) == "You win the evening!"
-expect evening_verdict([:bo]) == "Bo wins the evening!"
-expect evening_verdict(Name.all) == "You, Bo, Jo, Al and Vi share the evening!"
+expect verdict([:player], :evening) == "You win the evening!"
+expect verdict([:bo], :evening) == "Bo wins the evening!"
+expect verdict(Name.all, :evening) == "You, Bo, Jo, Al and Vi share the evening!"
 
 test "a verdict names every winner once, and nobody else" {
   chosen = each(1..32)
   winners = Name.all.filter(name => ((chosen >> Int(name)) & 1) == 1)
   for name in Name.all {
-    expect verdict(winners).count(name.title) == if winners.has(name) { 1 } else { 0 }
+    expect verdict(winners, :round).count(name.title) == if winners.has(name) { 1 } else { 0 }
   }
 }
 
