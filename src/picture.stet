@@ -11,7 +11,7 @@ import ./light
 import ./lighting
 import ./scenery { Glyph }
 import ./square { Cell, Direction }
-import ./styles { badge, differ_without_brights }
+import ./styles { differ_without_brights }
 
 pub const columns = 2 * square.width
 

@@ -1,4 +1,4 @@
-// What the screen shows, and what each key does.
+// Which state and card the screen shows, and what each key does.
 part proofs/view
 
 import colors { ColorSupport }

@@ -1,5 +1,6 @@
 // Rules that span ticks. They exist only to be proved, and none of this runs in the game.
-// Each is a pub fn that claims to return true, since a lemma can't call what edits its arguments.
+// A lemma can't call what edits its arguments, so each is a function that claims to return true.
+// They're pub because nothing calls them, and Stet would otherwise take them for dead code.
 part of app
 
 // If the player steps on the next tick, it's the step that was foretold.

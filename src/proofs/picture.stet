@@ -1,4 +1,5 @@
-// What the picture is proved to show. None of this runs in the game.
+// What the picture is proved to show. None of this runs in the game. Keep each rule pub, since Stet
+// doesn't prove a private lemma that nothing uses.
 part of picture
 
 // Whenever a tick makes someone else it, that tick's picture has their shadow under the old chaser,
@@ -194,6 +195,7 @@ spec fn shows_ground(game: Game, cell: Cell) -> Bool {
 // The terminal has this very color, so it won't show another instead, and nobody wears it.
 spec fn is_ground_color(shown: Color, palette: ColorSupport) -> Bool {
   shown is :numbered(number) and (number < 16) == (palette is :ansi16) and every name: Name {
-    shown != badge(name, false, palette).background and shown != badge(name, true, palette).color
+    shown != styles.badge(name, false, palette).background
+      and shown != styles.badge(name, true, palette).color
   }
 }

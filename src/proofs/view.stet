@@ -1,4 +1,5 @@
 // A rule that spans keys. It exists only to be proved, and doesn't run in the game.
+// It's a pub function for the reasons that proofs/app.stet gives.
 part of view
 
 // However often Q is pressed in a running game, and whatever else but an answer follows it, the
