@@ -1,10 +1,10 @@
 // Rules that span ticks. They exist only to be proved, and none of this runs in the game.
 // A lemma can't call what edits its arguments, so each is a function that claims to return true.
-// They're pub because nothing calls them, and Stet would otherwise take them for dead code.
+// `stet check --unused` lists such functions, but they aren't dead code.
 part of app
 
 // If the player steps on the next tick, it's the step that was foretold.
-pub fn a_step_is_foretold(take app: App) -> Bool {
+fn a_step_is_foretold(take app: App) -> Bool {
   require app.phase is not :title
 
   claim result
@@ -16,7 +16,7 @@ pub fn a_step_is_foretold(take app: App) -> Bool {
 }
 
 // Whatever the player does, no computer runner stays on a cell with another child for ten ticks.
-pub fn no_runner_rests_on_another(take app: App, name: Name, inputs: [Controls; 10]) -> Bool {
+fn no_runner_rests_on_another(take app: App, name: Name, inputs: [Controls; 10]) -> Bool {
   require app.phase is :playing, app.countdown == 0, app.game.ticks_left() >= 10, name != :player
 
   claim result

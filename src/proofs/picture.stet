@@ -1,10 +1,10 @@
-// What the picture is proved to show. None of this runs in the game. Keep each rule pub, since Stet
-// doesn't prove a private lemma that nothing uses.
+// What the picture is proved to show. None of this runs in the game. Keep each lemma pub, since
+// Stet doesn't prove a private one that nothing uses.
 part of picture
 
 // Whenever a tick makes someone else it, that tick's picture has their shadow under the old chaser,
 // whichever way the player is heading.
-pub fn a_tag_is_seen(
+fn a_tag_is_seen(
   before: Game,
   moves: game.Moves,
   lit: Rgb,

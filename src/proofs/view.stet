@@ -1,10 +1,10 @@
 // A rule that spans keys. It exists only to be proved, and doesn't run in the game.
-// It's a pub function for the reasons that proofs/app.stet gives.
+// It's a function, and not a lemma, for the reason that proofs/app.stet gives.
 part of view
 
 // However often Q is pressed in a running game, and whatever else but an answer follows it, the
 // game doesn't end, and P or Enter goes on from just where it was.
-pub fn a_stray_q_loses_nothing(before: App, keys: [Key], answer: Key) -> Bool {
+fn a_stray_q_loses_nothing(before: App, keys: [Key], answer: Key) -> Bool {
   require before.phase is :playing, answer is :char('p') | :enter
   require keys.first() == :char('q'), keys.all(key => key is not :char('y' | 'p') | :enter)
 
