@@ -23,9 +23,9 @@ These hold in all three squares.
 
 ### Rounds and evenings
 - The three squares have the same size, roads and starting cells. The demonstration behind the title is in Fountain Square, and the title's card may cover its tags.
-- The countdown shows the whole square. Steering and ducking keys that are pressed in it, or in the player's count, take effect when it ends. Of several directions, the last one counts.
+- The countdown shows the whole square, with the first chaser marked, whose count comes after it. Steering and ducking keys that are pressed in it, or in the player's count, take effect when it ends. Of several directions, the last one counts.
 - The clock and the countdown stop while the game is paused, or the terminal is too small or hasn't yet taken the last frame. In those last two cases, the keys still work. So every tick is drawn, including the last, and the results come up one tick after that.
-- Each round has its own scoreboard, winner and replays. In an evening, its card also has each child's time in every round so far, with their total. The least total is first, equals are in scoreboard order, and the least time in each column is highlighted. A single round's card has no totals.
+- Each round has its own scoreboard, winner and replays, which follow its card by themselves. In an evening, its card also has each child's time in every round so far, with their total. The least total is first, equals are in scoreboard order, and the least time in each column is highlighted. A single round's card has no totals.
 - 1, 2 and 3 work on the title, and on the results that follow the replays of a single round or of round 3. Elsewhere they do nothing, even while the card is up before the replays.
 - While the game asks `Quit this game?`, only Y, P and Enter do anything, and Y does nothing anywhere else. Q quits at once outside a countdown or round, in a pause begun by P, and whenever the terminal is too small. Nothing is saved on quitting.
 
@@ -34,7 +34,7 @@ These hold in all three squares.
 - A new chaser's count adds to their time as it. A player who's tagged while ducking stands up.
 - Where shadows overlap, the cell belongs to the nearer child, and only that child can be tagged on it. If they're equally near, it goes to whoever comes sooner after the chaser on the scoreboard, going round. The chaser's own shadow never covers another.
 - Hedges and water stop feet but not light, so a shadow on them is out of reach. Only kiosks block light. A lit child's shadow may stretch past the end of the light's reach. Its tip is its last cell, even where the square's edge or a kiosk cuts it short.
-- A computer chaser goes by the shadows of the last tick that was drawn.
+- A computer chaser goes by the shadows of the last tick that was drawn, and doesn't duck.
 - Computer runners sometimes lead the chaser toward whoever is winning the round, and stop within two steps of them, on a cell of their own. A runner whose spot is taken picks another.
 
 ### Lights
